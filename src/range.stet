@@ -17,6 +17,8 @@ pub BadRange is Shown {
 // A range that has been checked, so that arithmetic on it can't overflow.
 pub data Span { start: Size, end: Size } where start <= end
 
+pub fn Span.empty_at(position: Size) -> Span { Span { start: position, end: position } }
+
 pub fn Span.size(self) -> Size { @end - @start }
 
 pub spec fn all_fit(ranges: [Range], item_count: Int) -> Bool {

@@ -1,0 +1,57 @@
+// A caller's summary, with a record for proofs of the items that it holds.
+//
+// A proof can't see what a caller's functions do, but it can see what they're told. The summary is
+// private to this module, so nothing can add to it or remove from it without being recorded.
+
+// The end of the window that's changing. The front is the one nearer the start of the list.
+pub type Side = front | back
+
+pub type Tracked<Item, Summary: Owned> {
+  summary: Summary,
+  pub readonly held: ProofOnly<List<Item>>,
+}
+
+// An answer, with the items that the summary held when it was read.
+pub type Reading<Item, Answer: Owned> {
+  pub readonly answer: Answer,
+  pub readonly held: ProofOnly<List<Item>>,
+}
+
+pub fn Tracked.new(take empty: Summary) -> Tracked<Item, Summary> {
+  claim result.held.is_empty()
+
+  Tracked { summary: empty, held: proof_only([]) }
+}
+
+pub inline fn Tracked.add<Item, Summary: Owned, E>(
+  edit self,
+  item: Item,
+  side: Side,
+  add: fn(edit Summary, Item, Side) fails E,
+) fails E {
+  add(edit @summary, item, side)
+  @held = proof_only(if side is :front { [item] + @held } else { @held + [item] })
+}
+
+pub inline fn Tracked.remove<Item, Summary: Owned, E>(
+  edit self,
+  item: Item,
+  side: Side,
+  remove: fn(edit Summary, Item, Side) fails E,
+) fails E {
+  // An item is never removed unless it's in the window, at the end that's named.
+  proved require @held.size > 0
+  proved require identical(item, @held[if side is :front { 0 } else { @held.size - 1 }])
+
+  remove(edit @summary, item, side)
+  @held = proof_only(if side is :front { @held[1..] } else { @held[..@held.size - 1] })
+}
+
+pub fn Tracked.read<Item, Summary: Owned, Answer: Owned, E>(
+  self,
+  read: fn(Summary) -> Answer fails E,
+) -> Reading<Item, Answer> fails E {
+  claim if succeeds { identical(result.held, @held) }
+
+  Reading { answer: read(@summary), held: @held }
+}
