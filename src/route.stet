@@ -1,0 +1,74 @@
+// A batch's ranges in the order that they're visited, and the way back to the order asked.
+
+import ./order { visits_all }
+import ./range { Span }
+import ./tracked { Reading }
+
+pub type Route {
+  pub readonly item_count: Size,
+  pub readonly stops: List<Span>,
+  pub readonly asked: ProofOnly<List<Span>>,
+  // Where each stop came in the batch.
+  order: List<Size>,
+}
+  claim visits_all(@order, @asked.size) and @stops.size == @order.size
+  claim every step, stop in @stops {
+    @order.get(step) is some(index) and @asked.get(index) == stop
+  }
+  claim every stop in @stops { stop.end <= @item_count }
+
+pub fn Route.new(item_count: Size, spans: [Span], take order: List<Size>) -> Route {
+  proved require visits_all(order, spans.size)
+  proved require every span in spans { span.end <= item_count }
+  claim result.item_count == item_count and result.asked == spans
+
+  Route { item_count, stops: order.map(index => spans[index]), asked: proof_only(spans), order }
+}
+
+// There's a reading for each span, made while the summary held that slice and nothing else.
+pub spec fn are_readings_of<Item, Answer: Owned>(
+  readings: [Reading<Item, Answer>],
+  items: [Item],
+  spans: [Span],
+) -> Bool {
+  readings.size == spans.size and every i, span in spans {
+    span.end <= items.size and identical(readings[i].held, items[span.start..span.end])
+  }
+}
+
+// Takes a value for each stop, and returns them in the order that their ranges were asked.
+pub fn Route.in_asked_order<Value: Owned>(self, take values: List<Value>) -> List<Value> {
+  require values.size == @stops.size
+  claim result.size == @asked.size
+  claim every index, value in result {
+    any step, stop in @stops {
+      stop == @asked[index] and identical(value, (old values)[step])
+    }
+  }
+
+  var slots = List<Value?>.filled_by(values.size, _ => none)
+  for step, value in take values {
+    invariant slots.size == @order.size
+    invariant every done in 0..step { slots[@order[done]] is not none }
+    invariant every index, slot in slots {
+      if slot is some(placed) {
+        any done in 0..step {
+          @order[done] == index and identical(placed, (old values)[done])
+        }
+      }
+    }
+
+    slots[@order[step]] = some(value)
+  }
+
+  spec filled = slots
+  var ordered = List<Value>()
+  for index, slot in take slots {
+    invariant ordered.size == index
+    invariant every done in 0..index { identical(filled[done], some(ordered[done])) }
+
+    ordered.push(slot else panic("the route left out a range"))
+  }
+
+  ordered
+}
