@@ -55,3 +55,12 @@ pub fn Tracked.read<Item, Summary: Owned, Answer: Owned, E>(
 
   Reading { answer: read(@summary), held: @held }
 }
+
+pub fn answers_of<Item, Answer: Owned>(take readings: List<Reading<Item, Answer>>) -> List<Answer> {
+  claim result.size == (old readings).size
+  claim every i, answer in result { identical(answer, (old readings)[i].answer) }
+
+  var answers = List<Answer>()
+  for reading in take readings { answers.push(take reading.answer) }
+  answers
+}

@@ -1,0 +1,116 @@
+// Mo's algorithm, for summaries that items can be added to and removed from.
+
+import ./order { Width, cheapest_width, order_by }
+import ./range { BadRange, Range, Span, all_fit, are_same, check_ranges }
+import ./route { Route, are_readings_of }
+import ./tracked { Reading, Side, Tracked, answers_of }
+import ./window { holds, overlap, slide }
+
+// How a window will slide through a batch, and exactly how many items it will add and remove. A
+// plan doesn't depend on the items, so it serves any list of the same size, and any summary.
+pub type Plan { route: Route, pub readonly additions: Int, pub readonly removals: Int }
+  claim @additions == additions_along(@route.stops)
+  claim @removals == removals_along(@route.stops)
+
+// Plans a batch of ranges in a list of `item_count` items.
+pub fn Plan.new(item_count: Size, ranges: [Range]) -> Plan fails BadRange {
+  claim succeeds == all_fit(ranges, item_count)
+  claim if succeeds {
+    result.route.item_count == item_count and are_same(result.route.asked, ranges)
+  }
+
+  spans = check_ranges(ranges, item_count)
+  width = cheapest_width(spans, tried => Plan.at_width(item_count, spans, tried).work())
+  Plan.at_width(item_count, spans, width)
+}
+
+fn Plan.at_width(item_count: Size, spans: [Span], width: Width) -> Plan {
+  proved require every span in spans { span.end <= item_count }
+  claim result.route.item_count == item_count and result.route.asked == spans
+
+  // Every other block is swept backward, so that the window's end needn't rewind between blocks.
+  order = order_by(
+    spans,
+    span => span.start / width,
+    span => if (span.start / width) % 2 == 0 { span.end } else { -span.end },
+  )
+
+  route = Route(item_count, spans, order)
+  var additions = 0, removals = 0, from = Span.empty_at(0)
+  for step, to in route.stops {
+    invariant from == window_after(route.stops[..step])
+    invariant additions == additions_along(route.stops[..step])
+    invariant removals == removals_along(route.stops[..step])
+
+    additions += to.size() - overlap(from, to)
+    removals += from.size() - overlap(from, to)
+    from = to
+  }
+
+  Plan { route, additions, removals }
+}
+
+fn Plan.work(self) -> Int { @additions + @removals }
+
+// Returns an answer for each range, in the order asked. `empty` is the summary of no items. `add`
+// and `remove` are told which end of the window is changing, so a summary may depend on the order
+// of its items. The list must have the size that was planned for.
+pub fn Plan.answer<Item, Summary: Owned, Answer: Owned, E>(
+  self,
+  items: [Item],
+  take empty: Summary,
+  add: fn(edit Summary, Item, Side) fails E,
+  remove: fn(edit Summary, Item, Side) fails E,
+  read: fn(Summary) -> Answer fails E,
+) -> List<Answer> fails E {
+  require items.size == @route.item_count
+  claim if succeeds { result.size == @route.asked.size }
+
+  // The plan's counts are exact.
+  claim if succeeds { Tracked.add.calls.size == @additions }
+  claim if succeeds { Tracked.remove.calls.size == @removals }
+
+  answers_of(@readings(items, empty, add, remove, read))
+}
+
+fn Plan.readings<Item, Summary: Owned, Answer: Owned, E>(
+  self,
+  items: [Item],
+  take empty: Summary,
+  add: fn(edit Summary, Item, Side) fails E,
+  remove: fn(edit Summary, Item, Side) fails E,
+  read: fn(Summary) -> Answer fails E,
+) -> List<Reading<Item, Answer>> fails E {
+  proved require items.size == @route.item_count
+
+  // Answers are in the order asked, and each was read from just its own slice.
+  claim if succeeds { are_readings_of(result, items, @route.asked) }
+  claim if succeeds { Tracked.add.calls.size == @additions }
+  claim if succeeds { Tracked.remove.calls.size == @removals }
+
+  var window = Tracked<Item, Summary>.new(empty), from = Span.empty_at(0)
+  var readings = List<Reading<Item, Answer>>()
+  for step, to in @route.stops {
+    invariant from == window_after(@route.stops[..step]) and holds(window, items, from)
+    invariant are_readings_of(readings, items, @route.stops[..step])
+    invariant Tracked.add.calls.size == additions_along(@route.stops[..step])
+    invariant Tracked.remove.calls.size == removals_along(@route.stops[..step])
+
+    slide(edit window, items, from, to, add, remove)
+    readings.push(window.read(read))
+    from = to
+  }
+
+  @route.in_asked_order(readings)
+}
+
+spec fn window_after(stops: [Span]) -> Span { stops.last() else Span.empty_at(0) }
+
+spec fn additions_along(stops: [Span]) -> Int {
+  to = stops.last() else return 0
+  earlier = stops[..stops.size - 1]
+  additions_along(earlier) + to.size() - overlap(window_after(earlier), to)
+}
+
+// All that's added is removed again, apart from the last window.
+spec fn removals_along(stops: [Span]) -> Int { additions_along(stops) - window_after(stops).size() }
