@@ -4,6 +4,45 @@
 pub module
 
 import ./src/range
+import ./src/sliding
+import ./src/tracked
 
+// `Range(start, end)` asks about `items[start..end]`.
 pub type Range = range.Range
+
+// The failure for a range that runs backward, or reaches outside the list.
 pub type BadRange = range.BadRange
+
+// The end of the window that's changing, `:front` or `:back`.
+pub type Side = tracked.Side
+
+// `Plan(items.size, ranges)` says what a batch will cost before any item is touched.
+pub type Plan = sliding.Plan
+
+// Returns an answer for each range, in the order asked. `empty` is the summary of no items, and
+// `remove` has to undo `add`.
+//
+// Items come and go at both ends of the window, so the answer mustn't depend on their order. If it
+// does, use `Plan.answer`, which says which end is changing.
+pub fn answer<Item, Summary: Owned, Answer: Owned, E>(
+  items: [Item],
+  ranges: [Range],
+  take empty: Summary,
+  add: fn(edit Summary, Item) fails E,
+  remove: fn(edit Summary, Item) fails E,
+  read: fn(Summary) -> Answer fails E,
+) -> List<Answer> fails BadRange | E {
+  claim if E is nothing { succeeds == range.all_fit(ranges, items.size) }
+  claim if succeeds { result.size == ranges.size }
+
+  // A bad range is refused before any of the caller's functions is called.
+  claim if not range.all_fit(ranges, items.size) { fails and Plan.answer never called }
+
+  Plan(items.size, ranges).answer(
+    items,
+    empty,
+    (edit summary, item, _) => add(edit summary, item),
+    (edit summary, item, _) => remove(edit summary, item),
+    read,
+  )
+}
