@@ -3,6 +3,7 @@
 
 pub module
 
+import ./src/growing
 import ./src/range
 import ./src/sliding
 import ./src/tracked
@@ -18,6 +19,9 @@ pub type Side = tracked.Side
 
 // `Plan(items.size, ranges)` says what a batch will cost before any item is touched.
 pub type Plan = sliding.Plan
+
+// The same, for a summary that can only grow and be copied.
+pub type GrowingPlan = growing.GrowingPlan
 
 // Returns an answer for each range, in the order asked. `empty` is the summary of no items, and
 // `remove` has to undo `add`.
@@ -45,4 +49,25 @@ pub fn answer<Item, Summary: Owned, Answer: Owned, E>(
     (edit summary, item, _) => remove(edit summary, item),
     read,
   )
+}
+
+// Like `answer`, for a summary that can't undo an addition, such as a maximum. At most two
+// summaries are copied for each range, so it suits one that's cheap to copy.
+//
+// If the answer depends on the order of the items, use `GrowingPlan.answer`.
+pub fn answer_growing<Item, Summary: Owned + Copy, Answer: Owned, E>(
+  items: [Item],
+  ranges: [Range],
+  empty: Summary,
+  add: fn(edit Summary, Item) fails E,
+  read: fn(Summary) -> Answer fails E,
+) -> List<Answer> fails BadRange | E {
+  claim if E is nothing { succeeds == range.all_fit(ranges, items.size) }
+  claim if succeeds { result.size == ranges.size }
+
+  // A bad range is refused before any of the caller's functions is called.
+  claim if not range.all_fit(ranges, items.size) { fails and GrowingPlan.answer never called }
+
+  plan = GrowingPlan(items.size, ranges)
+  plan.answer(items, empty, (edit summary, item, _) => add(edit summary, item), read)
 }

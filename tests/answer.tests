@@ -79,3 +79,12 @@ test "a plan can't be used with a list of another size" {
     () => plan.answer([1, 2], 0, (edit _, _, _) => {}, (edit _, _, _) => {}, sum => sum)
   ) fails tasks.StopReport { .. }
 }
+
+fn highest(items: [u8], ranges: [Range]) -> List<u8> {
+  mo.answer_growing(items, ranges, u8(0), (edit top, item) => { top = max(top, item) }, top => top)
+}
+
+test "a summary that can only grow forgets the ranges before it" {
+  expect highest([9, 2, 7, 1], [Range(1, 4), Range(0, 4), Range(3, 4), Range(1, 2)]) == [7, 9, 1, 2]
+  expect highest([9], [Range(1, 0)]) fails BadRange { index: 0, .. }
+}
