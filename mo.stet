@@ -3,6 +3,7 @@
 
 pub module
 
+import ./src/distinct
 import ./src/growing
 import ./src/range
 import ./src/sliding
@@ -70,4 +71,13 @@ pub fn answer_growing<Item, Summary: Owned + Copy, Answer: Owned, E>(
 
   plan = GrowingPlan(items.size, ranges)
   plan.answer(items, empty, (edit summary, item, _) => add(edit summary, item), read)
+}
+
+// Returns the number of different values in each range, in the order asked.
+pub fn distinct_counts<Item: Key + Copy>(items: [Item], ranges: [Range]) -> List<Int>
+    fails BadRange {
+  claim succeeds == range.all_fit(ranges, items.size)
+  claim if succeeds { result.size == ranges.size }
+
+  distinct.distinct_counts(Plan(items.size, ranges), items)
 }

@@ -1,0 +1,36 @@
+import mo { BadRange, Range }
+import random
+import /src/helpers { ranges_from, scattered_ranges, slices_of }
+
+// With so few values, most slices have repeats and ties.
+type Small = Int where -3 <= it <= 3
+
+fn random_items(count: Size, value_count: Int) -> List<Int> {
+  var rng = random.new(2)
+  List.filled_by(count, _ => rng.below(value_count))
+}
+
+fn check_batch(items: [Int], ranges: [Range]) {
+  slices = slices_of(items, ranges)
+  expect mo.distinct_counts(items, ranges) == slices.map(slice => Set.of(slice).size)
+}
+
+test "the answers equal those from scratch" (items: List<Small>, picks: List<(u8, u8)>) {
+  check_batch(items.map(item => Int(item)), ranges_from(picks, items.size))
+}
+
+test "they do in a larger batch too, with few values or many" {
+  check_batch(random_items(200, each(1, 2, 17, 64, 10_000)), scattered_ranges(60, 200))
+}
+
+test "visitors may be owned or borrowed text" {
+  borrowed = "ann bo ann cy bo".words().list()
+  owned: List<Text> = ["ann", "bo", "ann", "cy", "bo"]
+  ranges = [Range(0, 5), Range(0, 3), Range(2, 2)]
+  expect mo.distinct_counts(borrowed, ranges) == [3, 2, 0]
+  expect mo.distinct_counts(owned, ranges) == [3, 2, 0]
+}
+
+test "a bad range is refused" {
+  expect mo.distinct_counts([1], [Range(0, 2)]) fails BadRange { index: 0, .. }
+}
