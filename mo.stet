@@ -3,6 +3,7 @@
 
 pub module
 
+import ./src/common
 import ./src/distinct
 import ./src/growing
 import ./src/range
@@ -23,6 +24,9 @@ pub type Plan = sliding.Plan
 
 // The same, for a summary that can only grow and be copied.
 pub type GrowingPlan = growing.GrowingPlan
+
+// A `value`, and its `count` in a range.
+pub type Common<Item> = common.Common<Item>
 
 // Returns an answer for each range, in the order asked. `empty` is the summary of no items, and
 // `remove` has to undo `add`.
@@ -80,4 +84,16 @@ pub fn distinct_counts<Item: Key + Copy>(items: [Item], ranges: [Range]) -> List
   claim if succeeds { result.size == ranges.size }
 
   distinct.distinct_counts(Plan(items.size, ranges), items)
+}
+
+// Returns the most common value in each range, in the order asked, or none for an empty range. If
+// several values tie, it's the smallest of them.
+pub fn most_common<Item: Key + Ordered + Copy>(
+  items: [Item],
+  ranges: [Range],
+) -> List<Common<Item>?> fails BadRange {
+  claim succeeds == range.all_fit(ranges, items.size)
+  claim if succeeds { result.size == ranges.size }
+
+  common.most_common(Plan(items.size, ranges), items)
 }

@@ -15,3 +15,14 @@ pub fn Numbering.of<Item: Key + Copy>(items: [Item]) -> Numbering {
 
   Numbering { ids, first_positions }
 }
+
+// Like `of`, but a smaller value gets a smaller id.
+pub fn Numbering.ascending<Item: Key + Ordered + Copy>(items: [Item]) -> Numbering {
+  unsorted = Numbering.of(items)
+  var first_positions = copy unsorted.first_positions
+  first_positions.sort_with((a, b) => items[a] < items[b])
+
+  var ranks = List.filled(first_positions.size, u32(0))
+  for rank, position in first_positions { ranks[unsorted.ids[position]] = u32(rank) }
+  Numbering { ids: unsorted.ids.map(id => ranks[id]), first_positions }
+}
