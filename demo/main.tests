@@ -1,0 +1,13 @@
+import system { FakeLog, FakeStdout }
+
+test "the report has a line for each period, in the order asked" {
+  var stdout = FakeStdout.new()
+  code = with Console = edit stdout, Log = FakeLog.new() { main() }
+  expect code == 0
+  expect stdout.out.utf8_lossy().lines()[1..] == [
+    "Days 3-7: 3 visitors, most often Di (2 visits), 59 minutes, longest 40",
+    "Days 1-2: 2 visitors, most often Ann (2 visits), 20 minutes, longest 12",
+    "Days 4-5: no visits",
+    "Days 1-7: 4 visitors, most often Ann (3 visits), 79 minutes, longest 40",
+  ]
+}
