@@ -7,7 +7,7 @@
 import ./order { Width, cheapest_width, order_by }
 import ./range { BadRange, Range, Span, all_fit, are_same, check_ranges }
 import ./route { Route, are_readings_of }
-import ./tracked { Reading, Side, Tracked, answers_of }
+import ./tracked { Reading, Side, Tracked, answers_of, are_answers_of }
 import ./window { grow, holds }
 
 // How a batch will be answered with no removals, and exactly how many items that will add. A plan
@@ -69,6 +69,13 @@ pub fn GrowingPlan.answer<Item, Summary: Owned + Copy, Answer: Owned, E>(
   require items.size == @route.item_count
   claim if succeeds { result.size == @route.asked.size }
 
+  // Answers are in the order asked, and each was read from just its own slice.
+  claim if succeeds {
+    any GrowingPlan.readings<Item, Summary, Answer> returned readings {
+      are_readings_of(readings, items, @route.asked) and are_answers_of(result, readings)
+    }
+  }
+
   // The plan's count is exact.
   claim if succeeds { Tracked.add.calls.size == @additions }
 
@@ -83,8 +90,6 @@ fn GrowingPlan.readings<Item, Summary: Owned + Copy, Answer: Owned, E>(
   read: fn(Summary) -> Answer fails E,
 ) -> List<Reading<Item, Answer>> fails E {
   proved require items.size == @route.item_count
-
-  // Answers are in the order asked, and each was read from just its own slice.
   claim if succeeds { are_readings_of(result, items, @route.asked) }
   claim if succeeds { Tracked.add.calls.size == @additions }
 

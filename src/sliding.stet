@@ -3,7 +3,7 @@
 import ./order { Width, cheapest_width, order_by }
 import ./range { BadRange, Range, Span, all_fit, are_same, check_ranges }
 import ./route { Route, are_readings_of }
-import ./tracked { Reading, Side, Tracked, answers_of }
+import ./tracked { Reading, Side, Tracked, answers_of, are_answers_of }
 import ./window { holds, overlap, slide }
 
 // How a window will slide through a batch, and exactly how many items it will add and remove. A
@@ -66,6 +66,13 @@ pub fn Plan.answer<Item, Summary: Owned, Answer: Owned, E>(
   require items.size == @route.item_count
   claim if succeeds { result.size == @route.asked.size }
 
+  // Answers are in the order asked, and each was read from just its own slice.
+  claim if succeeds {
+    any Plan.readings<Item, Summary, Answer> returned readings {
+      are_readings_of(readings, items, @route.asked) and are_answers_of(result, readings)
+    }
+  }
+
   // The plan's counts are exact.
   claim if succeeds { Tracked.add.calls.size == @additions }
   claim if succeeds { Tracked.remove.calls.size == @removals }
@@ -82,8 +89,6 @@ fn Plan.readings<Item, Summary: Owned, Answer: Owned, E>(
   read: fn(Summary) -> Answer fails E,
 ) -> List<Reading<Item, Answer>> fails E {
   proved require items.size == @route.item_count
-
-  // Answers are in the order asked, and each was read from just its own slice.
   claim if succeeds { are_readings_of(result, items, @route.asked) }
   claim if succeeds { Tracked.add.calls.size == @additions }
   claim if succeeds { Tracked.remove.calls.size == @removals }

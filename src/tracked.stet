@@ -56,9 +56,16 @@ pub fn Tracked.read<Item, Summary: Owned, Answer: Owned, E>(
   Reading { answer: read(@summary), held: @held }
 }
 
+pub spec fn are_answers_of<Item, Answer: Owned>(
+  answers: [Answer],
+  readings: [Reading<Item, Answer>],
+) -> Bool {
+  answers.size == readings.size
+    and every i, answer in answers { identical(answer, readings[i].answer) }
+}
+
 pub fn answers_of<Item, Answer: Owned>(take readings: List<Reading<Item, Answer>>) -> List<Answer> {
-  claim result.size == (old readings).size
-  claim every i, answer in result { identical(answer, (old readings)[i].answer) }
+  claim are_answers_of(result, old readings)
 
   var answers = List<Answer>()
   for reading in take readings { answers.push(take reading.answer) }
