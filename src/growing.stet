@@ -5,7 +5,7 @@
 // own first few items to a copy of the core.
 
 import ./order { Width, cheapest_width, order_by }
-import ./range { BadRange, Range, Span, all_fit, are_same, check_ranges }
+import ./range { BadRange, Range, Span, all_fit, are_same, check_ranges, total_size }
 import ./route { Route, are_readings_of }
 import ./tracked { Reading, Side, Tracked, answers_of, are_answers_of }
 import ./window { grow, holds }
@@ -22,6 +22,11 @@ pub fn GrowingPlan.new(item_count: Size, ranges: [Range]) -> GrowingPlan fails B
     result.route.item_count == item_count and are_same(result.route.asked, ranges)
   }
 
+  // It never adds more items than starting each slice from scratch would.
+  claim if succeeds {
+    result.additions <= ranges.sum(range => range.end - range.start)
+  }
+
   spans = check_ranges(ranges, item_count)
   width = cheapest_width(spans, tried => GrowingPlan.at_width(item_count, spans, tried).additions)
   GrowingPlan.at_width(item_count, spans, width)
@@ -30,6 +35,7 @@ pub fn GrowingPlan.new(item_count: Size, ranges: [Range]) -> GrowingPlan fails B
 fn GrowingPlan.at_width(item_count: Size, spans: [Span], width: Width) -> GrowingPlan {
   proved require every span in spans { span.end <= item_count }
   claim result.route.item_count == item_count and result.route.asked == spans
+  claim result.additions <= total_size(spans)
 
   order = order_by(spans, span => core_of(span, width).start, span => span.end)
   route = Route(item_count, spans, order)
@@ -141,6 +147,8 @@ spec fn core_after(stops: [Span], width: Width) -> Span {
 }
 
 spec fn additions_along(stops: [Span], width: Width) -> Int {
+  claim result <= total_size(stops)
+
   stop = stops.last() else return 0
   earlier = stops[..stops.size - 1]
   from = core_after(earlier, width)

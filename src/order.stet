@@ -4,7 +4,8 @@ import ./range { Span }
 
 // An order is a list of indexes into a batch of `count` ranges, with each of them once.
 pub spec fn visits_all(order: [Size], count: Int) -> Bool {
-  order.size == count
+  is_permutation(order, range_list(0, count))
+    and order.size == count
     and (every index in order { index < count })
     and every index in 0..count { order.has(index) }
 }

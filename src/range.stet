@@ -21,6 +21,8 @@ pub fn Span.empty_at(position: Size) -> Span { Span { start: position, end: posi
 
 pub fn Span.size(self) -> Size { @end - @start }
 
+pub spec fn total_size(spans: [Span]) -> Int { spans.sum(span => span.end - span.start) }
+
 pub spec fn all_fit(ranges: [Range], item_count: Int) -> Bool {
   every range in ranges { 0 <= range.start <= range.end <= item_count }
 }
@@ -34,6 +36,9 @@ pub spec fn are_same(spans: [Span], ranges: [Range]) -> Bool {
 pub fn check_ranges(ranges: [Range], item_count: Size) -> List<Span> fails BadRange {
   claim succeeds == all_fit(ranges, item_count)
   claim if succeeds { are_same(result, ranges) }
+  claim if succeeds {
+    total_size(result) == ranges.sum(range => range.end - range.start)
+  }
 
   var spans = List<Span>()
   for index, range in ranges {

@@ -1,7 +1,7 @@
 // A batch's ranges in the order that they're visited, and the way back to the order asked.
 
 import ./order { visits_all }
-import ./range { Span }
+import ./range { Span, total_size }
 import ./tracked { Reading }
 
 pub type Route {
@@ -21,8 +21,18 @@ pub fn Route.new(item_count: Size, spans: [Span], take order: List<Size>) -> Rou
   proved require visits_all(order, spans.size)
   proved require every span in spans { span.end <= item_count }
   claim result.item_count == item_count and result.asked == spans
+  claim total_size(result.stops) == total_size(spans)
 
-  Route { item_count, stops: order.map(index => spans[index]), asked: proof_only(spans), order }
+  proof permutation_map(
+    order,
+    range_list(0, spans.size),
+    index => spans.get(index) else Span.empty_at(0),
+  )
+  prove range_list(0, spans.size).map(index => spans.get(index) else Span.empty_at(0)) == spans
+  stops = order.map(index => spans[index])
+  prove stops == order.map(index => spans.get(index) else Span.empty_at(0))
+  prove is_permutation(stops, spans)
+  Route { item_count, stops, asked: proof_only(spans), order }
 }
 
 // There's a reading for each span, made while the summary held that slice and nothing else.

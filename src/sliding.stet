@@ -1,7 +1,7 @@
 // Mo's algorithm, for summaries that items can be added to and removed from.
 
 import ./order { Width, cheapest_width, order_by }
-import ./range { BadRange, Range, Span, all_fit, are_same, check_ranges }
+import ./range { BadRange, Range, Span, all_fit, are_same, check_ranges, total_size }
 import ./route { Route, are_readings_of }
 import ./tracked { Reading, Side, Tracked, answers_of, are_answers_of }
 import ./window { holds, overlap, slide }
@@ -19,6 +19,11 @@ pub fn Plan.new(item_count: Size, ranges: [Range]) -> Plan fails BadRange {
     result.route.item_count == item_count and are_same(result.route.asked, ranges)
   }
 
+  // It never adds more items than starting each slice from scratch would.
+  claim if succeeds {
+    result.additions <= ranges.sum(range => range.end - range.start)
+  }
+
   spans = check_ranges(ranges, item_count)
   width = cheapest_width(spans, tried => Plan.at_width(item_count, spans, tried).work())
   Plan.at_width(item_count, spans, width)
@@ -27,6 +32,7 @@ pub fn Plan.new(item_count: Size, ranges: [Range]) -> Plan fails BadRange {
 fn Plan.at_width(item_count: Size, spans: [Span], width: Width) -> Plan {
   proved require every span in spans { span.end <= item_count }
   claim result.route.item_count == item_count and result.route.asked == spans
+  claim result.additions <= total_size(spans)
 
   // Every other block is swept backward, so that the window's end needn't rewind between blocks.
   order = order_by(
@@ -112,6 +118,8 @@ fn Plan.readings<Item, Summary: Owned, Answer: Owned, E>(
 spec fn window_after(stops: [Span]) -> Span { stops.last() else Span.empty_at(0) }
 
 spec fn additions_along(stops: [Span]) -> Int {
+  claim result <= total_size(stops)
+
   to = stops.last() else return 0
   earlier = stops[..stops.size - 1]
   additions_along(earlier) + to.size() - overlap(window_after(earlier), to)
