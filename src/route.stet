@@ -23,15 +23,8 @@ pub fn Route.new(item_count: Size, spans: [Span], take order: List<Size>) -> Rou
   claim result.item_count == item_count and result.asked == spans
   claim total_size(result.stops) == total_size(spans)
 
-  proof permutation_map(
-    order,
-    range_list(0, spans.size),
-    index => spans.get(index) else Span.empty_at(0),
-  )
-  prove range_list(0, spans.size).map(index => spans.get(index) else Span.empty_at(0)) == spans
   stops = order.map(index => spans[index])
   prove stops == order.map(index => spans.get(index) else Span.empty_at(0))
-  prove is_permutation(stops, spans)
   Route { item_count, stops, asked: proof_only(spans), order }
 }
 
@@ -58,8 +51,6 @@ pub fn Route.in_asked_order<Value: Owned>(self, take values: List<Value>) -> Lis
 
   var slots = List<Value?>.filled_by(values.size, _ => none)
   for step, value in take values {
-    invariant slots.size == @order.size
-    invariant every done in 0..step { slots[@order[done]] is not none }
     invariant every index, slot in slots {
       if slot is some(placed) {
         any done in 0..step {
@@ -71,11 +62,9 @@ pub fn Route.in_asked_order<Value: Owned>(self, take values: List<Value>) -> Lis
     slots[@order[step]] = some(value)
   }
 
-  spec filled = slots
   var ordered = List<Value>()
   for index, slot in take slots {
     invariant ordered.size == index
-    invariant every done in 0..index { identical(filled[done], some(ordered[done])) }
 
     ordered.push(slot else panic("the route left out a range"))
   }

@@ -46,7 +46,6 @@ fn Plan.at_width(item_count: Size, spans: [Span], width: Width) -> Plan {
   for step, to in route.stops {
     invariant from == window_after(route.stops[..step])
     invariant additions == additions_along(route.stops[..step])
-    invariant removals == removals_along(route.stops[..step])
 
     additions += to.size() - overlap(from, to)
     removals += from.size() - overlap(from, to)

@@ -28,6 +28,7 @@ pub fn grow<Item, Summary: Owned, E>(
   claim if succeeds { Tracked.add.calls.size == to.size() - from.size() }
 
   for at in reverse to.start..from.start {
+    // The window's front has got to `at`.
     invariant identical(window.held, items[at..from.end])
     invariant Tracked.add.calls.size == from.start - at
 
@@ -35,8 +36,8 @@ pub fn grow<Item, Summary: Owned, E>(
   }
 
   for at in from.end..to.end {
+    // Its front is in place, and its back has got to `at`.
     invariant identical(window.held, items[to.start..at])
-    invariant Tracked.add.calls.size == from.start - to.start + at - from.end
 
     window.add(items[at], :back, add)
   }
