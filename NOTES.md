@@ -11,3 +11,8 @@
 4. I know exactly how many additions and removals there will be before any is made.
 5. The window travels a short way, and never adds more items than starting each slice from scratch would.
 6. A range that isn't a slice of my list is refused before any of my functions is called.
+
+## Other rules
+- A summary only ever holds part of one range that was asked, so an item that's in no range is never added.
+- The last window isn't emptied, so a plan has that many fewer removals than additions.
+- `read` is called once for each range, even an empty or repeated one, in the order visited and not the order asked.

@@ -70,7 +70,7 @@ These hold in both modes, for calls that return.
 - A batch that finishes makes exactly the additions and removals that its plan gave.
 - A plan never adds more items than summarizing each slice from scratch would.
 
-The proofs are checked for any functions on Ints, and for the ready-made summaries. They're about a record of what your functions are told, which the short src/tracked.stet keeps. That it makes each call that it records is only tested. Whether your `remove` undoes your `add` is up to you.
+The proofs are checked for any functions on Ints, and for the ready-made summaries. They're about a record of what your functions are told, which the short src/tracked.stet keeps. That it makes each call that it records is only tested, and so is the way `answer` and `answer_growing` hand your functions to a plan. Whether your `remove` undoes your `add` is up to you.
 
 ## What's only tested
 - Distinct counts and most common values equal those from scratch, on generated batches and on a sample of the batch above (test/full_size.stet).

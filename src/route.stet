@@ -24,6 +24,8 @@ pub fn Route.new(item_count: Size, spans: [Span], take order: List<Size>) -> Rou
   claim total_size(result.stops) == total_size(spans)
 
   stops = order.map(index => spans[index])
+
+  // With a lookup that can't fail, the prover sees that the stops are a permutation of the spans.
   prove stops == order.map(index => spans.get(index) else Span.empty_at(0))
   Route { item_count, stops, asked: proof_only(spans), order }
 }
