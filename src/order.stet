@@ -1,6 +1,9 @@
 // Chooses the order in which a batch's ranges are visited.
 
+import parallel
+import ./curve
 import ./range { Span }
+import ./window { overlap }
 
 // An order is a list of indexes into a batch of `count` ranges, with each of them once.
 pub spec fn visits_all(order: [Size], count: Int) -> Bool {
@@ -18,6 +21,56 @@ pub fn order_by(spans: [Span], block: fn(Span) -> Int, rank: fn(Span) -> Int) ->
   order.sort_by_int(index => rank(spans[index]))
   order.sort_by_int(index => block(spans[index]))
   order
+}
+
+// Sorts the ranges along the Hilbert curve, which takes about n sqrt(q) moves at worst.
+pub fn curve_order(spans: [Span]) -> List<Size> {
+  tested claim visits_all(result, spans.size)
+
+  first = spans.min_by(span => span.start)?.start else 0
+  last = spans.max_by(span => span.end)?.end else 0
+  bits = u64(last - first).bit_width()
+
+  // The curve has no room for the lowest bits of a huge list's positions.
+  digits = min(bits.ceil_div(4), curve.most_digits)
+  dropped = max(0, bits - 4 * digits)
+  distances = parallel.map(spans, span => {
+    curve.distance_along((span.start - first) >> dropped, (span.end - first) >> dropped, digits)
+  })
+
+  var order = List.filled_by(spans.size, index => Size(index))
+  order.sort_by_int(index => distances[index])
+  order
+}
+
+// Sorts the ranges by their starts, which suits a moving window or a batch with few starts. Every
+// other start is swept backward, so that the window's end needn't rewind between them.
+fn sweep_order(spans: [Span]) -> List<Size> {
+  order_by(
+    spans,
+    span => span.start,
+    span => if span.start % 2 == 0 { span.end } else { -span.end },
+  )
+}
+
+// The additions and removals that it takes to visit the ranges in this order.
+pub fn moves_along(spans: [Span], order: [Size]) -> i128 {
+  var moves: i128 = 0, from = Span.empty_at(0)
+  for index in order {
+    to = spans[index]
+    moves += from.size() + to.size() - 2 * overlap(from, to)
+    from = to
+  }
+
+  moves
+}
+
+// An order for a caller's own summary, whose moves may each be costly.
+pub fn short_order(spans: [Span]) -> List<Size> {
+  tested claim visits_all(result, spans.size)
+
+  (swept, curved) = (sweep_order(spans), curve_order(spans))
+  if moves_along(spans, swept) <= moves_along(spans, curved) { swept } else { curved }
 }
 
 // How many starting positions share a block.

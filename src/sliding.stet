@@ -1,6 +1,6 @@
 // Mo's algorithm, for summaries that items can be added to and removed from.
 
-import ./order { Width, cheapest_width, order_by }
+import ./order { short_order, visits_all }
 import ./range { BadRange, Range, Span, all_fit, are_same, check_ranges, total_size }
 import ./route { Route, are_readings_of }
 import ./tracked { Reading, Side, Tracked, answers_of, are_answers_of }
@@ -25,21 +25,14 @@ pub fn Plan.new(item_count: Size, ranges: [Range]) -> Plan fails BadRange {
   }
 
   spans = check_ranges(ranges, item_count)
-  width = cheapest_width(spans, tried => Plan.at_width(item_count, spans, tried).work())
-  Plan.at_width(item_count, spans, width)
+  Plan.along(item_count, spans, short_order(spans))
 }
 
-fn Plan.at_width(item_count: Size, spans: [Span], width: Width) -> Plan {
+fn Plan.along(item_count: Size, spans: [Span], take order: List<Size>) -> Plan {
+  proved require visits_all(order, spans.size)
   proved require every span in spans { span.end <= item_count }
   claim result.route.item_count == item_count and result.route.asked == spans
   claim result.additions <= total_size(spans)
-
-  // Every other block is swept backward, so that the window's end needn't rewind between blocks.
-  order = order_by(
-    spans,
-    span => span.start / width,
-    span => if (span.start / width) % 2 == 0 { span.end } else { -span.end },
-  )
 
   route = Route(item_count, spans, order)
   var additions = 0, removals = 0, from = Span.empty_at(0)
@@ -54,8 +47,6 @@ fn Plan.at_width(item_count: Size, spans: [Span], width: Width) -> Plan {
 
   Plan { route, additions, removals }
 }
-
-fn Plan.work(self) -> Int { @additions + @removals }
 
 // Returns an answer for each range, in the order asked. `empty` is the summary of no items. `add`
 // and `remove` are told which end of the window is changing, so a summary may depend on the order

@@ -2,6 +2,8 @@ import ./helpers {
   Recorder, additions_from_scratch, positions, ranges_from, scattered_ranges, slices_of,
 }
 
+fn Plan.work(self) -> Int { @additions + @removals }
+
 fn check_batch(item_count: Size, ranges: [Range]) {
   items = positions(item_count)
   plan = Plan(item_count, ranges)
@@ -53,4 +55,8 @@ test "one faraway range doesn't spoil the order of a cluster" {
 test "a moving window adds each item once, in whatever order it's asked" {
   ranges = List.filled_by(901, i => Range(i * 7 % 901, i * 7 % 901 + 100))
   expect Plan(1000, ranges).additions <= 1000
+}
+
+test "the longest list there can be has a short route too" {
+  expect Plan(1 << 56, scattered_ranges(400, 1 << 56)).work() < (1 << 56) * 20
 }
