@@ -2,7 +2,9 @@
 
 import parallel
 import ./curve
+import ./nearest { Point, coordinate_bits, most_points }
 import ./range { Span }
+import ./tour
 import ./window { overlap }
 
 // An order is a list of indexes into a batch of `count` ranges, with each of them once.
@@ -65,11 +67,52 @@ pub fn moves_along(spans: [Span], order: [Size]) -> i128 {
   moves
 }
 
+// Reorders a leg of the curve, between the same two ends.
+fn shorten_leg(spans: [Span], edit leg: [Size], breadths: [Int]) {
+  stops = leg.map(index => spans[index])
+  left = stops.min_by(stop => stop.start)?.start else return
+  low = stops.min_by(stop => stop.end)?.end else return
+  var side = 0
+  for stop in stops { side = max(side, max(stop.start - left, stop.end - low)) }
+  dropped = max(0, u64(side).bit_width() - coordinate_bits)
+
+  // A run of ranges that are at the same point stays together.
+  var points = List<Point>(), run_starts = List<Size>()
+  for place, stop in stops {
+    point = Point { x: i32((stop.start - left) >> dropped), y: i32((stop.end - low) >> dropped) }
+    if points.last() != point {
+      points.push(point)
+      run_starts.push(place)
+    }
+  }
+
+  run_starts.push(leg.size)
+  var shorter = List<Size>()
+  for run in tour.shortened(points, breadths) {
+    shorter.extend(leg[run_starts[run]..run_starts[run + 1]])
+  }
+
+  leg.copy_from(shorter)
+}
+
+// How hard to search for a shorter route. The first search saves about 15% of the moves for 0.2 us
+// a range, the second 22% for 0.5 us, and the third 25% for 1.5 us.
+fn breadths_for(moves_per_range: i128) -> List<Int>? {
+  if moves_per_range < 32 { return none }
+  if moves_per_range < 256 { return List<Int>() }
+  if moves_per_range < 2048 { [5] } else { [3, 2, 1, 1, 1, 1, 1] }
+}
+
 // An order for a caller's own summary, whose moves may each be costly.
 pub fn short_order(spans: [Span]) -> List<Size> {
   tested claim visits_all(result, spans.size)
 
-  (swept, curved) = (sweep_order(spans), curve_order(spans))
+  var curved = curve_order(spans)
+  if spans.size > 3 and breadths_for(moves_along(spans, curved) / spans.size) is some(breadths) {
+    curved.parallel_chunks(most_points, (_, edit leg) => shorten_leg(spans, edit leg, breadths))
+  }
+
+  swept = sweep_order(spans)
   if moves_along(spans, swept) <= moves_along(spans, curved) { swept } else { curved }
 }
 

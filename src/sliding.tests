@@ -33,6 +33,10 @@ test "so is each answer in a batch with many blocks" {
   check_batch(300, scattered_ranges(400, 300))
 }
 
+test "and in one whose steps are long enough to shorten, with each range asked twice" {
+  check_batch(600, scattered_ranges(60, 600).repeat(2))
+}
+
 test "a batch may be empty, or have only empty ranges" {
   check_batch(each(0, 4), [])
   check_batch(each(0, 4), [Range(0, 0), Range(0, 0)])
@@ -43,8 +47,8 @@ test "a repeated range costs nothing more, and a gap isn't crossed" {
   expect (plan.additions, plan.removals) == (15, 5)
 }
 
-test "scattered ranges take less than n sqrt(q) moves" {
-  expect Plan(100_000, scattered_ranges(2500, 100_000)).work() < 100_000 * 50
+test "scattered ranges take less than 0.72 n sqrt(q) moves" {
+  expect Plan(100_000, scattered_ranges(2500, 100_000)).work() < 100_000 * 36
 }
 
 test "one faraway range doesn't spoil the order of a cluster" {
