@@ -35,11 +35,11 @@ test "ranges with the same start add each item once" {
   expect GrowingPlan(1000, ranges).additions == 897
 }
 
-test "scattered ranges take about n sqrt(q) additions" {
-  expect GrowingPlan(100_000, scattered_ranges(2500, 100_000)).additions < 100_000 * 55
+test "scattered ranges take less than 0.64 n sqrt(q) additions" {
+  expect GrowingPlan(100_000, scattered_ranges(2500, 100_000)).additions < 100_000 * 32
 }
 
 test "one faraway range doesn't spoil the order of a cluster" {
   ranges = scattered_ranges(2500, 1000) + [Range(999_999_999, 1_000_000_000)]
-  expect GrowingPlan(1_000_000_000, ranges).additions < 1000 * 55
+  expect GrowingPlan(1_000_000_000, ranges).additions < 1000 * 32
 }

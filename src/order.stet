@@ -115,30 +115,3 @@ pub fn short_order(spans: [Span]) -> List<Size> {
   swept = sweep_order(spans)
   if moves_along(spans, swept) <= moves_along(spans, curved) { swept } else { curved }
 }
-
-// How many starting positions share a block.
-pub type Width = Size where it > 0
-
-// Chooses the width that makes the least work.
-//
-// The textbook's n / sqrt(q) suits ranges that are spread evenly, and is tried first so that its
-// bound holds. Short or clustered ranges do far better with narrower blocks. Each try takes a sort,
-// and the work changes slowly near the best width, so each is a quarter of the last.
-pub fn cheapest_width(spans: [Span], work_at: fn(Width) -> Int) -> Width {
-  var width = textbook_width(spans)
-  var best = width, least_work = work_at(width)
-  while width > 1 {
-    width = width.ceil_div(4)
-    work = work_at(width)
-    if work < least_work { (best, least_work) = (width, work) }
-  }
-
-  best
-}
-
-// Here n is only the part of the list that the ranges reach.
-fn textbook_width(spans: [Span]) -> Width {
-  first = spans.min_by(span => span.start) else return 1
-  last = spans.max_by(span => span.end) else return 1
-  max(1, (last.end - first.start).ceil_div(spans.size.isqrt()))
-}
