@@ -1,5 +1,8 @@
 // Moves a summary from one slice of a list to another, an item at a time.
+//
+// The caller's functions are inlined into these loops, so a sum or a maximum becomes vector code.
 
+import cpu/simd512
 import ./range { Span }
 import ./tracked { Side, Tracked }
 
@@ -15,7 +18,7 @@ pub spec fn holds<Item, Summary: Owned>(
 pub fn overlap(a: Span, b: Span) -> Size { max(0, min(a.end, b.end) - max(a.start, b.start)) }
 
 // Widens the window to a span that contains it.
-pub fn grow<Item, Summary: Owned, E>(
+pub simd fn grow<Item, Summary: Owned, E>(
   edit window: Tracked<Item, Summary>,
   items: [Item],
   from: Span,
@@ -27,6 +30,7 @@ pub fn grow<Item, Summary: Owned, E>(
   claim if succeeds { holds(window, items, to) }
   claim if succeeds { Tracked.add.calls.size == to.size() - from.size() }
 
+  simd512.enable()
   for at in reverse to.start..from.start {
     // The window's front has got to `at`.
     invariant identical(window.held, items[at..from.end])
@@ -44,7 +48,7 @@ pub fn grow<Item, Summary: Owned, E>(
 }
 
 // Narrows the window to a span that's inside it.
-fn shrink<Item, Summary: Owned, E>(
+simd fn shrink<Item, Summary: Owned, E>(
   edit window: Tracked<Item, Summary>,
   items: [Item],
   from: Span,
@@ -56,6 +60,7 @@ fn shrink<Item, Summary: Owned, E>(
   claim if succeeds { holds(window, items, to) }
   claim if succeeds { Tracked.remove.calls.size == from.size() - to.size() }
 
+  simd512.enable()
   for at in from.start..to.start {
     invariant identical(window.held, items[at..from.end])
     invariant Tracked.remove.calls.size == at - from.start
