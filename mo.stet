@@ -83,7 +83,7 @@ pub fn distinct_counts<Item: Key + Copy>(items: [Item], ranges: [Range]) -> List
   claim succeeds == range.all_fit(ranges, items.size)
   claim if succeeds { result.size == ranges.size }
 
-  distinct.distinct_counts(Plan(items.size, ranges), items)
+  distinct.distinct_counts(items, range.check_ranges(ranges, items.size))
 }
 
 // Returns the most common value in each range, in the order asked, or none for an empty range. If

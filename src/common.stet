@@ -23,7 +23,7 @@ type Tally {
 }
 
 fn Tally.new(numbering: Numbering) -> Tally {
-  var totals = List.filled(numbering.first_positions.size, 0)
+  var totals = List.filled(numbering.id_count, 0)
   for id in numbering.ids { totals[id] += 1 }
 
   // No id is in the window more often than in the list, so all the runs are no longer than the
@@ -68,7 +68,8 @@ fn Tally.leader(self) -> Common<Size>? {
 }
 
 pub fn most_common<Item: Key + Ordered + Copy>(plan: Plan, items: [Item]) -> List<Common<Item>?> {
-  numbering = Numbering.ascending(items)
+  var numbering = Numbering.of(items)
+  positions = numbering.sort(items)
   leaders = plan.answer(
     numbering.ids,
     Tally(numbering),
@@ -78,7 +79,7 @@ pub fn most_common<Item: Key + Ordered + Copy>(plan: Plan, items: [Item]) -> Lis
   )
 
   leaders.map(leader => leader.map(found => Common {
-    value: items[numbering.first_positions[found.value]],
+    value: items[positions[found.value]],
     count: found.count,
   }))
 }

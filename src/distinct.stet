@@ -1,7 +1,100 @@
 // Counts the different values in each range.
+//
+// An item at one end of the window counts just if its nearest equal, toward the other end, is
+// outside the window. So with a link from each item to that one, a move needs no table of counts,
+// and a run of moves is one pass of vector comparisons.
 
+import parallel
+import cpu/simd512
 import ./ids { Numbering }
+import ./order { curve_order }
+import ./range { Span }
 import ./sliding { Plan }
+
+pub fn distinct_counts<Item: Key + Copy>(items: [Item], spans: [Span]) -> List<Int> {
+  proved require every span in spans { span.end <= items.size }
+  claim result.size == spans.size
+
+  numbering = Numbering.of(items)
+  if items.size <= u32.max_value() {
+    by_links(numbering, spans)
+  } else {
+    by_tally(numbering, spans)
+  }
+}
+
+// Each step's change in the count is independent of the others, so all cores work them out. The
+// back end's are done first, so that one list can hold the links in each direction in turn.
+fn by_links(take numbering: Numbering, spans: [Span]) -> List<Int> {
+  claim result.size == spans.size
+
+  order = curve_order(spans)
+  stops = order.map(index => spans[index])
+  var links = backward_links(numbering)
+  var changes = parallel.filled_by(stops.size, step => {
+    change_at_back(links, origin(stops, step), stops[step].end)
+  })
+
+  turn_forward(edit links)
+  changes.parallel_each((step, edit change) => {
+    change += change_at_front(links, origin(stops, step).start, stops[step])
+  })
+
+  var counts = List.filled(spans.size, 0), count = 0
+  for step, change in changes {
+    count = if origin(stops, step).size() == 0 { change } else { count + change }
+    counts[order[step]] = count
+  }
+
+  counts
+}
+
+// The window that a step slides from. That's the stop before it, unless an empty one is nearer.
+fn origin(stops: [Span], step: Int) -> Span {
+  to = stops[step]
+  if stops.get(step - 1) is some(from)
+      and (to.start - from.start).abs() + (to.end - from.end).abs() < to.size() {
+    return from
+  }
+
+  Span.empty_at(to.start)
+}
+
+// For each item, the position just past the last equal one before it, or 0 if there's none.
+fn backward_links(take numbering: Numbering) -> List<u32> {
+  var latest = List.filled(numbering.id_count, u32(0)), links = take numbering.ids
+  for position, edit link in links { link = replace(edit latest[link], u32(position + 1)) }
+  links
+}
+
+// Makes each link the same for the next equal item, but measured from the end of the list.
+fn turn_forward(edit links: [u32]) {
+  for position in 0..links.size {
+    // An item with no earlier equal writes to itself, which saves a branch that's hard to predict.
+    earlier = min(position, links[position] -% 1)
+    links[earlier] = u32(links.size - position)
+    links[position] = 0
+  }
+}
+
+fn change_at_back(backward: [u32], from: Span, end: Size) -> Int {
+  passed = backward[min(from.end, end)..max(from.end, end)]
+  (end - from.end).sign() * count_up_to(passed, u32(from.start))
+}
+
+fn change_at_front(forward: [u32], start: Size, to: Span) -> Int {
+  passed = forward[min(start, to.start)..max(start, to.start)]
+  (start - to.start).sign() * count_up_to(passed, u32(forward.size - to.end))
+}
+
+simd fn count_up_to(links: [u32], limit: u32) -> Int {
+  require links.size <= u32.max_value()
+
+  simd512.enable()
+  var count: u32 = 0
+  for link in links { count += u32(link <= limit) }
+  count
+}
 
 // How often each id is in the window.
 type Tally { counts: List<Size>, distinct: Int }
@@ -19,11 +112,13 @@ fn Tally.remove(edit self, id: u32) {
   @distinct -= Int(@counts[id] == 0)
 }
 
-pub fn distinct_counts<Item: Key + Copy>(plan: Plan, items: [Item]) -> List<Int> {
-  numbering = Numbering.of(items)
-  plan.answer(
+// For a list that's too long for its positions to fit in the links.
+fn by_tally(numbering: Numbering, spans: [Span]) -> List<Int> {
+  proved require every span in spans { span.end <= numbering.ids.size }
+
+  Plan.along(numbering.ids.size, spans, curve_order(spans)).answer(
     numbering.ids,
-    Tally(numbering.first_positions.size),
+    Tally(numbering.id_count),
     (edit tally, id, _) => tally.add(id),
     (edit tally, id, _) => tally.remove(id),
     tally => tally.distinct,

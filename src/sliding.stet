@@ -28,7 +28,7 @@ pub fn Plan.new(item_count: Size, ranges: [Range]) -> Plan fails BadRange {
   Plan.along(item_count, spans, short_order(spans))
 }
 
-fn Plan.along(item_count: Size, spans: [Span], take order: List<Size>) -> Plan {
+internal fn Plan.along(item_count: Size, spans: [Span], take order: List<Size>) -> Plan {
   proved require visits_all(order, spans.size)
   proved require every span in spans { span.end <= item_count }
   claim result.route.item_count == item_count and result.route.asked == spans
