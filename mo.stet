@@ -95,5 +95,5 @@ pub fn most_common<Item: Key + Ordered + Copy>(
   claim succeeds == range.all_fit(ranges, items.size)
   claim if succeeds { result.size == ranges.size }
 
-  common.most_common(Plan(items.size, ranges), items)
+  common.most_common(items, range.check_ranges(ranges, items.size))
 }
