@@ -43,3 +43,10 @@ test "one faraway range doesn't spoil the order of a cluster" {
   ranges = scattered_ranges(2500, 1000) + [Range(999_999_999, 1_000_000_000)]
   expect GrowingPlan(1_000_000_000, ranges).additions < 1000 * 32
 }
+
+test "short moving windows don't get in the way of long ones" {
+  short = List.filled_by(700, i => Range(20 * i, 20 * i + 100))
+  long = List.filled_by(700, i => Range(20 * i, 20 * i + 50_000))
+  apart = GrowingPlan(100_000, short).additions + GrowingPlan(100_000, long).additions
+  expect GrowingPlan(100_000, short + long).additions <= apart
+}

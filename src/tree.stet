@@ -75,7 +75,9 @@ fn Forest.join_neighbors(edit self, least: Int) {
 }
 
 // No overlap is longer than its ranges, so they're added from the longest down, a band at a time.
-// A band's size follows the number of roots, which keeps the passes over those linear in all.
+//
+// Each band takes a pass over the roots, so the more of those there are, the more ranges it may
+// have. But their lengths have to be close, since a short one keeps its longer neighbors apart.
 fn Forest.new(spans: [Span]) -> Forest {
   var longest_first = List.filled_by(spans.size, index => Size(index))
   longest_first.sort_by_int(index => -spans[index].size())
@@ -83,7 +85,10 @@ fn Forest.new(spans: [Span]) -> Forest {
   var forest = Forest { spans }, planted = 0
   forest.joins.reserve(spans.size)
   while planted < spans.size {
-    end = min(spans.size, planted + 1 + forest.roots.size / 4)
+    longest = spans[longest_first[planted]].size()
+    shortest = longest - longest / spans.size.isqrt() - 16
+    candidates = longest_first[planted..].first_items(1 + forest.roots.size / 4)
+    end = planted + candidates.partition_point(index => spans[index].size() >= shortest)
     forest.plant(edit longest_first[planted..end])
     next_size = longest_first.get(end).map(index => spans[index].size()) else 0
     forest.join_neighbors(max(next_size, 1))
