@@ -15,16 +15,6 @@ pub spec fn visits_all(order: [Size], count: Int) -> Bool {
     and every index in 0..count { order.has(index) }
 }
 
-// Sorts the ranges into blocks, and each block's ranges by their rank.
-pub fn order_by(spans: [Span], block: fn(Span) -> Int, rank: fn(Span) -> Int) -> List<Size> {
-  claim visits_all(result, spans.size)
-
-  var order = List.filled_by(spans.size, index => Size(index))
-  order.sort_by_int(index => rank(spans[index]))
-  order.sort_by_int(index => block(spans[index]))
-  order
-}
-
 // Sorts the ranges along the Hilbert curve, which takes about n sqrt(q) moves at worst.
 pub fn curve_order(spans: [Span]) -> List<Size> {
   tested claim visits_all(result, spans.size)
@@ -48,11 +38,18 @@ pub fn curve_order(spans: [Span]) -> List<Size> {
 // Sorts the ranges by their starts, which suits a moving window or a batch with few starts. Every
 // other start is swept backward, so that the window's end needn't rewind between them.
 fn sweep_order(spans: [Span]) -> List<Size> {
-  order_by(
-    spans,
-    span => span.start,
-    span => if span.start % 2 == 0 { span.end } else { -span.end },
-  )
+  var order = List.filled_by(spans.size, index => Size(index))
+  order.sort_by_int(index => spans[index].end)
+  order.sort_by_int(index => spans[index].start)
+
+  var first = 0, is_backward = false
+  for end in 1..=order.size {
+    if end < order.size and spans[order[end]].start == spans[order[first]].start { continue }
+    if is_backward { order[first..end].reverse() }
+    (first, is_backward) = (end, not is_backward)
+  }
+
+  order
 }
 
 // The additions and removals that it takes to visit the ranges in this order.
@@ -107,11 +104,13 @@ fn breadths_for(moves_per_range: i128) -> List<Int>? {
 pub fn short_order(spans: [Span]) -> List<Size> {
   tested claim visits_all(result, spans.size)
 
+  swept = sweep_order(spans)
+  if spans.size <= 3 { return swept }
+
   var curved = curve_order(spans)
-  if spans.size > 3 and breadths_for(moves_along(spans, curved) / spans.size) is some(breadths) {
+  if breadths_for(moves_along(spans, curved) / spans.size) is some(breadths) {
     curved.parallel_chunks(most_points, (_, edit leg) => shorten_leg(spans, edit leg, breadths))
   }
 
-  swept = sweep_order(spans)
   if moves_along(spans, swept) <= moves_along(spans, curved) { swept } else { curved }
 }

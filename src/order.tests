@@ -1,4 +1,5 @@
-test "ranges are ordered by block, then by rank, and then as they were asked" {
-  spans = [(12, 15), (3, 9), (1, 4), (10, 13), (0, 9)].map(((start, end)) => Span { start, end })
-  expect order_by(spans, span => span.start / 10, span => span.end) == [2, 1, 4, 3, 0]
+test "a sweep goes by start, and through the ends in each direction in turn" {
+  spans =
+    [(2, 5), (8, 9), (0, 9), (2, 7), (0, 4), (8, 8)].map(((start, end)) => Span { start, end })
+  expect sweep_order(spans) == [4, 2, 3, 0, 5, 1]
 }
