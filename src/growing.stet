@@ -3,6 +3,7 @@
 // The window grows outward from a part that many ranges share. Where their ways part, a copy of the
 // summary is saved, and the window goes back to that copy when it can grow no further.
 
+import ./order { checked_order }
 import ./range { BadRange, Range, Span, all_fit, are_same, check_ranges, total_size }
 import ./route { Route, are_readings_of }
 import ./tracked { Reading, Side, Tracked, answers_of, are_answers_of }
@@ -17,6 +18,7 @@ pub type GrowingPlan {
   forks: List<Span>,
   pub readonly additions: Int,
 }
+  claim @additions == additions_along(@route.stops, @visits, @forks)
 
 // Plans a batch of ranges in a list of `item_count` items.
 pub fn GrowingPlan.new(item_count: Size, ranges: [Range]) -> GrowingPlan fails BadRange {
@@ -26,15 +28,18 @@ pub fn GrowingPlan.new(item_count: Size, ranges: [Range]) -> GrowingPlan fails B
   }
 
   // It never adds more items than starting each slice from scratch would.
-  tested claim if succeeds {
+  claim if succeeds {
     result.additions <= ranges.sum(range => range.end - range.start)
   }
 
   spans = check_ranges(ranges, item_count)
   Walk { order, visits, forks } = Walk(spans)
-  route = Route(item_count, spans, order)
+  route = Route(item_count, spans, checked_order(order, spans.size))
   var additions = 0, saved = List<Span>()
   for step, stop in route.stops {
+    invariant saved == saved_after(route.stops[..step], visits, forks)
+    invariant additions == additions_along(route.stops[..step], visits, forks)
+
     visit = visits[step]
     additions += stop.size() - (saved.pop() else Span.empty_at(0)).size()
     saved.extend(forks[visit.first_fork..visit.end_fork])
@@ -53,6 +58,11 @@ fn Branch.grow_to<Item, Summary: Owned, E>(
   to: Span,
   add: fn(edit Summary, Item, Side) fails E,
 ) fails E {
+  require to.end <= items.size
+  proved require holds(@window, items, @span)
+  claim if succeeds { @span == to and holds(@window, items, to) }
+  claim if succeeds { Tracked.add.calls.size == to.size() - (old @span).size() }
+
   from = if @span.size() == 0 { Span.empty_at(to.start) } else { @span }
   grow(edit @window, items, from, to, add)
   @span = to
@@ -79,7 +89,7 @@ pub fn GrowingPlan.answer<Item, Summary: Owned + Copy, Answer: Owned, E>(
   }
 
   // The plan's count is exact.
-  tested claim if succeeds { Tracked.add.calls.size == @additions }
+  claim if succeeds { Tracked.add.calls.size == @additions }
 
   answers_of(@readings(items, empty, add, read))
 }
@@ -93,14 +103,25 @@ fn GrowingPlan.readings<Item, Summary: Owned + Copy, Answer: Owned, E>(
 ) -> List<Reading<Item, Answer>> fails E {
   proved require items.size == @route.item_count
   claim if succeeds { are_readings_of(result, items, @route.asked) }
-  tested claim if succeeds { Tracked.add.calls.size == @additions }
+  claim if succeeds { Tracked.add.calls.size == @additions }
 
   var saved = List<Branch<Item, Summary>>(), readings = List<Reading<Item, Answer>>()
   for step, stop in @route.stops {
+    invariant are_holding(saved, items, saved_after(@route.stops[..step], @visits, @forks))
+    invariant are_readings_of(readings, items, @route.stops[..step])
+    invariant Tracked.add.calls.size == additions_along(@route.stops[..step], @visits, @forks)
+
+    spec waiting = saved_after(@route.stops[..step], @visits, @forks)
+    spec added = additions_along(@route.stops[..step], @visits, @forks)
     visit = @visits[step]
+    forks = @forks[visit.first_fork..visit.end_fork]
     var branch = saved.pop()
       else Branch { window: Tracked<Item, Summary>.new(empty), span: Span.empty_at(0) }
-    for fork in @forks[visit.first_fork..visit.end_fork] {
+    for passed, fork in forks {
+      invariant holds(branch.window, items, branch.span)
+      invariant are_holding(saved, items, without_last(waiting) + forks[..passed])
+      invariant Tracked.add.calls.size == added + branch.span.size() - last_size(waiting)
+
       branch.grow_to(items, fork, add)
       saved.push(copy branch)
     }
@@ -111,4 +132,38 @@ fn GrowingPlan.readings<Item, Summary: Owned + Copy, Answer: Owned, E>(
   }
 
   @route.in_asked_order(readings)
+}
+
+spec fn are_holding<Item, Summary: Owned>(
+  branches: [Branch<Item, Summary>],
+  items: [Item],
+  spans: [Span],
+) -> Bool {
+  branches.size == spans.size and every i, branch in branches {
+    branch.span == spans[i] and holds(branch.window, items, branch.span)
+  }
+}
+
+spec fn without_last(saved: [Span]) -> [Span] { saved[..max(saved.size - 1, 0)] }
+
+spec fn last_size(saved: [Span]) -> Int { (saved.last() else Span.empty_at(0)).size() }
+
+// The slices whose summaries are waiting once these stops have been visited.
+spec fn saved_after(stops: [Span], visits: [Visit], forks: [Span]) -> [Span] {
+  stop = stops.last() else return []
+  visit = visits.get(stops.size - 1) else return []
+  if not (visit.first_fork <= visit.end_fork <= forks.size) { return [] }
+  saved = without_last(saved_after(stops[..stops.size - 1], visits, forks))
+    + forks[visit.first_fork..visit.end_fork]
+  if visit.is_kept { saved + [stop] } else { saved }
+}
+
+spec fn additions_along(stops: [Span], visits: [Visit], forks: [Span]) -> Int {
+  claim result <= total_size(stops)
+
+  stop = stops.last() else return 0
+  earlier = stops[..stops.size - 1]
+  additions_along(earlier, visits, forks)
+    + stop.size()
+    - last_size(saved_after(earlier, visits, forks))
 }

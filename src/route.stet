@@ -37,7 +37,7 @@ pub spec fn are_readings_of<Item, Answer: Owned>(
   spans: [Span],
 ) -> Bool {
   readings.size == spans.size and every i, span in spans {
-    span.end <= items.size and identical(readings[i].held, items[span.start..span.end])
+    span.end <= items.size and identical(readings[i].held.items, items[span.start..span.end])
   }
 }
 

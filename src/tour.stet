@@ -126,6 +126,7 @@ fn Tour.extend(edit self, chain: Chain) -> Bool {
       gain: choice.gain(),
     }
 
+    // allow(may-not-terminate): a chain has no more flips than there are breadths.
     if @extend(longer) { return true }
   }
 
@@ -169,7 +170,7 @@ pub fn shortened(points: [Point], breadths: [Int]) -> List<u16> {
     is_waiting: List.filled(points.size, true),
   }
 
-  // A point only waits again after the path has got shorter, so this ends.
+  // allow(may-not-terminate): a point only waits again after the path has got shorter.
   while tour.waiting.pop() is some(point) {
     tour.is_waiting[point] = false
     tour.improve_at(point)

@@ -6,21 +6,24 @@
 // The end of the window that's changing. The front is the one nearer the start of the list.
 pub type Side = front | back
 
+// In a spec type, the items needn't be proved to fit their own, which the prover can't do for Text.
+pub spec data Held<Item> { items: List<Item> }
+
 pub type Tracked<Item, Summary: Owned> {
   summary: Summary,
-  pub readonly held: ProofOnly<List<Item>>,
+  pub readonly held: ProofOnly<Held<Item>>,
 }
 
 // An answer, with the items that the summary held when it was read.
 pub type Reading<Item, Answer: Owned> {
   pub readonly answer: Answer,
-  pub readonly held: ProofOnly<List<Item>>,
+  pub readonly held: ProofOnly<Held<Item>>,
 }
 
 pub fn Tracked.new(take empty: Summary) -> Tracked<Item, Summary> {
-  claim result.held.is_empty()
+  claim result.held.items.is_empty()
 
-  Tracked { summary: empty, held: proof_only([]) }
+  Tracked { summary: empty, held: proof_only(Held { items: [] }) }
 }
 
 pub inline fn Tracked.add<Item, Summary: Owned, E>(
@@ -30,7 +33,9 @@ pub inline fn Tracked.add<Item, Summary: Owned, E>(
   add: fn(edit Summary, Item, Side) fails E,
 ) fails E {
   add(edit @summary, item, side)
-  @held = proof_only(if side is :front { [item] + @held } else { @held + [item] })
+  @held = proof_only(
+    Held { items: if side is :front { [item] + @held.items } else { @held.items + [item] } }
+  )
 }
 
 pub inline fn Tracked.remove<Item, Summary: Owned, E>(
@@ -40,18 +45,22 @@ pub inline fn Tracked.remove<Item, Summary: Owned, E>(
   remove: fn(edit Summary, Item, Side) fails E,
 ) fails E {
   // An item is never removed unless it's in the window, at the end that's named.
-  proved require @held.size > 0
-  proved require identical(item, @held[if side is :front { 0 } else { @held.size - 1 }])
+  proved require @held.items.size > 0
+  proved require identical(item, @held.items[if side is :front { 0 } else { @held.items.size - 1 }])
 
   remove(edit @summary, item, side)
-  @held = proof_only(if side is :front { @held[1..] } else { @held[..@held.size - 1] })
+  @held = proof_only(
+    Held {
+      items: if side is :front { @held.items[1..] } else { @held.items[..@held.items.size - 1] },
+    }
+  )
 }
 
 pub fn Tracked.read<Item, Summary: Owned, Answer: Owned, E>(
   self,
   read: fn(Summary) -> Answer fails E,
 ) -> Reading<Item, Answer> fails E {
-  claim if succeeds { identical(result.held, @held) }
+  claim if succeeds { identical(result.held.items, @held.items) }
 
   Reading { answer: read(@summary), held: @held }
 }

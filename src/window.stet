@@ -11,7 +11,7 @@ pub spec fn holds<Item, Summary: Owned>(
   items: [Item],
   span: Span,
 ) -> Bool {
-  span.end <= items.size and identical(window.held, items[span.start..span.end])
+  span.end <= items.size and identical(window.held.items, items[span.start..span.end])
 }
 
 // The number of positions that are in both spans.
@@ -33,7 +33,7 @@ pub simd fn grow<Item, Summary: Owned, E>(
   simd512.enable()
   for at in reverse to.start..from.start {
     // The window's front has got to `at`.
-    invariant identical(window.held, items[at..from.end])
+    invariant identical(window.held.items, items[at..from.end])
     invariant Tracked.add.calls.size == from.start - at
 
     window.add(items[at], :front, add)
@@ -41,7 +41,7 @@ pub simd fn grow<Item, Summary: Owned, E>(
 
   for at in from.end..to.end {
     // Its front is in place, and its back has got to `at`.
-    invariant identical(window.held, items[to.start..at])
+    invariant identical(window.held.items, items[to.start..at])
 
     window.add(items[at], :back, add)
   }
@@ -62,14 +62,14 @@ simd fn shrink<Item, Summary: Owned, E>(
 
   simd512.enable()
   for at in from.start..to.start {
-    invariant identical(window.held, items[at..from.end])
+    invariant identical(window.held.items, items[at..from.end])
     invariant Tracked.remove.calls.size == at - from.start
 
     window.remove(items[at], :front, remove)
   }
 
   for at in reverse to.end..from.end {
-    invariant identical(window.held, items[to.start..at])
+    invariant identical(window.held.items, items[to.start..at])
     invariant Tracked.remove.calls.size == to.start - from.start + from.end - at
 
     window.remove(items[at], :back, remove)
