@@ -51,8 +51,8 @@ demo/main.stet is a whole program, which also turns periods of days into ranges.
 | `distinct_counts(items, ranges)` | Counts the different values in each range. |
 | `most_common(items, ranges)` | Gives each range's most common `value` and its `count`, or none for an empty range. A tie goes to the smallest value. |
 | `answer(items, ranges, empty, add, remove, read)` | Slides your summary from range to range. `remove` has to undo `add`. |
-| `answer_growing(items, ranges, empty, add, read)` | Never removes, and copies at most two summaries for each range instead. |
-| `Plan(items.size, ranges)` | Has the exact `additions` and `removals` that the first three calls would make. |
+| `answer_growing(items, ranges, empty, add, read)` | Never removes. It copies a summary instead, at most q times in all, and keeps at most log₂ q copies waiting. |
+| `Plan(items.size, ranges)` | Has the exact `additions` and `removals` that `answer` would make. |
 | `GrowingPlan(items.size, ranges)` | Has the exact `additions` that `answer_growing` would make. |
 | `plan.answer(items, empty, add, remove, read)` | Runs a plan, on any list of the size that it was made for. A GrowingPlan's takes no `remove`. |
 
@@ -60,21 +60,42 @@ demo/main.stet is a whole program, which also turns periods of days into ranges.
 - **Items come and go at both ends of the window,** so `answer` and `answer_growing` are for summaries that ignore order. If yours doesn't, as with a count of inversions, use `plan.answer`. Its `add` and `remove` get a third argument, `:front` or `:back`.
 - **A sum of floats drifts,** since subtracting a float doesn't exactly undo adding it. Keep totals as integers or Decimals.
 
-Fifty thousand random ranges of a million items take 186 million moves, against 16.7 billion additions from scratch. On one core, planning them took 20 ms, and either ready-made call about a quarter of a second.
+## Speed
+slow/site_log.stet asks about five million visits by a million visitors, of whom a few come very often. These are its times on four cores, for a batch of 200,000 ranges.
+
+| Question | Whole days | Ends anywhere |
+|-|-|-|
+| Distinct visitors, by name | 0.25 s | 0.25 s |
+| The most common visitor, by name | 0.13 s | 0.14 s |
+| The longest visit, by `answer_growing` | 0.22 s | 0.25 s |
+| Who came twice, by `answer` with a List of counts | 2.0 s | 2.4 s |
+| The same, with a Map of names | 72 s | 77 s |
+
+The calls need up to 100 MB beside the log. To run it, use `stet build slow/site_log.stet && tmp/site_log distinct common returning longest`.
+
+- **Number your values before you call `answer`,** and count them in a List. Your functions run on one core, about 1.4 billion times in each batch above, so they're nearly all of its time.
+- A plan searches for a short route for up to 2 µs of CPU a range, which saves a quarter of the moves. To ask several things about the same ranges, make one plan and run it for each.
+- The ready-made calls skip that search, and slide along several parts of the route at once, on all cores.
+- `most_common` first slides over just the values that come often. If none stands out, the batches above take 2.3 s.
 
 ## What's proved
-These hold in both modes, for calls that return.
+These hold for both kinds of plan, for calls that return.
 - A plan is refused exactly when one of its ranges isn't a slice of the list, and then no window is moved.
 - There's one answer for each range, in the order asked. Each was read when the items added and not removed were exactly that slice, in its order.
 - An item is only removed when it's in the window, at the end that's named.
 - A batch that finishes makes exactly the additions and removals that its plan gave.
 - A plan never adds more items than summarizing each slice from scratch would.
 
-The proofs are checked for any functions on Ints, and for the ready-made summaries. They're about a record of what your functions are told, which the short src/tracked.stet keeps. That it makes each call that it records is only tested, and so is the way `answer` and `answer_growing` hand your functions to a plan. Whether your `remove` undoes your `add` is up to you.
+The proofs are checked for any functions on Ints. Of the ready-made calls, it's only proved that they refuse just the bad batches, and give one answer for each range.
+
+The proofs are about a record of what your functions are told, which the short src/tracked.stet keeps. That it makes each call that it records is only tested, and so is the way `answer` and `answer_growing` hand your functions to a plan. Whether your `remove` undoes your `add` is up to you.
 
 ## What's only tested
-- Distinct counts and most common values equal those from scratch, on generated batches and on a sample of the batch above (test/full_size.stet).
+- Distinct counts and most common values equal those from scratch, on generated batches and on a sample of fifty thousand ranges of a million items (test/full_size.stet).
 - The route is short: about n√q moves for scattered or clustered ranges.
+- The limits on how many summaries are copied and kept.
 
 ## What's checked at run time
+The searches for a short route aren't proved. So each plan checks that its order has every range once, and a growing summary is checked to be inside the range that it grows to. The proofs above rest on those checks, and only a bug in the package could fail one.
+
 Running a plan on a list of another size panics, and so does planning a batch whose moves are too many to count in 64 bits. Some indexes inside the package are checked as it runs, and not proved.

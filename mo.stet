@@ -19,7 +19,7 @@ pub type BadRange = range.BadRange
 // The end of the window that's changing, `:front` or `:back`.
 pub type Side = tracked.Side
 
-// `Plan(items.size, ranges)` says what a batch will cost before any item is touched.
+// `Plan(items.size, ranges)` says what `answer` will cost before any item is touched.
 pub type Plan = sliding.Plan
 
 // The same, for a summary that can only grow and be copied.
@@ -56,8 +56,8 @@ pub fn answer<Item, Summary: Owned, Answer: Owned, E>(
   )
 }
 
-// Like `answer`, for a summary that can't undo an addition, such as a maximum. At most two
-// summaries are copied for each range, so it suits one that's cheap to copy.
+// Like `answer`, for a summary that can't undo an addition, such as a maximum. It may make as
+// many copies of the summary as there are ranges, so it suits one that's cheap to copy.
 //
 // If the answer depends on the order of the items, use `GrowingPlan.answer`.
 pub fn answer_growing<Item, Summary: Owned + Copy, Answer: Owned, E>(

@@ -70,7 +70,7 @@ fn backward_links(take numbering: Numbering) -> List<u32> {
 // Makes each link the same for the next equal item, but measured from the end of the list.
 fn turn_forward(edit links: [u32]) {
   for position in 0..links.size {
-    // An item with no earlier equal writes to itself, which saves a branch that's hard to predict.
+    // A link of 0 wraps, so that its item writes to itself. A branch would be hard to predict.
     earlier = min(position, links[position] -% 1)
     links[earlier] = u32(links.size - position)
     links[position] = 0

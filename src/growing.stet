@@ -68,8 +68,8 @@ fn Branch.grow_to<Item, Summary: Owned, E>(
   @span = to
 }
 
-// Returns an answer for each range, in the order asked. `empty` is the summary of no items, and at
-// most two summaries are copied for each range. `add` is told which end is growing, so a summary
+// Returns an answer for each range, in the order asked. `empty` is the summary of no items, and it
+// makes no more copies than there are ranges. `add` is told which end is growing, so a summary
 // may depend on the order of its items. The list must have the size that was planned for.
 pub fn GrowingPlan.answer<Item, Summary: Owned + Copy, Answer: Owned, E>(
   self,

@@ -4,15 +4,15 @@ import ./range { Range, check_ranges }
 fn check_walk(ranges: [Range]) {
   walk = Walk(check_ranges(ranges, 1000))
   expect walk.order.sorted() == List.filled_by(ranges.size, index => Size(index))
-  expect walk.forks.size <= ranges.size
 
-  var saved = 0
+  var saved = 0, copies = walk.forks.size
   for visit in walk.visits {
+    copies += Int(saved == 0)  // It starts from a copy of the empty summary.
     saved = max(saved - 1, 0) + visit.end_fork - visit.first_fork + Int(visit.is_kept)
     expect 1 << saved <= ranges.size
   }
 
-  expect saved == 0
+  expect saved == 0 and copies <= ranges.size
 }
 
 test "a walk visits each range once, with few summaries saved" (picks: List<(u8, u8)>) {
