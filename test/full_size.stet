@@ -79,6 +79,7 @@ fn main() {
   // A few visitors come very often, or a thousand come too seldom to stand out in a small block.
   with_regulars = visits.map(visitor => if rng.chance(0.2) { visitor % 5 * 999 } else { visitor })
   with_locals = visits.map(visitor => if rng.chance(0.1) { visitor % 1000 * 99 } else { visitor })
+  logs = [visits, with_regulars, with_locals]
   for reach in [visit_count, 1000] {
     Console.print("Ranges of up to {reach} visits")
     ranges = List.filled_by(range_count, _ => {
@@ -88,6 +89,6 @@ fn main() {
     })
 
     check_moves(visits, ranges)
-    for log in [visits, with_regulars, with_locals] { check_answers(log, ranges) }
+    for log in logs { check_answers(log, ranges) }
   }
 }
