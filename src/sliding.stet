@@ -4,7 +4,7 @@ import ./order { checked_order, short_order, visits_all }
 import ./range { BadRange, Range, Span, all_fit, are_same, check_ranges, total_size }
 import ./route { Route, are_readings_of }
 import ./tracked { Reading, Side, Tracked, answers_of, are_answers_of }
-import ./window { holds, overlap, slide }
+import ./window { holds, overlap, slide, stays_within }
 
 // How a window will slide through a batch, and exactly how many items it will add and remove. A
 // plan doesn't depend on the items, so it serves any list of the same size, and any summary.
@@ -73,6 +73,12 @@ pub fn Plan.answer<Item, Summary: Owned, Answer: Owned, E>(
   claim if succeeds { Tracked.add.calls.size == @additions }
   claim if succeeds { Tracked.remove.calls.size == @removals }
 
+  // Each range is read once, and the summary only ever holds items of one range.
+  claim if succeeds { Tracked.read.calls.size == @route.asked.size }
+  claim before Tracked<Item, Summary>.add(grown, item) {
+    any span in @route.asked { stays_within(grown, item, items, span.start, span.end) }
+  }
+
   answers_of(@readings(items, empty, add, remove, read))
 }
 
@@ -88,6 +94,10 @@ fn Plan.readings<Item, Summary: Owned, Answer: Owned, E>(
   claim if succeeds { are_readings_of(result, items, @route.asked) }
   claim if succeeds { Tracked.add.calls.size == @additions }
   claim if succeeds { Tracked.remove.calls.size == @removals }
+  claim if succeeds { Tracked.read.calls.size == @route.asked.size }
+  claim before Tracked<Item, Summary>.add(grown, item) {
+    any span in @route.asked { stays_within(grown, item, items, span.start, span.end) }
+  }
 
   var window = Tracked<Item, Summary>.new(empty), from = Span.empty_at(0)
   var readings = List<Reading<Item, Answer>>()
@@ -96,6 +106,7 @@ fn Plan.readings<Item, Summary: Owned, Answer: Owned, E>(
     invariant are_readings_of(readings, items, @route.stops[..step])
     invariant Tracked.add.calls.size == additions_along(@route.stops[..step])
     invariant Tracked.remove.calls.size == removals_along(@route.stops[..step])
+    invariant Tracked.read.calls.size == step
 
     slide(edit window, items, from, to, add, remove)
     readings.push(window.read(read))

@@ -14,6 +14,22 @@ pub spec fn holds<Item, Summary: Owned>(
   span.end <= items.size and identical(window.held.items, items[span.start..span.end])
 }
 
+// The item that's being added, and all that the window already holds, are in `items[start..end]`.
+pub spec fn stays_within<Item, Summary: Owned>(
+  window: Tracked<Item, Summary>,
+  added: Item,
+  items: [Item],
+  start: Int,
+  end: Int,
+) -> Bool {
+  is_within(added, items, start, end)
+    and every item in window.held.items { is_within(item, items, start, end) }
+}
+
+spec fn is_within<Item>(item: Item, items: [Item], start: Int, end: Int) -> Bool {
+  any at in start..end { 0 <= at < items.size and identical(items[at], item) }
+}
+
 // The number of positions that are in both spans.
 pub fn overlap(a: Span, b: Span) -> Size { max(0, min(a.end, b.end) - max(a.start, b.start)) }
 
