@@ -53,12 +53,16 @@ pub fn curve_order(spans: [Span]) -> List<Size> {
 // Sorts the ranges by their starts, which suits a moving window or a batch with few starts. Every
 // other start is swept backward, so that the window's end needn't rewind between them.
 fn sweep_order(spans: [Span]) -> List<Size> {
+  claim visits_all(result, spans.size)
+
   var order = List.filled_by(spans.size, index => Size(index))
   order.sort_by_int(index => spans[index].end)
   order.sort_by_int(index => spans[index].start)
 
   var first = 0, is_backward = false
   for end in 1..=order.size {
+    invariant is_permutation(order, range_list(0, spans.size))
+
     if end < order.size and spans[order[end]].start == spans[order[first]].start { continue }
     if is_backward { order[first..end].reverse() }
     (first, is_backward) = (end, not is_backward)
@@ -81,6 +85,8 @@ pub fn moves_along(spans: [Span], order: [Size]) -> i128 {
 
 // Reorders a leg of the curve, between the same two ends.
 fn shorten_leg(spans: [Span], edit leg: [Size], breadths: [Int]) {
+  claim is_permutation(leg, old leg)
+
   stops = leg.map(index => spans[index])
   left = stops.min_by(stop => stop.start)?.start else return
   low = stops.min_by(stop => stop.end)?.end else return
@@ -91,6 +97,12 @@ fn shorten_leg(spans: [Span], edit leg: [Size], breadths: [Int]) {
   // A run of ranges that are at the same point stays together.
   var points = List<Point>(), run_starts = List<Size>()
   for place, stop in stops {
+    invariant run_starts.size == points.size and (place == 0) == points.is_empty()
+    invariant place == 0 or run_starts[0] == 0
+    invariant every run, start in run_starts {
+      start < place and (run == 0 or run_starts[run - 1] < start)
+    }
+
     point = Point { x: i32((stop.start - left) >> dropped), y: i32((stop.end - low) >> dropped) }
     if points.last() != point {
       points.push(point)
@@ -99,12 +111,58 @@ fn shorten_leg(spans: [Span], edit leg: [Size], breadths: [Int]) {
   }
 
   run_starts.push(leg.size)
-  var shorter = List<Size>()
-  for run in tour.shortened(points, breadths) {
-    shorter.extend(leg[run_starts[run]..run_starts[run + 1]])
+  leg.copy_from(with_runs_in(tour.shortened(points, breadths), leg, run_starts))
+}
+
+// Cuts a leg into runs, and joins them again in another order. The last cut is at the leg's end.
+fn with_runs_in(path: [u16], leg: [Size], cuts: [Size]) -> List<Size> {
+  proved require are_cuts(cuts, leg.size)
+  proved require is_permutation(path.map(run => Int(run)), range_list(0, cuts.size - 1))
+  claim is_permutation(result, leg)
+
+  spec runs = path.map(run => Int(run))
+  var joined = List<Size>()
+  for done, run in path {
+    invariant every index: Size {
+      joined.count_of(index)
+        == runs[..done].sum(each_run => count_in_run(leg, cuts, each_run, index))
+    }
+
+    joined.extend(leg[cuts[run]..cuts[run + 1]])
   }
 
-  leg.copy_from(shorter)
+  prove every index: Size { joined.count_of(index) == leg.count_of(index) } by {
+    permutation_sum(runs, range_list(0, cuts.size - 1), run => count_in_run(leg, cuts, run, index))
+    runs_add_up(leg, cuts, cuts.size - 1, index)
+  }
+
+  joined
+}
+
+spec fn are_cuts(cuts: [Size], size: Int) -> Bool {
+  cuts.first() == 0
+    and cuts.last() == size
+    and every run, cut in cuts { cut <= size and (run == 0 or cuts[run - 1] <= cut) }
+}
+
+spec fn count_in_run(leg: [Size], cuts: [Size], run: Int, index: Size) -> Int {
+  if 0 <= run < cuts.size - 1 and cuts[run] <= cuts[run + 1] <= leg.size {
+    leg[cuts[run]..cuts[run + 1]].count_of(index)
+  } else {
+    0
+  }
+}
+
+proof fn runs_add_up(leg: [Size], cuts: [Size], count: Int, index: Size) {
+  require are_cuts(cuts, leg.size), 0 <= count < cuts.size
+  decreases count
+  claim range_list(0, count).sum(run => count_in_run(leg, cuts, run, index))
+    == leg[..cuts[count]].count_of(index)
+
+  if count > 0 {
+    runs_add_up(leg, cuts, count - 1, index)
+    count_of_concat(leg[..cuts[count - 1]], leg[cuts[count - 1]..cuts[count]], index)
+  }
 }
 
 // How hard to search for a shorter route. The first search saves about 15% of the moves for 0.2 us
@@ -117,12 +175,18 @@ fn breadths_for(moves_per_range: i128) -> List<Int>? {
 
 // An order for a caller's own summary, whose moves may each be costly.
 pub fn short_order(spans: [Span]) -> List<Size> {
+  claim visits_all(result, spans.size)
+
   swept = sweep_order(spans)
   if spans.size <= 3 { return swept }
 
   var curved = curve_order(spans)
   if breadths_for(moves_along(spans, curved) / spans.size) is some(breadths) {
-    curved.parallel_chunks(most_points, (_, edit leg) => shorten_leg(spans, edit leg, breadths))
+    curved.parallel_chunks(most_points, (_, edit leg) => {
+      invariant is_permutation(curved, range_list(0, spans.size))
+
+      shorten_leg(spans, edit leg, breadths)
+    })
   }
 
   if moves_along(spans, swept) <= moves_along(spans, curved) { swept } else { curved }

@@ -1,6 +1,6 @@
 // Mo's algorithm, for summaries that items can be added to and removed from.
 
-import ./order { checked_order, short_order, visits_all }
+import ./order { short_order, visits_all }
 import ./range { BadRange, Range, Span, all_fit, are_same, check_ranges, total_size }
 import ./route { Route, are_readings_of }
 import ./tracked { Reading, Side, Tracked, answers_of, are_answers_of }
@@ -25,7 +25,7 @@ pub fn Plan.new(item_count: Size, ranges: [Range]) -> Plan fails BadRange {
   }
 
   spans = check_ranges(ranges, item_count)
-  Plan.along(item_count, spans, checked_order(short_order(spans), spans.size))
+  Plan.along(item_count, spans, short_order(spans))
 }
 
 internal fn Plan.along(item_count: Size, spans: [Span], take order: List<Size>) -> Plan {

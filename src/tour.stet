@@ -60,6 +60,8 @@ type Tour {
   waiting: List<u16>,
   is_waiting: List<Bool>,
 }
+  // A flip only reorders the path.
+  claim every method { is_permutation(@path, old @path) }
 
 fn Tour.make_flips(edit self, count: Int) {
   for flip in @flips[..count] {
@@ -157,6 +159,7 @@ fn Tour.improve_at(edit self, loose: Int) {
 // `breadths` says how many of the best choices to follow up, for each flip of a chain.
 pub fn shortened(points: [Point], breadths: [Int]) -> List<u16> {
   require points.size <= most_points
+  claim is_permutation(result.map(number => Int(number)), range_list(0, points.size))
 
   path = List.filled_by(points.size, place => u16(place))
   var tour = Tour {
