@@ -3,11 +3,10 @@
 // The window grows outward from a part that many ranges share. Where their ways part, a copy of the
 // summary is saved, and the window goes back to that copy when it can grow no further.
 
-import ./order { checked_order }
 import ./range { BadRange, Range, Span, all_fit, are_same, check_ranges, total_size }
 import ./route { Route, are_readings_of }
 import ./tracked { Reading, Side, Tracked, answers_of, are_answers_of }
-import ./tree { Visit, Walk }
+import ./tree { Visit, Walk, is_walk, saved_after, without_last }
 import ./window { grow, holds }
 
 // How a batch will be answered with no removals, and exactly how many items that will add. A plan
@@ -18,7 +17,8 @@ pub type GrowingPlan {
   forks: List<Span>,
   pub readonly additions: Int,
 }
-  claim @additions == additions_along(@route.stops, @visits, @forks)
+  claim is_walk(@route.stops, @visits, @forks)
+  claim @additions == additions_along(@route.stops, @visits)
 
 // Plans a batch of ranges in a list of `item_count` items.
 pub fn GrowingPlan.new(item_count: Size, ranges: [Range]) -> GrowingPlan fails BadRange {
@@ -34,11 +34,11 @@ pub fn GrowingPlan.new(item_count: Size, ranges: [Range]) -> GrowingPlan fails B
 
   spans = check_ranges(ranges, item_count)
   Walk { order, visits, forks } = Walk(spans)
-  route = Route(item_count, spans, checked_order(order, spans.size))
+  route = Route(item_count, spans, order)
   var additions = 0, saved = List<Span>()
   for step, stop in route.stops {
-    invariant saved == saved_after(route.stops[..step], visits, forks)
-    invariant additions == additions_along(route.stops[..step], visits, forks)
+    invariant saved == saved_after(visits, step)
+    invariant additions == additions_along(route.stops[..step], visits)
 
     visit = visits[step]
     additions += stop.size() - (saved.pop() else Span.empty_at(0)).size()
@@ -59,7 +59,7 @@ fn Branch.grow_to<Item, Summary: Owned, E>(
   add: fn(edit Summary, Item, Side) fails E,
 ) fails E {
   require to.end <= items.size
-  proved require holds(@window, items, @span)
+  proved require holds(@window, items, @span) and (@span.size() == 0 or to.contains(@span))
   claim if succeeds { @span == to and holds(@window, items, to) }
   claim if succeeds { Tracked.add.calls.size == to.size() - (old @span).size() }
 
@@ -107,20 +107,21 @@ fn GrowingPlan.readings<Item, Summary: Owned + Copy, Answer: Owned, E>(
 
   var saved = List<Branch<Item, Summary>>(), readings = List<Reading<Item, Answer>>()
   for step, stop in @route.stops {
-    invariant are_holding(saved, items, saved_after(@route.stops[..step], @visits, @forks))
+    invariant are_holding(saved, items, saved_after(@visits, step))
     invariant are_readings_of(readings, items, @route.stops[..step])
-    invariant Tracked.add.calls.size == additions_along(@route.stops[..step], @visits, @forks)
+    invariant Tracked.add.calls.size == additions_along(@route.stops[..step], @visits)
 
-    spec waiting = saved_after(@route.stops[..step], @visits, @forks)
-    spec added = additions_along(@route.stops[..step], @visits, @forks)
+    spec waiting = saved_after(@visits, step)
+    spec added = additions_along(@route.stops[..step], @visits)
     visit = @visits[step]
     forks = @forks[visit.first_fork..visit.end_fork]
     var branch = saved.pop()
       else Branch { window: Tracked<Item, Summary>.new(empty), span: Span.empty_at(0) }
     for passed, fork in forks {
       invariant holds(branch.window, items, branch.span)
+      invariant branch.span == if passed > 0 { forks[passed - 1] } else { last_of(waiting) }
       invariant are_holding(saved, items, without_last(waiting) + forks[..passed])
-      invariant Tracked.add.calls.size == added + branch.span.size() - last_size(waiting)
+      invariant Tracked.add.calls.size == added + branch.span.size() - last_of(waiting).size()
 
       branch.grow_to(items, fork, add)
       saved.push(copy branch)
@@ -144,26 +145,12 @@ spec fn are_holding<Item, Summary: Owned>(
   }
 }
 
-spec fn without_last(saved: [Span]) -> [Span] { saved[..max(saved.size - 1, 0)] }
+spec fn last_of(saved: [Span]) -> Span { saved.last() else Span.empty_at(0) }
 
-spec fn last_size(saved: [Span]) -> Int { (saved.last() else Span.empty_at(0)).size() }
-
-// The slices whose summaries are waiting once these stops have been visited.
-spec fn saved_after(stops: [Span], visits: [Visit], forks: [Span]) -> [Span] {
-  stop = stops.last() else return []
-  visit = visits.get(stops.size - 1) else return []
-  if not (visit.first_fork <= visit.end_fork <= forks.size) { return [] }
-  saved = without_last(saved_after(stops[..stops.size - 1], visits, forks))
-    + forks[visit.first_fork..visit.end_fork]
-  if visit.is_kept { saved + [stop] } else { saved }
-}
-
-spec fn additions_along(stops: [Span], visits: [Visit], forks: [Span]) -> Int {
+spec fn additions_along(stops: [Span], visits: [Visit]) -> Int {
   claim result <= total_size(stops)
 
   stop = stops.last() else return 0
   earlier = stops[..stops.size - 1]
-  additions_along(earlier, visits, forks)
-    + stop.size()
-    - last_size(saved_after(earlier, visits, forks))
+  additions_along(earlier, visits) + stop.size() - last_of(saved_after(visits, earlier.size)).size()
 }

@@ -15,21 +15,6 @@ pub spec fn visits_all(order: [Size], count: Int) -> Bool {
     and every index in 0..count { order.has(index) }
 }
 
-// The searches for a short route aren't proved, so the order that one finds is checked.
-pub fn checked_order(take order: List<Size>, count: Size) -> List<Size> {
-  claim visits_all(result, count)
-
-  var ascending = copy order
-  ascending.sort_by_int(index => index)
-  if ascending.size != count { panic("a route has the wrong number of stops") }
-  for place, index in ascending {
-    if index != place { panic("a route left out a range") }
-  }
-
-  prove ascending == range_list(0, count)
-  order
-}
-
 // Sorts the ranges along the Hilbert curve, which takes about n sqrt(q) moves at worst.
 pub fn curve_order(spans: [Span]) -> List<Size> {
   claim visits_all(result, spans.size)

@@ -21,6 +21,8 @@ pub fn Span.empty_at(position: Size) -> Span { Span { start: position, end: posi
 
 pub fn Span.size(self) -> Size { @end - @start }
 
+pub spec fn Span.contains(self, inner: Span) -> Bool { @start <= inner.start and inner.end <= @end }
+
 pub spec fn total_size(spans: [Span]) -> Int { spans.sum(span => span.end - span.start) }
 
 pub spec fn all_fit(ranges: [Range], item_count: Int) -> Bool {

@@ -21,6 +21,7 @@ pub fn Route.new(item_count: Size, spans: [Span], take order: List<Size>) -> Rou
   proved require visits_all(order, spans.size)
   proved require every span in spans { span.end <= item_count }
   claim result.item_count == item_count and result.asked == spans
+  claim result.stops == (old order).map(index => spans[index])
   claim total_size(result.stops) == total_size(spans)
 
   stops = order.map(index => spans[index])

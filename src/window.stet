@@ -42,7 +42,7 @@ pub simd fn grow<Item, Summary: Owned, E>(
   add: fn(edit Summary, Item, Side) fails E,
 ) fails E {
   require to.start <= from.start, from.end <= to.end <= items.size
-  proved require holds(window, items, from)
+  proved require to.contains(from) and holds(window, items, from)
   claim if succeeds { holds(window, items, to) }
   claim if succeeds { Tracked.add.calls.size == to.size() - from.size() }
 
