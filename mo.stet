@@ -8,7 +8,8 @@ import ./src/distinct
 import ./src/growing
 import ./src/range
 import ./src/sliding
-import ./src/tracked
+import ./src/tracked { Reading, Tracked, are_answers_of }
+import ./src/window { stays_within }
 
 // `Range(start, end)` asks about `items[start..end]`.
 pub type Range = range.Range
@@ -47,6 +48,27 @@ pub fn answer<Item, Summary: Owned, Answer: Owned, E>(
   // A bad range is refused before any of the caller's functions is called.
   claim if not range.all_fit(ranges, items.size) { fails and Plan.answer never called }
 
+  // Answers are in the order asked, and each was read once, from just its own slice.
+  claim if succeeds {
+    any Plan.readings<Item, Summary, Answer> returned readings {
+      are_readings_for(readings, items, ranges) and are_answers_of(result, readings)
+    }
+  }
+
+  claim if succeeds { Tracked.read.calls.size == ranges.size }
+
+  // It makes exactly the moves that a plan would tell of beforehand.
+  claim if succeeds {
+    Plan(items.size, ranges) returns planned
+      and Tracked.add.calls.size == planned.additions
+      and Tracked.remove.calls.size == planned.removals
+  }
+
+  // The summary only ever holds items of one range.
+  claim before Tracked<Item, Summary>.add(grown, item) {
+    any asked in ranges { stays_within(grown, item, items, asked.start, asked.end) }
+  }
+
   Plan(items.size, ranges).answer(
     items,
     empty,
@@ -73,6 +95,25 @@ pub fn answer_growing<Item, Summary: Owned + Copy, Answer: Owned, E>(
   // A bad range is refused before any of the caller's functions is called.
   claim if not range.all_fit(ranges, items.size) { fails and GrowingPlan.answer never called }
 
+  // Answers are in the order asked, and each was read once, from just its own slice.
+  claim if succeeds {
+    any GrowingPlan.readings<Item, Summary, Answer> returned readings {
+      are_readings_for(readings, items, ranges) and are_answers_of(result, readings)
+    }
+  }
+
+  claim if succeeds { Tracked.read.calls.size == ranges.size }
+
+  // It makes exactly the additions that a plan would tell of beforehand.
+  claim if succeeds {
+    GrowingPlan(items.size, ranges) returns planned and Tracked.add.calls.size == planned.additions
+  }
+
+  // The summary only ever holds items of one range.
+  claim before Tracked<Item, Summary>.add(grown, item) {
+    any asked in ranges { stays_within(grown, item, items, asked.start, asked.end) }
+  }
+
   plan = GrowingPlan(items.size, ranges)
   plan.answer(items, empty, (edit summary, item, _) => add(edit summary, item), read)
 }
@@ -96,4 +137,15 @@ pub fn most_common<Item: Key + Ordered + Copy>(
   claim if succeeds { result.size == ranges.size }
 
   common.most_common(items, range.check_ranges(ranges, items.size))
+}
+
+// There's a reading for each range, made while the summary held that slice and nothing else.
+spec fn are_readings_for<Item, Answer: Owned>(
+  readings: [Reading<Item, Answer>],
+  items: [Item],
+  ranges: [Range],
+) -> Bool {
+  readings.size == ranges.size and range.all_fit(ranges, items.size) and every i, asked in ranges {
+    identical(readings[i].held.items, items[asked.start..asked.end])
+  }
 }

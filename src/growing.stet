@@ -7,7 +7,7 @@ import ./range { BadRange, Range, Span, all_fit, are_same, check_ranges, total_s
 import ./route { Route, are_readings_of }
 import ./tracked { Reading, Side, Tracked, answers_of, are_answers_of }
 import ./tree { Visit, Walk, is_walk, saved_after, without_last }
-import ./window { grow, holds }
+import ./window { grow, holds, stays_within }
 
 // How a batch will be answered with no removals, and exactly how many items that will add. A plan
 // doesn't depend on the items, so it serves any list of the same size, and any summary.
@@ -91,6 +91,12 @@ pub fn GrowingPlan.answer<Item, Summary: Owned + Copy, Answer: Owned, E>(
   // The plan's count is exact.
   claim if succeeds { Tracked.add.calls.size == @additions }
 
+  // Each range is read once, and the summary only ever holds items of one range.
+  claim if succeeds { Tracked.read.calls.size == @route.asked.size }
+  claim before Tracked<Item, Summary>.add(grown, item) {
+    any span in @route.asked { stays_within(grown, item, items, span.start, span.end) }
+  }
+
   answers_of(@readings(items, empty, add, read))
 }
 
@@ -104,12 +110,17 @@ fn GrowingPlan.readings<Item, Summary: Owned + Copy, Answer: Owned, E>(
   proved require items.size == @route.item_count
   claim if succeeds { are_readings_of(result, items, @route.asked) }
   claim if succeeds { Tracked.add.calls.size == @additions }
+  claim if succeeds { Tracked.read.calls.size == @route.asked.size }
+  claim before Tracked<Item, Summary>.add(grown, item) {
+    any span in @route.asked { stays_within(grown, item, items, span.start, span.end) }
+  }
 
   var saved = List<Branch<Item, Summary>>(), readings = List<Reading<Item, Answer>>()
   for step, stop in @route.stops {
     invariant are_holding(saved, items, saved_after(@visits, step))
     invariant are_readings_of(readings, items, @route.stops[..step])
     invariant Tracked.add.calls.size == additions_along(@route.stops[..step], @visits)
+    invariant Tracked.read.calls.size == step
 
     spec waiting = saved_after(@visits, step)
     spec added = additions_along(@route.stops[..step], @visits)
