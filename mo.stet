@@ -114,6 +114,12 @@ pub fn answer_growing<Item, Summary: Owned + Copy, Answer: Owned, E>(
     any asked in ranges { stays_within(grown, item, items, asked.start, asked.end) }
   }
 
+  // It makes at most q copies, and keeps at most log2(q) of them waiting.
+  claim if succeeds { growing.copies_made() <= ranges.size }
+  claim before growing.Branch<Item, Summary>.save(_, waiting) {
+    1 << (waiting.size + 1) <= ranges.size
+  }
+
   plan = GrowingPlan(items.size, ranges)
   plan.answer(items, empty, (edit summary, item, _) => add(edit summary, item), read)
 }

@@ -68,6 +68,14 @@ fn Branch.grow_to<Item, Summary: Owned, E>(
   @span = to
 }
 
+// A function of its own, so that a claim can say how many summaries are waiting.
+fn Branch.save<Item, Summary: Owned>(take self, edit waiting: List<Branch<Item, Summary>>) {
+  waiting.push(self)
+}
+
+// The copies so far, of the empty summary or of any other.
+pub spec fn copies_made() -> Int { Tracked.new.calls.size + Tracked.copied.calls.size }
+
 // Returns an answer for each range, in the order asked. `empty` is the summary of no items, and it
 // makes no more copies than there are ranges. `add` is told which end is growing, so a summary
 // may depend on the order of its items. The list must have the size that was planned for.
@@ -97,6 +105,12 @@ pub fn GrowingPlan.answer<Item, Summary: Owned + Copy, Answer: Owned, E>(
     any span in @route.asked { stays_within(grown, item, items, span.start, span.end) }
   }
 
+  // It makes at most q copies, and keeps at most log2(q) of them waiting.
+  claim if succeeds { copies_made() <= @route.asked.size }
+  claim before Branch<Item, Summary>.save(_, waiting) {
+    1 << (waiting.size + 1) <= @route.asked.size
+  }
+
   answers_of(@readings(items, empty, add, read))
 }
 
@@ -115,12 +129,18 @@ fn GrowingPlan.readings<Item, Summary: Owned + Copy, Answer: Owned, E>(
     any span in @route.asked { stays_within(grown, item, items, span.start, span.end) }
   }
 
+  claim if succeeds { copies_made() <= @route.asked.size }
+  claim before Branch<Item, Summary>.save(_, waiting) {
+    1 << (waiting.size + 1) <= @route.asked.size
+  }
+
   var saved = List<Branch<Item, Summary>>(), readings = List<Reading<Item, Answer>>()
   for step, stop in @route.stops {
     invariant are_holding(saved, items, saved_after(@visits, step))
     invariant are_readings_of(readings, items, @route.stops[..step])
     invariant Tracked.add.calls.size == additions_along(@route.stops[..step], @visits)
     invariant Tracked.read.calls.size == step
+    invariant copies_made() <= step + saved.size
 
     spec waiting = saved_after(@visits, step)
     spec added = additions_along(@route.stops[..step], @visits)
@@ -133,14 +153,15 @@ fn GrowingPlan.readings<Item, Summary: Owned + Copy, Answer: Owned, E>(
       invariant branch.span == if passed > 0 { forks[passed - 1] } else { last_of(waiting) }
       invariant are_holding(saved, items, without_last(waiting) + forks[..passed])
       invariant Tracked.add.calls.size == added + branch.span.size() - last_of(waiting).size()
+      invariant copies_made() <= step + 1 + saved.size
 
       branch.grow_to(items, fork, add)
-      saved.push(copy branch)
+      Branch { window: branch.window.copied(), span: branch.span }.save(edit saved)
     }
 
     branch.grow_to(items, stop, add)
     readings.push(branch.window.read(read))
-    if visit.is_kept { saved.push(branch) }
+    if visit.is_kept { branch.save(edit saved) }
   }
 
   @route.in_asked_order(readings)

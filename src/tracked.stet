@@ -9,7 +9,8 @@ pub type Side = front | back
 // In a spec type, the items needn't be proved to fit their own, which the prover can't do for Text.
 pub spec data Held<Item> { items: List<Item> }
 
-pub type Tracked<Item, Summary: Owned> {
+// It's unique, so that only `new` and `copied` can make one, and a proof can count their calls.
+pub unique type Tracked<Item, Summary: Owned> {
   summary: Summary,
   pub readonly held: ProofOnly<Held<Item>>,
 }
@@ -24,6 +25,12 @@ pub fn Tracked.new(take empty: Summary) -> Tracked<Item, Summary> {
   claim result.held.items.is_empty()
 
   Tracked { summary: empty, held: proof_only(Held { items: [] }) }
+}
+
+pub fn Tracked.copied<Item, Summary: Owned + Copy>(self) -> Tracked<Item, Summary> {
+  claim identical(result.held.items, @held.items)
+
+  Tracked { summary: @summary, held: @held }
 }
 
 pub inline fn Tracked.add<Item, Summary: Owned, E>(
