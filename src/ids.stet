@@ -5,6 +5,19 @@ import parallel
 // `ids` has the id of each item, which it shares with equal items. Ids count up from 0.
 pub data Numbering { ids: List<u32>, id_count: Size }
 
+// Two items have the same id just if they're equal.
+pub spec fn Numbering.matches<Item: Key>(self, items: [Item]) -> Bool {
+  @ids.size == items.size and (every id in @ids { id < @id_count }) and every i in 0..items.size {
+    every j in 0..items.size { (@ids[i] == @ids[j]) == (items[i] == items[j]) }
+  }
+}
+
+spec fn Numbering.uses_every_id(self) -> Bool {
+  every id in 0..@id_count {
+    any used in @ids { used == id }
+  }
+}
+
 // A Map has fewer than 2^32 entries, so no id is this large.
 const unknown = u32.max_value()
 
@@ -14,24 +27,44 @@ const unknown = u32.max_value()
 // adds those that were missing.
 pub fn Numbering.of<Item: Key + Copy>(items: [Item], batch_size: Size = 1 << 14) -> Numbering {
   require batch_size > 0
+  claim result.matches(items) and result.uses_every_id()
 
   var known = Map<Item, ()>(), ids = List.filled(items.size, unknown)
   var missing = List.filled(min(batch_size, items.size), 0)
   for start in 0..items.size by batch_size {
+    invariant ids.size == items.size and is_numbered(known, items, ids)
+    invariant every at, id in ids { (id == unknown) == (at >= start) }
+
     end = min(start + batch_size, items.size)
     if start > 0 {
       ids[start..end].parallel_each((offset, edit id) => {
+        invariant ids.size == items.size and is_numbered(known, items, ids)
+        invariant every at, each_id in ids {
+          if at < start { each_id != unknown } else { at < start + offset or each_id == unknown }
+        }
+
         id = u32(known.position(items[start + offset]) else unknown)
       })
     }
 
     var missing_count = 0
     for position in start..end {
+      invariant 0 <= missing_count <= position - start
+      invariant every at in missing[..missing_count] { start <= at < position }
+      invariant every at in start..position {
+        ids[at] != unknown or missing[..missing_count].has(at)
+      }
+
       missing[missing_count] = position
       missing_count += Int(ids[position] == unknown)
     }
 
-    for position in missing[..missing_count] {
+    for done, position in missing[..missing_count] {
+      invariant ids.size == items.size and is_numbered(known, items, ids)
+      invariant every at, id in ids {
+        if at < end { id != unknown or missing[done..missing_count].has(at) } else { id == unknown }
+      }
+
       ids[position] = u32(known.position_or_insert(items[position], ()))
     }
   }
@@ -39,14 +72,57 @@ pub fn Numbering.of<Item: Key + Copy>(items: [Item], batch_size: Size = 1 << 14)
   Numbering { ids, id_count: known.size }
 }
 
+// Each id that's known is its item's place in the Map, and each place has such an item.
+spec fn is_numbered<Item: Key>(known: Map<Item, ()>, items: [Item], ids: [u32]) -> Bool {
+  ids.size == items.size
+    and (every at, id in ids { id == unknown or known.position(items[at]) == Int(id) })
+    and every id in 0..known.size {
+      any used in ids { used == id }
+    }
+}
+
 // Renumbers the ids so that a smaller value has a smaller one, and returns a position of each.
-pub fn Numbering.sort<Item: Ordered>(edit self, items: [Item]) -> List<Size> {
+pub fn Numbering.sort<Item: Key + Ordered>(edit self, items: [Item]) -> List<Size> {
+  proved require @matches(items) and @uses_every_id()
+  claim @ids.size == items.size and @id_count == old @id_count and result.size == @id_count
+  claim every at, id in @ids {
+    result.get(id) is some(position) and items.get(position) == items[at]
+  }
+
+  claim is_ascending(items, result)
+
   var positions = List<Size>.filled(@id_count, 0)
-  for position, id in @ids { positions[id] = position }
+  for position, id in @ids {
+    invariant positions.size == @id_count
+    invariant every seen in @ids[..position] { @ids.get(positions[seen]) == seen }
+
+    positions[id] = position
+  }
+
+  spec by_id = positions
+  prove every id, position in by_id { @ids.get(position) is some(found) and found == id }
   parallel.sort_with(edit positions, (a, b) => items[a] < items[b])
 
   var ranks = List.filled(@id_count, u32(0))
-  for rank, position in positions { ranks[@ids[position]] = u32(rank) }
+  prove every position in positions { position < items.size }
+  prove positions.all_distinct(position => position)
+  prove is_ascending(items, positions)
+  for rank, position in positions {
+    invariant ranks.size == @id_count
+    invariant every done in 0..rank { ranks[@ids[positions[done]]] == done }
+
+    ranks[@ids[position]] = u32(rank)
+  }
+
+  prove every id in 0..@id_count { positions.has(by_id[id]) }
+  prove every id in 0..@id_count { positions.get(ranks[id]) == by_id[id] }
   for edit id in @ids { id = ranks[id] }
   positions
+}
+
+// The items at these positions are all different, and the smallest comes first.
+pub spec fn is_ascending<Item: Ordered>(items: [Item], positions: [Size]) -> Bool {
+  (every position in positions { position < items.size }) and every j in 0..positions.size {
+    every i in 0..j { items[positions[i]] < items[positions[j]] }
+  }
 }
