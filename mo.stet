@@ -129,6 +129,11 @@ pub fn distinct_counts<Item: Key + Copy>(items: [Item], ranges: [Range]) -> List
     fails BadRange {
   claim succeeds == range.all_fit(ranges, items.size)
   claim if succeeds { result.size == ranges.size }
+  claim if succeeds {
+    every i, asked in ranges {
+      result[i] == distinct.distinct_count(items[asked.start..asked.end])
+    }
+  }
 
   distinct.distinct_counts(items, range.check_ranges(ranges, items.size))
 }

@@ -11,7 +11,7 @@ import cpu/simd512
 import ./ids { Numbering }
 import ./order { curve_order }
 import ./range { Span }
-import ./sliding { Plan }
+import ./tally { Tally, is_tally_of }
 
 // The number of items that don't equal any before them.
 pub spec fn distinct_count<Item: Key>(items: [Item]) -> Int {
@@ -28,7 +28,7 @@ pub spec fn are_distinct_counts<Item: Key>(counts: [Int], items: [Item], spans: 
 
 pub fn distinct_counts<Item: Key + Copy>(items: [Item], spans: [Span]) -> List<Int> {
   proved require every span in spans { span.end <= items.size }
-  claim result.size == spans.size
+  claim are_distinct_counts(result, items, spans)
 
   numbering = Numbering.of(items)
   prove every span in spans {
@@ -179,30 +179,46 @@ simd fn count_up_to(links: [u32], limit: u32) -> Int {
 }
 
 // How often each id is in the window.
-type Tally { counts: List<Size>, distinct: Int }
+type Counts { counts: List<Size>, distinct: Int }
+  claim @counts.size <= u32.max_value()
   claim @distinct == @counts.count(count => count > 0)
 
-fn Tally.new(id_count: Size) -> Tally { Tally { counts: List.filled(id_count, 0), distinct: 0 } }
+Counts is Tally {
+  spec fn count(self, id: u32) -> Int { @counts.get(id) else 0 }
+  spec fn room(self, _id: u32) -> Int { Size.largest() }
 
-fn Tally.add(edit self, id: u32) {
-  @distinct += Int(@counts[id] == 0)
-  @counts[id] += 1
-}
+  fn add(edit self, id: u32) {
+    @distinct += Int(@counts[id] == 0)
+    @counts[id] += 1
+  }
 
-fn Tally.remove(edit self, id: u32) {
-  @counts[id] -= 1
-  @distinct -= Int(@counts[id] == 0)
+  fn remove(edit self, id: u32) {
+    @counts[id] -= 1
+    @distinct -= Int(@counts[id] == 0)
+  }
 }
 
 // For a list that's too long for its positions to fit in the links.
 fn by_tally(numbering: Numbering, spans: [Span]) -> List<Int> {
   proved require every span in spans { span.end <= numbering.ids.size }
+  claim are_distinct_counts(result, numbering.ids, spans)
 
-  Plan.along(numbering.ids.size, spans, curve_order(spans)).answer(
-    numbering.ids,
-    Tally(numbering.id_count),
-    (edit tally, id, _) => tally.add(id),
-    (edit tally, id, _) => tally.remove(id),
-    tally => tally.distinct,
-  )
+  ids = numbering.ids
+  order = curve_order(spans)
+  var tally = Counts { counts: List.filled(numbering.id_count, 0), distinct: 0 }
+  var answers = List.filled(spans.size, 0), from = Span.empty_at(0)
+  for step, index in order {
+    invariant is_tally_of(tally, ids, from.start, from.end)
+    invariant answers.size == spans.size
+    invariant every done in order[..step] {
+      answers[done] == distinct_in(ids, spans[done].start, spans[done].end)
+    }
+
+    tally.slide(ids, from, spans[index])
+    from = spans[index]
+    proof used_counts_are_distinct(tally.counts, ids[from.start..from.end])
+    answers[index] = tally.distinct
+  }
+
+  answers
 }

@@ -3,7 +3,7 @@
 import parallel
 
 // `ids` has the id of each item, which it shares with equal items. Ids count up from 0.
-pub data Numbering { ids: List<u32>, id_count: Size }
+pub data Numbering { ids: List<u32>, id_count: Size } where id_count <= u32.max_value()
 
 // Two items have the same id just if they're equal.
 pub spec fn Numbering.matches<Item: Key>(self, items: [Item]) -> Bool {

@@ -81,3 +81,19 @@ spec fn change_on_step(ids: [u32], stops: [Span], step: Int) -> Int {
   (from, to) = (origin(stops, step), stops[step])
   distinct_in(ids, to.start, to.end) - distinct_in(ids, from.start, from.end)
 }
+
+proof fn used_counts_are_distinct(counts: [Size], ids: [u32]) {
+  require counts.size <= u32.max_value(),
+    every id: u32 { (counts.get(id) else 0) == ids.count_of(id) }
+  decreases ids.size
+  claim counts.count(count => count > 0) == distinct_count(ids)
+
+  if ids.last() is some(id) {
+    earlier = ids[..ids.size - 1]
+    prove ids.count_of(id) == earlier.count_of(id) + 1
+    count_of_positive(earlier, id)
+    used_counts_are_distinct(counts.with_item_at(id, Size(counts[id] - 1)), earlier)
+  } else {
+    prove every id, count in counts { count == ids.count_of(u32(id)) }
+  }
+}
