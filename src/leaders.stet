@@ -5,10 +5,12 @@
 // about sqrt(v) groups.
 
 import parallel
+import ./chunks { chunks_are_full, item_is_in_its_chunk }
+import ./grouped { Grouped }
 import ./ids { Numbering }
-import ./order { curve_order, moves_along }
+import ./order { curve_order, moves_along, visits_all }
 import ./range { Span }
-import ./sliding { Plan }
+import ./tally { Tally, is_tally_of }
 
 // The value that's most common in a range, by its id or by one of its positions.
 pub data Leader { index: Size, count: Size }
@@ -16,71 +18,64 @@ pub data Leader { index: Size, count: Size }
 // The leader of an empty range.
 pub const nobody = Leader { index: 0, count: 0 }
 
-// Consecutive ids form groups, and each group has a run of `levels`. The level at offset c in a run
-// is the number of that group's ids that are in the window more than c times. So a run never rises,
-// and the number of its levels that aren't 0 is the group's highest count.
-type Tally {
-  group_size: Size,
-  levels: List<u32>,
-  // Where each group's run starts, and then where the last one ends.
-  run_starts: List<Size>,
-  // For each id, the start of its group's run plus its count, which is the level that it raises
-  // next.
-  cursors: List<Size>,
-}
-
-fn Tally.new(numbering: Numbering) -> Tally {
-  var totals = List.filled(numbering.id_count, 0)
-  for id in numbering.ids { totals[id] += 1 }
-
-  // No id is in the window more often than in the list, so all the runs are no longer than the
-  // list.
-  group_size = totals.size.isqrt() + 1
-  var levels = List<u32>(), run_starts: List<Size> = [0]
-  for group in totals.chunks(group_size) {
-    levels.grow_by(group.max() else panic("a chunk is never empty"), 0)
-    run_starts.push(levels.size)
+// No id is in the span more often than the leader, or as often unless it's larger.
+pub spec fn is_leading_id(leader: Leader, ids: [u32], span: Span) -> Bool {
+  opaque
+  if span.end > ids.size or leader.index > u32.max_value() { return false }
+  slice = ids[span.start..span.end]
+  leader.count == slice.count_of(u32(leader.index)) and every id: u32 {
+    slice.count_of(id) < leader.count or (slice.count_of(id) == leader.count and leader.index <= id)
   }
-
-  cursors = List.filled_by(totals.size, id => run_starts[id / group_size])
-  Tally { group_size, levels, run_starts, cursors }
 }
 
-fn Tally.add(edit self, id: u32) {
-  @levels[@cursors[id]] += 1
-  @cursors[id] += 1
+pub spec fn are_leading_ids(leaders: [Leader], ids: [u32], spans: [Span]) -> Bool {
+  leaders.size == spans.size and every i, span in spans { is_leading_id(leaders[i], ids, span) }
 }
 
-fn Tally.remove(edit self, id: u32) {
-  @cursors[id] -= 1
-  @levels[@cursors[id]] -= 1
-}
-
-fn Tally.leader(self) -> Leader {
-  var count: Size = 0, leading_group = 0
-  for group in 0..@run_starts.size - 1 {
-    run = @levels[@run_starts[group]..@run_starts[group + 1]]
-    if count < run.size and run[count] > 0 {
-      count = run.partition_point(level => level > 0)
-      leading_group = group
+pub trait Leading: Tally {
+  leader(self) -> Leader uses nothing
+    claim result.index <= u32.max_value() and result.count == @count(u32(result.index))
+    claim every id: u32 {
+      @count(id) < result.count or (@count(id) == result.count and result.index <= id)
     }
-  }
+}
 
-  if count == 0 { return nobody }
-  first_id = leading_group * @group_size
-  offset = @cursors[first_id..].find(@run_starts[leading_group] + count)
-    else panic("no id has its group's highest count")
-  Leader { index: first_id + offset, count }
+// A tally of few ids, which is just their counts.
+type Flat { counts: List<Int> }
+  claim @counts.size <= u32.max_value() and every count in @counts { count >= 0 }
+
+Flat is Tally {
+  spec fn count(self, id: u32) -> Int { @counts.get(id) else 0 }
+  spec fn room(self, _id: u32) -> Int { Size.largest() }
+  fn add(edit self, id: u32) { @counts[id] += 1 }
+  fn remove(edit self, id: u32) { @counts[id] -= 1 }
+}
+
+Flat is Leading {
+  fn leader(self) -> Leader { leader_of(@counts) }
 }
 
 simd fn leader_of(counts: [Int]) -> Leader {
+  proved require every count in counts { count >= 0 }
+  claim result == nobody or result.index < counts.size
+  claim result.count == (counts.get(result.index) else 0)
+  claim every id, count in counts {
+    count < result.count or (count == result.count and result.index <= id)
+  }
+
   var count = 0
-  for each_count in counts { count = max(count, each_count) }
+  for done, each_count in counts {
+    invariant count >= 0 and (counts[..done].has(count) or (done == 0 and count == 0))
+    invariant every earlier in counts[..done] { earlier <= count }
+
+    count = max(count, each_count)
+  }
+
   Leader { index: counts.find(count) else return nobody, count }
 }
 
 pub fn leaders_of(numbering: Numbering, spans: [Span]) -> List<Leader> {
-  claim result.size == spans.size
+  claim are_leading_ids(result, numbering.ids, spans)
 
   ids = numbering.ids
   order = curve_order(spans)
@@ -91,58 +86,78 @@ pub fn leaders_of(numbering: Numbering, spans: [Span]) -> List<Leader> {
 
   // Looking at a count takes about a quarter of the time that a move saves.
   if i128(numbering.id_count) * spans.size <= 4 * moves {
-    return in_legs(
-      ids.size,
-      spans,
-      order,
-      leg_count,
-      plan => plan.answer(
-        ids,
-        List.filled(numbering.id_count, 0),
-        (edit counts, id, _) => { counts[id] += 1 },
-        (edit counts, id, _) => { counts[id] -= 1 },
-        counts => leader_of(counts),
-      ),
-    )
+    in_legs(ids, spans, order, leg_count, Flat { counts: List.filled(numbering.id_count, 0) })
+  } else {
+    in_legs(ids, spans, order, leg_count, Grouped(numbering))
   }
-
-  empty = Tally(numbering)
-  in_legs(
-    ids.size,
-    spans,
-    order,
-    leg_count,
-    plan => plan.answer(
-      ids,
-      empty,
-      (edit tally, id, _) => tally.add(id),
-      (edit tally, id, _) => tally.remove(id),
-      Tally.leader,
-    ),
-  )
 }
 
 // Cuts a route into legs, and answers them on all cores.
-fn in_legs(
-  item_count: Size,
+fn in_legs<T: Leading + Owned + Copy>(
+  ids: [u32],
   spans: [Span],
   order: [Size],
   leg_count: Int,
-  answer: pure fn(Plan) -> List<Leader>,
+  empty: T,
 ) -> List<Leader> {
-  require every span in spans { span.end <= item_count }
-  claim result.size == spans.size
+  proved require visits_all(order, spans.size) and is_tally_of(empty, ids, 0, 0)
+  claim are_leading_ids(result, ids, spans)
 
-  legs = order.chunks(order.size / leg_count + 1).list()
-  answers = parallel.map(legs, leg => {
-    stops = leg.map(index => spans[index])
-    answer(Plan.along(item_count, stops, List.filled_by(stops.size, step => Size(step))))
-  })
+  leg_size = order.size / leg_count + 1
+  legs = order.chunks(leg_size).list()
+  proof chunks_are_full(order, leg_size)
+  answers = parallel.map(legs, leg => along_leg(ids, spans, leg, empty))
 
   var leaders = List.filled(spans.size, nobody)
   for number, leg in legs {
-    for step, index in leg { leaders[index] = answers[number][step] }
+    invariant leaders.size == spans.size
+    invariant every earlier in legs[..number] { are_answered(leaders, ids, spans, earlier) }
+
+    for step, index in leg {
+      invariant leaders.size == spans.size
+      invariant every earlier in legs[..number] { are_answered(leaders, ids, spans, earlier) }
+      invariant are_answered(leaders, ids, spans, leg[..step])
+
+      leaders[index] = answers[number][step]
+    }
+  }
+
+  prove every at, index in order { is_leading_id(leaders[index], ids, spans[index]) } by {
+    item_is_in_its_chunk(legs, order, leg_size, at)
   }
 
   leaders
+}
+
+spec fn are_answered(leaders: [Leader], ids: [u32], spans: [Span], indexes: [Size]) -> Bool {
+  every index in indexes {
+    index < leaders.size and index < spans.size and is_leading_id(leaders[index], ids, spans[index])
+  }
+}
+
+fn along_leg<T: Leading + Owned + Copy>(
+  ids: [u32],
+  spans: [Span],
+  leg: [Size],
+  empty: T,
+) -> List<Leader> {
+  proved require is_tally_of(empty, ids, 0, 0)
+  claim result.size == leg.size
+  claim every step, index in leg {
+    spans.get(index) is some(span) and is_leading_id(result[step], ids, span)
+  }
+
+  var tally = copy empty, from = Span.empty_at(0), found = List<Leader>()
+  for step, index in leg {
+    invariant found.size == step and is_tally_of(tally, ids, from.start, from.end)
+    invariant every done, leader in found {
+      spans.get(leg[done]) is some(span) and is_leading_id(leader, ids, span)
+    }
+
+    tally.slide(ids, from, spans[index])
+    from = spans[index]
+    found.push(tally.leader())
+  }
+
+  found
 }

@@ -3,7 +3,7 @@ import ./range { check_ranges }
 
 test "the grouped tally's leader is that of the plain counts" (values: List<u8>) {
   numbering = Numbering.of(values.map(value => value % 20))
-  var tally = Tally(numbering), counts = List.filled(numbering.id_count, 0)
+  var tally = Grouped(numbering), counts = List.filled(numbering.id_count, 0)
   for change in [1, -1] {
     for id in numbering.ids {
       if change == 1 { tally.add(id) } else { tally.remove(id) }
@@ -14,20 +14,17 @@ test "the grouped tally's leader is that of the plain counts" (values: List<u8>)
 }
 
 test "any number of legs gives each range its own answer" (picks: List<(u8, u8)>) {
+  numbering = Numbering.of(List.filled_by(30, at => at * at % 7))
+  ids = numbering.ids
   spans = check_ranges(ranges_from(picks, 30), 30)
-  sizes = in_legs(
-    30,
-    spans,
-    curve_order(spans),
-    each(1, 3, 16),
-    plan => plan.answer(
-      [0; 30],
-      nobody,
-      (edit leader, _, _) => { leader.count += 1 },
-      (edit leader, _, _) => { leader.count -= 1 },
-      leader => leader,
-    ),
-  )
+  expected = spans.map(span => {
+    leader_of(
+      List.filled_by(numbering.id_count, id => ids[span.start..span.end].count(seen => seen == id))
+    )
+  })
 
-  expect sizes.map(leader => leader.count) == spans.map(span => span.size())
+  (order, leg_count) = (curve_order(spans), each(1, 3, 16))
+  flat = Flat { counts: List.filled(numbering.id_count, 0) }
+  expect in_legs(ids, spans, order, leg_count, flat) == expected
+  expect in_legs(ids, spans, order, leg_count, Grouped(numbering)) == expected
 }

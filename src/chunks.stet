@@ -1,0 +1,33 @@
+// Where an item goes when a list is cut into chunks, for proofs.
+
+// They're the list's items in order, `size` at a time, and the last chunk may have fewer.
+pub spec fn are_chunks_of<T: Exact>(chunks: [[T]], items: [T], size: Int) -> Bool {
+  size > 0
+    and (chunks.size - 1) * size < items.size <= chunks.size * size
+    and every i, chunk in chunks {
+      0 <= i * size < items.size
+        and identical(chunk, items[i * size..min(i * size + size, items.size)])
+    }
+}
+
+pub proof fn item_is_in_its_chunk<T: Exact>(chunks: [[T]], items: [T], size: Int, at: Int) {
+  require are_chunks_of(chunks, items, size), 0 <= at < items.size
+  claim 0 <= at / size < chunks.size and at % size < chunks[at / size].size
+  claim identical(chunks[at / size][at % size], items[at])
+}
+
+pub proof fn chunks_are_full<T>(items: [T], size: Size) {
+  require size > 0
+  decreases items.size
+  claim are_chunks_of(items.chunks(size).remaining(), items, size)
+
+  chunks = items.chunks(size).remaining()
+  if items.size > size {
+    later = items[size..].chunks(size).remaining()
+    chunks_are_full(items[size..], size)
+    prove identical(chunks, [items[..size]] + later)
+    prove every i, chunk in later { chunk.size == min(size, items.size - (i + 1) * size) }
+  }
+
+  prove every i, chunk in chunks { chunk.size == min(size, items.size - i * size) }
+}

@@ -1,0 +1,129 @@
+// A tally of many ids, whose moves take constant time, and whose leader is found among about
+// sqrt(v) groups of v ids.
+
+part proofs/grouped
+
+import ./chunks { chunks_are_full, item_is_in_its_chunk }
+import ./ids { Numbering }
+import ./leaders { Leader, Leading, nobody }
+import ./tally { Tally, is_tally_of }
+
+// Consecutive ids form groups, and each group has a run of `levels`. The level at offset c in a run
+// is the number of that group's ids that are in the window more than c times. So a run never rises,
+// and the number of its levels that aren't 0 is the group's highest count.
+pub type Grouped {
+  group_size: Size,
+  levels: List<u32>,
+  // Where each group's run starts, and then where the last one ends.
+  run_starts: List<Size>,
+  // For each id, the start of its group's run plus its count, which is the level that it raises
+  // next.
+  cursors: List<Size>,
+}
+  claim @group_size > 0 and @cursors.size <= u32.max_value() and are_runs(@run_starts, @levels.size)
+  claim every id, cursor in @cursors {
+    id / @group_size + 1 < @run_starts.size
+      and @run_starts[id / @group_size] <= cursor <= @run_starts[id / @group_size + 1]
+  }
+  claim every at, level in @levels { level == ids_raising(@group_size, @run_starts, @cursors, at) }
+
+pub fn Grouped.new(numbering: Numbering) -> Grouped {
+  claim is_tally_of(result, numbering.ids, 0, 0)
+
+  var totals = List.filled(numbering.id_count, 0)
+  for done, id in numbering.ids {
+    invariant totals.size == numbering.id_count
+    invariant every any_id: u32 {
+      (totals.get(any_id) else 0) == numbering.ids[..done].count_of(any_id)
+    }
+
+    totals[id] += 1
+  }
+
+  // No id is in the window more often than in the list, so all the runs are no longer than the
+  // list.
+  group_size = totals.size.isqrt() + 1
+  var levels = List<u32>(), run_starts: List<Size> = [0]
+  groups = totals.chunks(group_size).list()
+  proof chunks_are_full(totals, group_size)
+  prove every id, total in totals {
+    groups.get(id / group_size) is some(group) and group.has(total)
+  } by {
+    item_is_in_its_chunk(groups, totals, group_size, id)
+  }
+
+  for number, group in groups {
+    invariant run_starts.size == number + 1 and are_runs(run_starts, levels.size)
+    invariant every level in levels { level == 0 }
+    invariant every id, total in totals {
+      if id / group_size < number {
+        total <= run_starts[id / group_size + 1] - run_starts[id / group_size]
+      }
+    }
+
+    levels.grow_by(group.max() else panic("a chunk is never empty"), 0)
+    run_starts.push(levels.size)
+  }
+
+  cursors = List.filled_by(totals.size, id => run_starts[id / group_size])
+  Grouped { group_size, levels, run_starts, cursors }
+}
+
+pub Grouped is Tally {
+  spec fn count(self, id: u32) -> Int { @count_at(id) }
+
+  spec fn room(self, id: u32) -> Int {
+    if id < @cursors.size {
+      @run_starts[id / @group_size + 1] - @run_starts[id / @group_size]
+    } else {
+      0
+    }
+  }
+
+  fn add(edit self, id: u32) {
+    proof raising_one_more(@group_size, @run_starts, @cursors, id, @cursors[id] + 1)
+    @levels[@cursors[id]] += 1
+    @cursors[id] += 1
+  }
+
+  fn remove(edit self, id: u32) {
+    proof raising_one_more(@group_size, @run_starts, @cursors, id, @cursors[id] - 1)
+    @cursors[id] -= 1
+    @levels[@cursors[id]] -= 1
+  }
+}
+
+pub Grouped is Leading {
+  fn leader(self) -> Leader {
+    var count: Size = 0, leading_group = 0
+    for group in 0..@run_starts.size - 1 {
+      invariant count == 0 or (0 <= leading_group < group and @has_count(leading_group, count))
+      invariant every id in 0..@cursors.size {
+        if id / @group_size < group {
+          @count_at(id) <= count
+            and (count == 0 or id / @group_size >= leading_group or @count_at(id) < count)
+        }
+      }
+
+      run = @levels[@run_starts[group]..@run_starts[group + 1]]
+      prove every offset, level in run { (level > 0) == @has_more(group, offset) } by {
+        level_shows_counts(self, group, offset)
+      }
+
+      if count < run.size and run[count] > 0 {
+        count = run.partition_point(level => level > 0)
+        leading_group = group
+        prove @has_more(group, count - 1) and not @has_more(group, count)
+      }
+
+      prove not @has_more(group, count)
+    }
+
+    if count == 0 { return nobody }
+    first_id = leading_group * @group_size
+    offset = @cursors[first_id..].find(@run_starts[leading_group] + count)
+      else panic("no id has its group's highest count")
+    prove (first_id + offset) / @group_size == leading_group
+    Leader { index: first_id + offset, count }
+  }
+}
