@@ -146,6 +146,11 @@ pub fn most_common<Item: Key + Ordered + Copy>(
 ) -> List<Common<Item>?> fails BadRange {
   claim succeeds == range.all_fit(ranges, items.size)
   claim if succeeds { result.size == ranges.size }
+  claim if succeeds {
+    every i, asked in ranges {
+      common.is_answer_for(result[i], items[asked.start..asked.end])
+    }
+  }
 
   common.most_common(items, range.check_ranges(ranges, items.size))
 }

@@ -1,9 +1,11 @@
 // Finds the most common value in each range.
 
+part proofs/common
+
 import parallel
 import ./frequent { BlockSize, Frequent }
-import ./ids { Numbering }
-import ./leaders { Leader, leaders_of, nobody }
+import ./ids { Numbering, is_ascending }
+import ./leaders { Leader, is_beaten, is_leader, is_leading_id, is_most_common, leaders_of, nobody }
 import ./range { Span }
 
 // A small block's Map fits in a core's own cache. Large blocks show up values that come less often.
@@ -12,11 +14,22 @@ const usual_block_sizes: List<BlockSize> = [1 << 14, 1 << 18]
 // A value, and how many times it's in a range.
 pub data Common<Item> { value: Item, count: Size }
 
+// An empty slice has no most common value, and any other has one.
+pub spec fn is_answer_for<Item: Key + Ordered>(answer: Common<Item>?, slice: [Item]) -> Bool {
+  if answer is some(common) {
+    is_most_common(common.value, common.count, slice)
+  } else {
+    slice.is_empty()
+  }
+}
+
 pub fn most_common<Item: Key + Ordered + Copy>(
   items: [Item],
   spans: [Span],
 ) -> List<Common<Item>?> {
+  proved require every span in spans { span.end <= items.size }
   claim result.size == spans.size
+  claim every i, span in spans { is_answer_for(result[i], items[span.start..span.end]) }
 
   find_leaders(items, spans, usual_block_sizes).map(leader => {
     if leader.count == 0 {
@@ -39,18 +52,29 @@ fn find_leaders<Item: Key + Ordered + Copy>(
   spans: [Span],
   block_sizes: [BlockSize],
 ) -> List<Leader> {
-  claim result.size == spans.size
+  proved require every span in spans { span.end <= items.size }
+  claim are_right_so_far(result, items, spans, [])
 
   var leaders = List.filled(spans.size, nobody), unsettled = List<Size>()
   for index, span in spans {
+    invariant every waiting in unsettled { waiting < index and spans[waiting].size() > 0 }
+    invariant every i in 0..index { spans[i].size() == 0 or unsettled.has(i) }
+
     if span.size() > 0 { unsettled.push(index) }
   }
 
   for block_size in block_sizes {
+    invariant are_right_so_far(leaders, items, spans, unsettled)
+
     asked = unsettled.map(index => spans[index])
     if not is_worth_a_survey(asked, items.size, block_size) { continue }
     frequent = Frequent.of(items, block_size) else continue
-    for place, leader in frequent.sure_leaders(asked) { leaders[unsettled[place]] = leader }
+    for place, leader in frequent.sure_leaders(items, asked) {
+      invariant are_right_so_far(leaders, items, spans, unsettled)
+
+      leaders[unsettled[place]] = leader
+    }
+
     unsettled.retain(index => leaders[index].count == 0)
   }
 
@@ -58,7 +82,16 @@ fn find_leaders<Item: Key + Ordered + Copy>(
   clusters = clusters_of(spans, unsettled)
   found = parallel.map(clusters, cluster => cluster.leaders(items, spans))
   for number, cluster in clusters {
-    for member, index in cluster.members { leaders[index] = found[number][member] }
+    invariant are_right_so_far(leaders, items, spans, unsettled)
+    invariant every earlier in clusters[..number] { are_settled(leaders, earlier.members) }
+
+    for member, index in cluster.members {
+      invariant are_right_so_far(leaders, items, spans, unsettled)
+      invariant every earlier in clusters[..number] { are_settled(leaders, earlier.members) }
+      invariant are_settled(leaders, cluster.members[..member])
+
+      leaders[index] = found[number][member]
+    }
   }
 
   leaders
@@ -70,9 +103,30 @@ data Cluster { members: [Size], span: Span }
 // `by_start` has the indexes of the ranges to cluster, in order of their starts.
 fn clusters_of(spans: [Span], by_start: [Size]) -> List<Cluster> {
   from by_start
+  proved require are_by_start(spans, by_start)
+
+  // No range is left out, and each is inside its cluster's stretch.
+  claim every index in by_start {
+    any cluster in result { cluster.members.has(index) }
+  }
+
+  claim every cluster in result {
+    cluster.covers(spans) and every index in cluster.members { by_start.has(index) }
+  }
 
   var clusters = List<Cluster>(), first = 0, end = 0
   for place, index in by_start {
+    invariant 0 <= first <= place and (place < by_start.size or first == place)
+    invariant every done in by_start[..first] {
+      any cluster in clusters { cluster.members.has(done) }
+    }
+
+    invariant every cluster in clusters {
+      cluster.covers(spans) and every member in cluster.members { by_start.has(member) }
+    }
+
+    invariant every done in by_start[..place] { spans[done].end <= end }
+
     end = max(end, spans[index].end)
     if by_start.get(place + 1) is some(next) and spans[next].start < end { continue }
     members = by_start[first..place + 1]
@@ -85,6 +139,10 @@ fn clusters_of(spans: [Span], by_start: [Size]) -> List<Cluster> {
 
 // Finds its ranges' leaders among all the values, and returns them by their positions.
 fn Cluster.leaders<Item: Key + Ordered + Copy>(self, items: [Item], spans: [Span]) -> List<Leader> {
+  proved require @covers(spans) and every index in @members { spans[index].size() > 0 }
+  claim result.size == @members.size
+  claim every member, index in @members { is_leader(result[member], items, spans[index]) }
+
   offset = @span.start
   stretch = items[offset..@span.end]
   var numbering = Numbering.of(stretch)
@@ -94,6 +152,19 @@ fn Cluster.leaders<Item: Key + Ordered + Copy>(self, items: [Item], spans: [Span
     end: spans[index].end - offset,
   })
 
-  leaders_of(numbering, within)
-    .map(leader => Leader { ..leader, index: offset + positions[leader.index] })
+  by_id = leaders_of(numbering, within)
+  prove every member, index in @members {
+    by_id[member].index < positions.size
+      and is_leader(
+        Leader { ..by_id[member], index: offset + positions[by_id[member].index] },
+        items,
+        spans[index],
+      )
+  } by {
+    leading_id_leads(numbering.ids, stretch, positions, within[member], by_id[member])
+    prove stretch[within[member].start..within[member].end]
+      == items[spans[index].start..spans[index].end]
+  }
+
+  by_id.map(leader => Leader { ..leader, index: offset + positions[leader.index] })
 }

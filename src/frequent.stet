@@ -4,10 +4,14 @@
 // block notes how often one of the others can be in it. A frequent value that beats the sum of
 // those, for the blocks that a range touches, beats all the values that were left out.
 
+part proofs/frequent
+
 import parallel
-import ./ids { Numbering }
-import ./leaders { Leader, leaders_of }
+import ./chunks { are_chunks_of, chunks_are_full, item_is_in_its_chunk }
+import ./ids { Numbering, is_ascending }
+import ./leaders { Leader, is_beaten, is_leader, is_leading_id, leaders_of }
 import ./range { Span }
+import ./tally { part_has_fewer }
 
 // Each word of marks has to lie in one block.
 pub type BlockSize = Size where it > 0 and it % 64 == 0
@@ -18,12 +22,28 @@ data Borrowed<Item> { item: read Item }
 // A position of each value that's frequent in a block, and the highest count of any other there.
 data Survey { frequent: List<Size>, rare_limit: Size }
 
+// Each of the block's values is among the frequent ones, or within the limit.
+spec fn Survey.covers<Item: Key>(self, block: [Item], start: Int) -> Bool {
+  (every position in @frequent { start <= position < start + block.size }) and every item in block {
+    block.count_of(item) <= @rare_limit
+      or any position in @frequent { block[position - start] == item }
+  }
+}
+
 data Sighting { offset: u32, count: u32 }
 
 fn Survey.of<Item: Key>(block: [Item], start: Size) -> Survey {
+  claim result.covers(block, start)
+
   var sightings = Map<Borrowed<Item>, Sighting>(), top = 0
   sightings.reserve(block.size)
   for offset, item in block {
+    invariant every key, seen in sightings {
+      block.get(seen.offset) == key.item and seen.count == block[..offset].count_of(key.item)
+    }
+
+    invariant every earlier in block[..offset] { sightings.has(Borrowed { item: earlier }) }
+
     edit seen =
       sightings.get_or_insert(Borrowed { item }, Sighting { offset: u32(offset), count: 0 })
     seen.count += 1
@@ -34,6 +54,13 @@ fn Survey.of<Item: Key>(block: [Item], start: Size) -> Survey {
   least = max(4, top / 3)
   var survey = Survey { frequent: [], rare_limit: 0 }
   for _, seen in sightings {
+    invariant every position in survey.frequent { start <= position < start + block.size }
+    invariant every key, each_seen in sightings {
+      _rest.has(key)
+        or each_seen.count <= survey.rare_limit
+        or survey.frequent.has(start + each_seen.offset)
+    }
+
     if seen.count >= least {
       survey.frequent.push(start + seen.offset)
     } else {
@@ -55,58 +82,177 @@ pub type Frequent {
   block_size: BlockSize,
   // The total of the rare limits before each block, and then of them all.
   rare_totals: List<Size>,
+  labels: ProofOnly<List<u32>>,
+}
+  claim @numbering.ids == frequent_ids(@labels) and are_marks_for(@marks, @labels)
+
+pub spec fn Frequent.describes<Item: Key + Ordered>(self, items: [Item]) -> Bool {
+  are_labels_of(@labels, items, @positions)
+    and are_limits_for(@rare_totals, @labels, items, @block_size)
 }
 
-// Returns the ids of a block's frequent items, and a bit for each item that says if it's one.
-fn pick_out<Item: Key>(block: [Item], values: Set<Item>) -> (List<u32>, List<u64>) {
+// The ids of a block's frequent items, and a bit for each item that says if it's one.
+type Picked { ids: List<u32>, words: List<u64>, labels: ProofOnly<List<u32>> }
+  claim @ids == frequent_ids(@labels) and @words.size == @labels.size.ceil_div(64)
+  claim every word, bits in @words { are_bits_for(bits, @labels, 64 * word) }
+
+fn pick_out<Item: Key>(block: [Item], values: Set<Item>) -> Picked {
+  claim result.labels == labels_of(block, values)
+
+  labels: ProofOnly<List<u32>> = proof_only(labels_of(block, values))
   var ids = List<u32>(), words = List.filled(block.size.ceil_div(64), u64(0))
+  proof zero_has_no_bits()
   for offset, item in block {
+    invariant ids == frequent_ids(labels[..offset]) and words.size == block.size.ceil_div(64)
+    invariant every word, bits in words { are_bits_for(bits, labels[..offset], 64 * word) }
+
     id = values.position(item) else continue
     ids.push(u32(id))
+    proof set_bit_if(words[offset / 64], offset % 64, true)
     words[offset / 64] |= u64(1) << (offset % 64)
   }
 
-  (ids, words)
+  Picked { ids, words, labels }
+}
+
+// Returns a position of each value that's frequent in some block, smallest value first.
+fn frequent_positions<Item: Key + Ordered + Copy>(items: [Item], surveys: [Survey]) -> List<Size> {
+  claim is_ascending(items, result)
+  claim every survey in surveys {
+    every position in survey.frequent {
+      any kept in result { items.get(position) == items[kept] }
+    }
+  }
+
+  var found = Map<Item, Size>()
+  for number, survey in surveys {
+    invariant every value, position in found { items.get(position) == value }
+    invariant every earlier in surveys[..number] { are_found(found, items, earlier.frequent) }
+
+    for done, position in survey.frequent {
+      invariant every value, kept in found { items.get(kept) == value }
+      invariant every earlier in surveys[..number] { are_found(found, items, earlier.frequent) }
+      invariant are_found(found, items, survey.frequent[..done])
+
+      found.set(items[position], position)
+    }
+  }
+
+  var positions = found.values()
+  prove positions.all_distinct(position => items[position])
+  positions.sort_with((a, b) => items[a] < items[b])
+  prove positions.all_distinct(position => items[position])
+  prove every _, position in found { positions.has(position) }
+  positions
+}
+
+spec fn are_found<Item: Key>(found: Map<Item, Size>, items: [Item], positions: [Size]) -> Bool {
+  every position in positions { position < items.size and found.has(items[position]) }
+}
+
+// Returns the values at these positions, in the same order.
+fn values_at<Item: Key + Ordered + Copy>(items: [Item], positions: [Size]) -> Set<Item> {
+  proved require is_ascending(items, positions)
+  claim are_labels_of(labels_of(items, result), items, positions)
+
+  var values = Set<Item>()
+  for id, position in positions {
+    invariant values.size == id
+      and every done in 0..id { values.key_at(done) == items[positions[done]] }
+
+    values.add(items[position])
+  }
+
+  values
+}
+
+fn running_limits(surveys: [Survey]) -> List<Size> {
+  claim result.size == surveys.size + 1
+  claim every number, survey in surveys { result[number + 1] - result[number] == survey.rare_limit }
+
+  var totals: List<Size> = [0]
+  for number, survey in surveys { totals.push(totals[number] + survey.rare_limit) }
+  totals
 }
 
 // Returns none if no value is frequent, or if so many items are that little would be saved.
 pub fn Frequent.of<Item: Key + Ordered + Copy>(items: [Item], block_size: BlockSize) -> Frequent? {
+  claim if result is some(frequent) { frequent.describes(items) }
+
   blocks = items.chunks(block_size).list()
+  proof chunks_are_full(items, block_size)
   surveys =
     parallel.filled_by(blocks.size, number => Survey.of(blocks[number], number * block_size))
-  var found = Map<Item, Size>(), rare_totals: List<Size> = [0]
-  for number, survey in surveys {
-    for position in survey.frequent { found.set(items[position], position) }
-    rare_totals.push(rare_totals[number] + survey.rare_limit)
-  }
+  positions = frequent_positions(items, surveys)
+  if positions.is_empty() { return none }
 
-  if found.is_empty() { return none }
-  var positions = found.values(), values = Set<Item>()
-  positions.sort_with((a, b) => items[a] < items[b])
-  for position in positions { values.add(items[position]) }
-
+  values = values_at(items, positions)
   picked = parallel.map(blocks, block => pick_out(block, values))
-  frequent_count = picked.sum(((ids, _)) => ids.size)
+  frequent_count = picked.sum(block => block.ids.size)
   if frequent_count > items.size / 4 * 3 { return none }
 
+  labels: ProofOnly<List<u32>> = proof_only(labels_of(items, values))
+  prove are_chunks_of(picked.map(block => block.labels), labels, block_size)
+  (ids, marks) = joined(picked, frequent_count, block_size, labels)
+  rare_totals = running_limits(surveys)
+  prove every number, survey in surveys { survey.covers(blocks[number], number * block_size) }
+  prove every at, label in labels {
+    label != rare
+      or every number, block in blocks { block.count_of(items[at]) <= surveys[number].rare_limit }
+  }
+
+  numbering = Numbering { ids, id_count: positions.size }
+  Frequent { numbering, positions, marks, block_size, rare_totals, labels }
+}
+
+// Returns the ids and the marks of all the blocks together.
+fn joined(
+  blocks: [Picked],
+  id_count: Size,
+  block_size: BlockSize,
+  labels: ProofOnly<List<u32>>,
+) -> (List<u32>, List<Marks>) {
+  proved require are_chunks_of(blocks.map(block => block.labels), labels, block_size)
+  claim result.0 == frequent_ids(labels) and are_marks_for(result.1, labels)
+
   var ids = List<u32>(), marks = List<Marks>(), before = 0
-  ids.reserve(frequent_count)
-  for (block_ids, words) in picked {
-    ids.extend(block_ids)
-    for bits in words {
+  ids.reserve(id_count)
+  spec var start = 0
+  for number, block in blocks {
+    invariant start == min(number * block_size, labels.size) and 0 <= start
+    invariant start == 64 * marks.size or (start == labels.size and start <= 64 * marks.size)
+    invariant ids == frequent_ids(labels[..start])
+    invariant are_marks_for(marks, labels) and before == frequent_before(labels, 64 * marks.size)
+
+    spec end = start + block.labels.size
+    prove start == 64 * marks.size
+      and end == min(start + block_size, labels.size)
+      and block.labels == labels[start..end]
+    ids.extend(block.ids)
+    for word, bits in block.words {
+      invariant 64 * marks.size == start + 64 * word
+      invariant are_marks_for(marks, labels) and before == frequent_before(labels, 64 * marks.size)
+
+      prove are_bits_for(bits, labels, 64 * marks.size)
+      proof ones_are_frequent(bits, labels, 64 * marks.size, 64)
       marks.push(Marks { bits, before })
       before += bits.count_ones()
     }
+
+    spec start = end
   }
 
+  proof zero_has_no_bits()
   marks.push(Marks { bits: 0, before })
-  numbering = Numbering { ids, id_count: positions.size }
-  Frequent { numbering, positions, marks, block_size, rare_totals }
+  (ids, marks)
 }
 
 // The number of frequent items before a position.
 fn Frequent.count_before(self, position: Size) -> Size {
+  claim result == frequent_before(@labels, position)
+
   marks = @marks[position / 64]
+  proof ones_are_frequent(marks.bits, @labels, position / 64 * 64, position % 64)
   marks.before + (marks.bits & ((u64(1) << (position % 64)) - 1)).count_ones()
 }
 
@@ -116,8 +262,14 @@ fn Frequent.rare_limit(self, span: Span) -> Int {
 }
 
 // Returns each range's leader by its position, or `nobody` where a rare value might lead or tie.
-pub fn Frequent.sure_leaders(self, spans: [Span]) -> List<Leader> {
+pub fn Frequent.sure_leaders<Item: Key + Ordered>(
+  self,
+  items: [Item],
+  spans: [Span],
+) -> List<Leader> {
+  proved require @describes(items) and every span in spans { span.end <= items.size }
   claim result.size == spans.size
+  claim every i, leader in result { leader.count == 0 or is_leader(leader, items, spans[i]) }
 
   narrowed = parallel.map(spans, span => Span {
     start: @count_before(span.start),
@@ -125,10 +277,25 @@ pub fn Frequent.sure_leaders(self, spans: [Span]) -> List<Leader> {
   })
 
   var found = leaders_of(@numbering, narrowed)
+  spec by_id = found
   for index, edit leader in found {
+    invariant found.size == spans.size
+    invariant every i, each_leader in found {
+      if i < index {
+        each_leader.count == 0 or is_leader(each_leader, items, spans[i])
+      } else {
+        each_leader == by_id[i]
+      }
+    }
+
     is_sure = leader.count > @rare_limit(spans[index])
     leader = if is_sure {
-      Leader { ..leader, index: @positions[leader.index] }
+      position = @positions[leader.index]
+      proof if leader.count > 0 {
+        sure_leader_leads(self, items, spans[index], narrowed[index], leader)
+      }
+
+      Leader { ..leader, index: position }
     } else {
       leaders.nobody
     }

@@ -18,6 +18,29 @@ pub data Leader { index: Size, count: Size }
 // The leader of an empty range.
 pub const nobody = Leader { index: 0, count: 0 }
 
+// The value is in the slice `count` times. No other is there more often, or as often and smaller.
+pub spec fn is_most_common<Item: Key + Ordered>(value: Item, count: Int, slice: [Item]) -> Bool {
+  count > 0
+    and slice.count_of(value) == count
+    and every other in slice { is_beaten(other, value, count, slice) }
+}
+
+pub spec fn is_beaten<Item: Key + Ordered>(
+  other: Item,
+  value: Item,
+  count: Int,
+  slice: [Item],
+) -> Bool {
+  slice.count_of(other) < count or (slice.count_of(other) == count and value <= other)
+}
+
+// It has a position of the span's most common value.
+pub spec fn is_leader<Item: Key + Ordered>(leader: Leader, items: [Item], span: Span) -> Bool {
+  span.end <= items.size
+    and leader.index < items.size
+    and is_most_common(items[leader.index], leader.count, items[span.start..span.end])
+}
+
 // No id is in the span more often than the leader, or as often unless it's larger.
 pub spec fn is_leading_id(leader: Leader, ids: [u32], span: Span) -> Bool {
   opaque
