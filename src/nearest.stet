@@ -15,6 +15,15 @@ pub type Neighbor { packed: u32 }
 pub fn Neighbor.number(self) -> Int { Int(@packed) % most_points }
 pub fn Neighbor.distance(self) -> Int { Int(@packed) / most_points }
 
+// It's one of the points, or stands for none and is further away than any can be.
+pub spec fn Neighbor.is_among(self, point_count: Int) -> Bool {
+  is_packed_among(@packed, point_count)
+}
+
+spec fn is_packed_among(packed: u32, point_count: Int) -> Bool {
+  Int(packed) % most_points < point_count or packed == u32.max_value()
+}
+
 pub const neighbor_count = 6
 
 // Nearest first. If there are too few points, the rest are further away than any point can be.
@@ -49,19 +58,37 @@ type Search {
   best: [[u32; lanes]; neighbor_count + 1],
 }
 
+spec fn Search.is_among(self, point_count: Int) -> Bool {
+  every rank in @best {
+    every packed in rank { is_packed_among(packed, point_count) }
+  }
+}
+
 inline fn Search.offer(edit self, points: [Point], group: Size) {
   require points.size <= most_points
+  proved require @is_among(points.size)
+  claim @is_among(points.size)
 
   for number in group * lanes..min((group + 1) * lanes, points.size) {
+    invariant @is_among(points.size)
+
     point = points[number]
     var offered = [u32(0); lanes]
     for lane in 0..lanes {
+      invariant every packed in offered { is_packed_among(packed, points.size) }
+
       apart = (@xs[lane] - point.x).abs() + (@ys[lane] - point.y).abs()
       offered[lane] = (u32(apart) << number_bits) | u32(number)
     }
 
     for rank in 0..neighbor_count + 1 {
+      invariant @is_among(points.size)
+        and every packed in offered { is_packed_among(packed, points.size) }
+
       for lane in 0..lanes {
+        invariant @is_among(points.size)
+          and every packed in offered { is_packed_among(packed, points.size) }
+
         held = @best[rank][lane]
         @best[rank][lane] = min(held, offered[lane])
         offered[lane] = max(held, offered[lane])
@@ -77,14 +104,25 @@ inline fn Search.reach(self) -> Int {
   Neighbor { packed: furthest }.distance()
 }
 
+pub spec fn are_among(found: [Neighbors], point_count: Int) -> Bool {
+  every neighbors in found {
+    every neighbor in neighbors { neighbor.is_among(point_count) }
+  }
+}
+
 // It's fast if points that are near in the list are near on the plane.
 pub simd fn neighbors_of(points: [Point]) -> List<Neighbors> {
   require points.size <= most_points
+  claim never panics
+  claim result.size == points.size and are_among(result, points.size)
 
   groups = points.chunks(lanes).map(group => Bounds.around(group))
+  prove groups.size == points.chunks(lanes).remaining().size
   var found = List<Neighbors>()
   found.reserve(points.size)
   for group, bounds in groups {
+    invariant found.size == min(group * lanes, points.size) and are_among(found, points.size)
+
     members = points.chunk_up_to(group, lanes)
     var search = Search {
       xs: [0; lanes],
@@ -100,6 +138,8 @@ pub simd fn neighbors_of(points: [Point]) -> List<Neighbors> {
     search.offer(points, group)
     var reach = search.reach()
     for other, other_bounds in groups {
+      invariant search.is_among(points.size)
+
       if bounds.gap(other_bounds) < reach and other != group {
         search.offer(points, other)
         reach = search.reach()
@@ -107,6 +147,8 @@ pub simd fn neighbors_of(points: [Point]) -> List<Neighbors> {
     }
 
     for lane in 0..members.size {
+      invariant found.size == group * lanes + lane and are_among(found, points.size)
+
       var neighbors = [Neighbor { packed: 0 }; neighbor_count]
       for rank in 0..neighbor_count { neighbors[rank].packed = search.best[rank + 1][lane] }
       found.push(neighbors)

@@ -17,6 +17,7 @@ pub spec fn visits_all(order: [Size], count: Int) -> Bool {
 
 // Sorts the ranges along the Hilbert curve, which takes about n sqrt(q) moves at worst.
 pub fn curve_order(spans: [Span]) -> List<Size> {
+  claim never panics
   claim visits_all(result, spans.size)
 
   first = spans.min_by(span => span.start)?.start else 0
@@ -38,6 +39,7 @@ pub fn curve_order(spans: [Span]) -> List<Size> {
 // Sorts the ranges by their starts, which suits a moving window or a batch with few starts. Every
 // other start is swept backward, so that the window's end needn't rewind between them.
 fn sweep_order(spans: [Span]) -> List<Size> {
+  claim never panics
   claim visits_all(result, spans.size)
 
   var order = List.filled_by(spans.size, index => Size(index))
@@ -58,6 +60,10 @@ fn sweep_order(spans: [Span]) -> List<Size> {
 
 // The additions and removals that it takes to visit the ranges in this order.
 pub fn moves_along(spans: [Span], order: [Size]) -> i128 {
+  proved require every index in order { index < spans.size }
+  claim never panics
+  claim 0 <= result <= order.size << 57
+
   var moves: i128 = 0, from = Span.empty_at(0)
   for index in order {
     to = spans[index]
@@ -70,14 +76,24 @@ pub fn moves_along(spans: [Span], order: [Size]) -> i128 {
 
 // Reorders a leg of the curve, between the same two ends.
 fn shorten_leg(spans: [Span], edit leg: [Size], breadths: [Int]) {
+  proved require leg.size <= most_points and every index in leg { index < spans.size }
+  claim never panics except ["deep recursion"]
   claim is_permutation(leg, old leg)
 
+  prove every at in 0..leg.size { leg[at] < spans.size }
   stops = leg.map(index => spans[index])
   left = stops.min_by(stop => stop.start)?.start else return
   low = stops.min_by(stop => stop.end)?.end else return
   var side = 0
-  for stop in stops { side = max(side, max(stop.start - left, stop.end - low)) }
+  for done, stop in stops {
+    invariant side >= 0
+      and every seen in stops[..done] { seen.start - left <= side and seen.end - low <= side }
+
+    side = max(side, max(stop.start - left, stop.end - low))
+  }
+
   dropped = max(0, u64(side).bit_width() - coordinate_bits)
+  prove every offset in 0..=side { offset >> dropped < 1 << coordinate_bits }
 
   // A run of ranges that are at the same point stays together.
   var points = List<Point>(), run_starts = List<Size>()
@@ -101,8 +117,9 @@ fn shorten_leg(spans: [Span], edit leg: [Size], breadths: [Int]) {
 
 // Cuts a leg into runs, and joins them again in another order. The last cut is at the leg's end.
 fn with_runs_in(path: [u16], leg: [Size], cuts: [Size]) -> List<Size> {
-  proved require are_cuts(cuts, leg.size)
+  proved require are_cuts(cuts, leg.size) and cuts.size <= most_points + 1
   proved require is_permutation(path.map(run => Int(run)), range_list(0, cuts.size - 1))
+  claim never panics
   claim is_permutation(result, leg)
 
   spec runs = path.map(run => Int(run))

@@ -4,7 +4,11 @@
 // one link, joins its loose end to a neighbor by a flip, and goes on from the end which that frees.
 // As soon as such a chain of flips would shorten the path, they're all made.
 
-import ./nearest { Neighbors, Point, distance, most_points, neighbor_count, neighbors_of }
+part proofs/tour
+
+import ./nearest {
+  Neighbors, Point, are_among, distance, most_points, neighbor_count, neighbors_of,
+}
 
 // Reverses the points at the places from `low` to `high`, inclusive.
 data Flip { low: u16, high: u16 }
@@ -15,6 +19,9 @@ fn Flip.between(link: Int, other_link: Int) -> Flip {
 }
 
 fn Flip.moved(self, place: Int) -> Int {
+  proved require -1 <= place <= most_points
+  claim result == if @low <= place <= @high { @low + @high - place } else { place }
+
   is_inside = (@low <= place) & (place <= @high)
   place + ((Int(@low) + @high - 2 * place) & -Int(is_inside))
 }
@@ -37,6 +44,12 @@ data Chain {
 type Choice { packed: Int }
 
 fn Choice.new(gain: Int, joined: Int, joined_place: Int, freed: Int) -> Choice {
+  proved require 0 <= gain <= 2 * longest_link
+  proved require 0 <= joined < most_points,
+    0 <= joined_place < most_points,
+    0 <= freed < most_points
+  claim result.gain() == gain and result.joined_place() == joined_place and result.freed() == freed
+
   Choice {
     packed: ((gain * most_points + joined) * most_points + joined_place) * most_points + freed,
   }
@@ -60,10 +73,23 @@ type Tour {
   waiting: List<u16>,
   is_waiting: List<Bool>,
 }
+  claim @points.size <= most_points and @flips.size == @breadths.size + 1
+  claim @neighbors.size == @points.size and are_among(@neighbors, @points.size)
+  claim @path.size == @points.size
+    and @places.size == @points.size
+    and @is_waiting.size == @points.size
+  claim are_below(@path, @points.size)
+    and are_below(@places, @points.size)
+    and are_below(@waiting, @points.size)
   // A flip only reorders the path.
   claim every method { is_permutation(@path, old @path) }
+  claim every method { @points == old @points and @breadths == old @breadths }
 
 fn Tour.make_flips(edit self, count: Int) {
+  proved require are_flips(@flips, count, @points.size)
+  claim never panics
+  claim @flips == old @flips
+
   for flip in @flips[..count] {
     @path[flip.low..flip.high + 1].reverse()
     for place in flip.low..flip.high + 1 { @places[@path[place]] = u16(place) }
@@ -83,13 +109,28 @@ fn Chain.flip_to(self, place: Int) -> Flip {
 
 // Returns whether some extension of the chain shortened the path.
 fn Tour.extend(edit self, chain: Chain) -> Bool {
+  proved require @can_extend(chain)
+  claim never panics except ["deep recursion"]
+  claim every at in 0..chain.flip_count { @flips[at] == (old @flips)[at] }
+
   backward = chain.anchor_place - chain.loose_place
   var choices = [0; neighbor_count], choice_count = 0, best_saving = 0, best_place = 0
   for neighbor in @neighbors[chain.loose] {
+    invariant every packed in choices {
+      packed == 0 or best_saving > 0 or chain.allows(Choice { packed }, @points.size)
+    }
+
+    invariant best_saving >= 0 and (best_saving == 0 or chain.can_join(best_place, @points.size))
+    invariant chain.gain > 0 or choice_count == 0
+
     if neighbor.distance() >= chain.gain { break }
     joined = neighbor.number()
     var place = Int(@places[joined])
-    for flip in @flips[..chain.flip_count] { place = flip.moved(place) }
+    for flip in @flips[..chain.flip_count] {
+      invariant 0 <= place < @points.size
+
+      place = flip.moved(place)
+    }
 
     var freed_place = place + backward
     is_useless = (joined == chain.last_joined) | ((place - chain.loose_place).abs() <= 1)
@@ -112,6 +153,13 @@ fn Tour.extend(edit self, chain: Chain) -> Bool {
 
   if chain.flip_count == @breadths.size { return false }
   for _ in 0..min(choice_count, @breadths[chain.flip_count]) {
+    invariant every packed in choices {
+      packed == 0 or chain.allows(Choice { packed }, @points.size)
+    }
+
+    invariant every at in 0..chain.flip_count { @flips[at] == (old @flips)[at] }
+    invariant @points == old @points and @breadths == old @breadths
+
     var choice = Choice { packed: 0 }
     for packed in choices { choice.packed = max(choice.packed, packed) }
     for edit packed in choices { packed &= -Int(packed != choice.packed) }
@@ -137,6 +185,9 @@ fn Tour.extend(edit self, chain: Chain) -> Bool {
 
 // Tries to replace either of a point's links.
 fn Tour.improve_at(edit self, loose: Int) {
+  proved require 0 <= loose < @points.size
+  claim never panics except ["deep recursion"]
+
   loose_place = Int(@places[loose])
   for anchor_place in [loose_place - 1, loose_place + 1] {
     anchor = @points[@path.get(anchor_place) else continue]
@@ -159,6 +210,7 @@ fn Tour.improve_at(edit self, loose: Int) {
 // `breadths` says how many of the best choices to follow up, for each flip of a chain.
 pub fn shortened(points: [Point], breadths: [Int]) -> List<u16> {
   require points.size <= most_points
+  claim never panics except ["deep recursion"]
   claim is_permutation(result.map(number => Int(number)), range_list(0, points.size))
 
   path = List.filled_by(points.size, place => u16(place))

@@ -74,6 +74,8 @@ type Forest { spans: [Span], joins: List<Join> = [], roots: List<Root> = [] }
 
 // Adds each of these ranges as a tree of its own.
 fn Forest.plant(edit self, edit indexes: [Size]) {
+  proved require every index in indexes { index < @spans.size }
+  claim never panics
   claim is_permutation(indexes, old indexes)
   claim every any_index: Size {
     times_in(@roots, any_index)
@@ -127,6 +129,9 @@ fn Forest.plant(edit self, edit indexes: [Size]) {
 
 fn Forest.join(edit self, a: Root, b: Root) -> Root {
   proved require is_root(@spans, @joins, a) and is_root(@spans, @joins, b)
+  proved require overlap(a.span, b.span) > 0 and a.range_count + b.range_count <= @spans.size
+  claim never panics
+  claim result.range_count == a.range_count + b.range_count
   claim @roots == old @roots and is_root(@spans, @joins, result)
   claim result.leaves == a.leaves + b.leaves or result.leaves == b.leaves + a.leaves
 
@@ -146,6 +151,11 @@ fn Forest.join(edit self, a: Root, b: Root) -> Root {
 
 // Joins the neighbors that share at least `least` items, unless one of them has a better match.
 fn Forest.join_neighbors(edit self, least: Int) {
+  proved require least > 0 and every index: Size {
+    times_in(@roots, index) <= range_list(0, @spans.size).count_of(index)
+  }
+
+  claim never panics
   claim every index: Size { times_in(@roots, index) == times_in(old @roots, index) }
 
   // The roots before `kept` have been passed, and those from `next` on are still to come.
@@ -160,8 +170,19 @@ fn Forest.join_neighbors(edit self, least: Int) {
       (a, b) = (@roots[kept - 2], @roots[kept - 1])
       shared = overlap(a.span, b.span)
       if shared >= least and (next == @roots.size or shared >= overlap(b.span, @roots[next].span)) {
+        spec (below, above) = (@roots[..kept - 2], @roots[next..])
+        prove @roots[..kept] == below + [a, b]
+        prove every index: Size {
+          times_beside(@roots, kept, next, index)
+            == times_in(below, index)
+              + (a.leaves + b.leaves).count_of(index)
+              + times_in(above, index)
+        }
+
+        proof no_more_than_the_batch(a.leaves + b.leaves, @spans.size)
         (kept, next) = (kept - 2, next - 1)
         @roots[next] = @join(a, b)
+        prove @roots[..kept] == below and @roots[next..] == [@roots[next]] + above
         continue
       }
     }
@@ -179,6 +200,7 @@ fn Forest.join_neighbors(edit self, least: Int) {
 // Each band takes a pass over the roots, so the more of those there are, the more ranges it may
 // have. But their lengths have to be close, since a short one keeps its longer neighbors apart.
 fn Forest.new(spans: [Span]) -> Forest {
+  claim never panics
   claim result.spans == spans
   claim every index: Size {
     times_in(result.roots, index) == range_list(0, spans.size).count_of(index)
@@ -201,7 +223,12 @@ fn Forest.new(spans: [Span]) -> Forest {
     candidates = longest_first[planted..].first_items(1 + forest.roots.size / 4)
     end = planted + candidates.partition_point(index => spans[index].size() >= shortest)
     forest.plant(edit longest_first[planted..end])
+    prove every index in longest_first { index < spans.size }
     next_size = longest_first.get(end).map(index => spans[index].size()) else 0
+    prove every index: Size {
+      longest_first[..end].count_of(index) <= longest_first.count_of(index)
+    }
+
     forest.join_neighbors(max(next_size, 1))
     planted = end
   }
@@ -210,6 +237,7 @@ fn Forest.new(spans: [Span]) -> Forest {
 }
 
 pub fn Walk.new(spans: [Span]) -> Walk {
+  claim never panics
   claim visits_all(result.order, spans.size)
   claim is_walk(result.order.map(index => spans[index]), result.visits, result.forks)
 
@@ -219,7 +247,6 @@ pub fn Walk.new(spans: [Span]) -> Walk {
   walk.visits.reserve(spans.size)
   var waiting = forest.roots.map(root => root.node)
   waiting.reverse()
-  proof no_tree_is_larger(forest.roots, spans.size)
   prove every index: Size {
     times_under(forest, waiting, index) == times_in(forest.roots, index)
   }
@@ -251,6 +278,7 @@ pub fn Walk.new(spans: [Span]) -> Walk {
       invariant fits_depth(forest, node, without_last(saved).size + walk.forks.size - first_fork)
       invariant only_grows(saved, walk.forks[first_fork..], span_of(spans, forest.joins, node))
 
+      prove node - spans.size < forest.joins.size
       join = forest.joins[node - spans.size]
       walk.forks.push(join.span)
       waiting.push(join.heavier)

@@ -26,11 +26,14 @@ spec fn is_root(spans: [Span], joins: [Join], root: Root) -> Bool {
   root.node < spans.size + joins.size
     and root.span == span_of(spans, joins, root.node)
     and root.leaves == leaves_of(spans, joins, root.node)
-    and root.range_count == root.leaves.size > 0
+    and root.range_count == root.leaves.size
+    and 0 < root.range_count <= spans.size
 }
 
 // How many times a range is in these trees.
 spec fn times_in(roots: [Root], index: Size) -> Int {
+  claim result >= 0
+
   roots.sum(root => root.leaves.count_of(index))
 }
 
@@ -73,22 +76,19 @@ spec fn are_waiting(forest: Forest, nodes: [Size], saved: [Span]) -> Bool {
   }
 }
 
-proof fn no_tree_is_larger(roots: [Root], count: Size) {
+proof fn no_more_than_the_batch(leaves: [Size], count: Size) {
   require every index: Size {
-    times_in(roots, index) == range_list(0, count).count_of(index)
+    leaves.count_of(index) <= range_list(0, count).count_of(index)
   }
 
-  claim every root in roots { root.leaves.size <= count }
+  claim leaves.size <= count
 
-  all = all_leaves(roots)
-  prove is_permutation(all, range_list(0, count))
-  prove all.size == count
-}
+  prove every index in leaves { index < count and leaves.count_of(index) == 1 }
+  prove every j in 0..leaves.size { not leaves[..j].has(leaves[j]) } by {
+    count_of_concat(leaves[..j], leaves[j..], leaves[j])
+  }
 
-spec fn all_leaves(roots: [Root]) -> [Size] {
-  claim every index: Size { result.count_of(index) == times_in(roots, index) }
-  claim every root in roots { root.leaves.size <= result.size }
+  prove leaves.all_distinct(index => index)
 
-  last = roots.last() else return []
-  all_leaves(roots[..roots.size - 1]) + last.leaves
+  pigeonhole_in_range(leaves, index => index, 0, count)
 }
