@@ -3,7 +3,7 @@
 // A function that takes closures is proved for those that the package passes it. Nothing calls
 // these, so they stand for a user who may pass any functions, including ones that fail.
 
-import ./mo { BadRange, Range }
+import ./mo { BadRange, GrowingPlan, Plan, Range }
 
 pub fn answer_with_any_functions<E>(
   items: [Int],
@@ -28,4 +28,25 @@ pub fn grow_with_any_functions<E>(
   claim if succeeds { result.size == ranges.size }
 
   mo.answer_growing(items, ranges, empty, add, read)
+}
+
+// With functions that can't panic, running a plan on a list of its size can't either.
+pub fn slide_without_a_panic(plan: Plan, items: [Int]) -> List<Int> {
+  proved require items.size == plan.item_count()
+  claim never panics
+
+  plan.answer(
+    items,
+    0,
+    (edit sum, item, _) => { sum +%= item },
+    (edit sum, item, _) => { sum -%= item },
+    sum => sum,
+  )
+}
+
+pub fn grow_without_a_panic(plan: GrowingPlan, items: [Int]) -> List<Int> {
+  proved require items.size == plan.item_count()
+  claim never panics
+
+  plan.answer(items, 0, (edit top, item, _) => { top = max(top, item) }, top => top)
 }

@@ -4,7 +4,7 @@
 // summary is saved, and the window goes back to that copy when it can grow no further.
 
 import ./range { BadRange, Range, Span, all_fit, are_same, check_ranges, total_size }
-import ./route { Route, are_readings_of }
+import ./route { Route, are_readings_of, too_many_moves }
 import ./tracked { Reading, Side, Tracked, answers_of, are_answers_of }
 import ./tree { Visit, Walk, is_walk, saved_after, without_last }
 import ./window { grow, holds, stays_within }
@@ -20,8 +20,12 @@ pub type GrowingPlan {
   claim is_walk(@route.stops, @visits, @forks)
   claim @additions == additions_along(@route.stops, @visits)
 
+// The size of the lists that it can be run on.
+pub spec fn GrowingPlan.item_count(self) -> Int { @route.item_count }
+
 // Plans a batch of ranges in a list of `item_count` items.
 pub fn GrowingPlan.new(item_count: Size, ranges: [Range]) -> GrowingPlan fails BadRange {
+  claim never panics except [too_many_moves]
   claim succeeds == all_fit(ranges, item_count)
   claim if succeeds {
     result.route.item_count == item_count and are_same(result.route.asked, ranges)
@@ -41,7 +45,8 @@ pub fn GrowingPlan.new(item_count: Size, ranges: [Range]) -> GrowingPlan fails B
     invariant additions == additions_along(route.stops[..step], visits)
 
     visit = visits[step]
-    additions += stop.size() - (saved.pop() else Span.empty_at(0)).size()
+    added = stop.size() - (saved.pop() else Span.empty_at(0)).size()
+    additions = additions.checked_add(added) else too_many_moves()
     saved.extend(forks[visit.first_fork..visit.end_fork])
     if visit.is_kept { saved.push(stop) }
   }

@@ -45,6 +45,7 @@ pub spec fn are_readings_of<Item, Answer: Owned>(
 // Takes a value for each stop, and returns them in the order that their ranges were asked.
 pub fn Route.in_asked_order<Value: Owned>(self, take values: List<Value>) -> List<Value> {
   require values.size == @stops.size
+  claim never panics
   claim result.size == @asked.size
   claim every index, value in result {
     any step, stop in @stops {
@@ -54,6 +55,8 @@ pub fn Route.in_asked_order<Value: Owned>(self, take values: List<Value>) -> Lis
 
   var slots = List<Value?>.filled_by(values.size, _ => none)
   for step, value in take values {
+    invariant slots.size == @order.size
+      and every index in @order[..step] { slots[index] is not none }
     invariant every index, slot in slots {
       if slot is some(placed) {
         any done in 0..step {
@@ -65,6 +68,7 @@ pub fn Route.in_asked_order<Value: Owned>(self, take values: List<Value>) -> Lis
     slots[@order[step]] = some(value)
   }
 
+  prove every index in 0..slots.size { @order.has(index) and slots[index] is not none }
   var ordered = List<Value>()
   for index, slot in take slots {
     invariant ordered.size == index
@@ -74,3 +78,6 @@ pub fn Route.in_asked_order<Value: Owned>(self, take values: List<Value>) -> Lis
 
   ordered
 }
+
+// The one panic that a batch of good ranges can meet while it's planned.
+pub fn too_many_moves() -> never { panic("a batch has too many moves to count in 64 bits") }

@@ -2,7 +2,7 @@
 
 import ./order { short_order, visits_all }
 import ./range { BadRange, Range, Span, all_fit, are_same, check_ranges, total_size }
-import ./route { Route, are_readings_of }
+import ./route { Route, are_readings_of, too_many_moves }
 import ./tracked { Reading, Side, Tracked, answers_of, are_answers_of }
 import ./window { holds, overlap, slide, stays_within }
 
@@ -11,6 +11,9 @@ import ./window { holds, overlap, slide, stays_within }
 pub type Plan { route: Route, pub readonly additions: Int, pub readonly removals: Int }
   claim @additions == additions_along(@route.stops)
   claim @removals == removals_along(@route.stops)
+
+// The size of the lists that it can be run on.
+pub spec fn Plan.item_count(self) -> Int { @route.item_count }
 
 // Plans a batch of ranges in a list of `item_count` items.
 pub fn Plan.new(item_count: Size, ranges: [Range]) -> Plan fails BadRange {
@@ -31,6 +34,7 @@ pub fn Plan.new(item_count: Size, ranges: [Range]) -> Plan fails BadRange {
 internal fn Plan.along(item_count: Size, spans: [Span], take order: List<Size>) -> Plan {
   proved require visits_all(order, spans.size)
   proved require every span in spans { span.end <= item_count }
+  claim never panics except [too_many_moves]
   claim result.route.item_count == item_count and result.route.asked == spans
   claim result.additions <= total_size(spans)
 
@@ -39,8 +43,9 @@ internal fn Plan.along(item_count: Size, spans: [Span], take order: List<Size>) 
   for step, to in route.stops {
     invariant from == window_after(route.stops[..step])
     invariant additions == additions_along(route.stops[..step])
+    invariant removals == additions - from.size() and removals >= 0
 
-    additions += to.size() - overlap(from, to)
+    additions = additions.checked_add(to.size() - overlap(from, to)) else too_many_moves()
     removals += from.size() - overlap(from, to)
     from = to
   }
