@@ -127,6 +127,7 @@ pub fn answer_growing<Item, Summary: Owned + Copy, Answer: Owned, E>(
 // Returns the number of different values in each range, in the order asked.
 pub fn distinct_counts<Item: Key + Copy>(items: [Item], ranges: [Range]) -> List<Int>
     fails BadRange {
+  claim never panics
   claim succeeds == range.all_fit(ranges, items.size)
   claim if succeeds { result.size == ranges.size }
   claim if succeeds {

@@ -15,6 +15,8 @@ import ./tally { Tally, is_tally_of }
 
 // The number of items that don't equal any before them.
 pub spec fn distinct_count<Item: Key>(items: [Item]) -> Int {
+  claim 0 <= result <= items.size
+
   if items.is_empty() { return 0 }
   earlier = items[..items.size - 1]
   distinct_count(earlier) + Int(not earlier.has(items[items.size - 1]))
@@ -28,6 +30,7 @@ pub spec fn are_distinct_counts<Item: Key>(counts: [Int], items: [Item], spans: 
 
 pub fn distinct_counts<Item: Key + Copy>(items: [Item], spans: [Span]) -> List<Int> {
   proved require every span in spans { span.end <= items.size }
+  claim never panics
   claim are_distinct_counts(result, items, spans)
 
   numbering = Numbering.of(items)
@@ -50,6 +53,8 @@ pub fn distinct_counts<Item: Key + Copy>(items: [Item], spans: [Span]) -> List<I
 fn by_links(take numbering: Numbering, spans: [Span]) -> List<Int> {
   proved require numbering.ids.size <= u32.max_value()
   proved require every span in spans { span.end <= numbering.ids.size }
+  proved require numbering.is_in_range()
+  claim never panics
   claim are_distinct_counts(result, numbering.ids, spans)
 
   ids: ProofOnly<List<u32>> = proof_only(numbering.ids)
@@ -85,6 +90,7 @@ fn by_links(take numbering: Numbering, spans: [Span]) -> List<Int> {
       counts[index] == distinct_in(ids, spans[index].start, spans[index].end)
     }
 
+    prove change == change_on_step(ids, stops, step)
     count = if origin(stops, step).size() == 0 { change } else { count + change }
     counts[order[step]] = count
   }
@@ -105,6 +111,9 @@ fn origin(stops: [Span], step: Int) -> Span {
 
 // For each item, the position just past the last equal one before it, or 0 if there's none.
 fn backward_links(take numbering: Numbering) -> List<u32> {
+  proved require numbering.ids.size <= u32.max_value()
+  proved require numbering.is_in_range()
+  claim never panics
   claim are_backward_links(numbering.ids, result)
 
   spec ids = numbering.ids
@@ -130,6 +139,7 @@ fn backward_links(take numbering: Numbering) -> List<u32> {
 // Makes each link the same for the next equal item, but measured from the end of the list.
 fn turn_forward(edit links: [u32], ids: ProofOnly<List<u32>>) {
   proved require are_backward_links(ids, links) and links.size <= u32.max_value()
+  claim never panics
   claim are_forward_links(ids, links)
 
   for position in 0..links.size {
@@ -152,6 +162,8 @@ fn change_at_back(backward: [u32], from: Span, end: Size, ids: ProofOnly<List<u3
   proved require are_backward_links(ids, backward)
     and from.start <= end <= ids.size
     and from.end <= ids.size
+  proved require ids.size <= u32.max_value()
+  claim never panics
   claim result == distinct_in(ids, from.start, end) - distinct_in(ids, from.start, from.end)
 
   proof back_adds(ids, backward, from.start, min(from.end, end), max(from.end, end))
@@ -161,6 +173,8 @@ fn change_at_back(backward: [u32], from: Span, end: Size, ids: ProofOnly<List<u3
 
 fn change_at_front(forward: [u32], start: Size, to: Span, ids: ProofOnly<List<u32>>) -> Int {
   proved require are_forward_links(ids, forward) and start <= to.end <= ids.size
+  proved require ids.size <= u32.max_value()
+  claim never panics
   claim result == distinct_in(ids, to.start, to.end) - distinct_in(ids, start, to.end)
 
   proof front_adds(ids, forward, min(start, to.start), max(start, to.start), to.end)
@@ -185,7 +199,10 @@ type Counts { counts: List<Size>, distinct: Int }
 
 Counts is Tally {
   spec fn count(self, id: u32) -> Int { @counts.get(id) else 0 }
-  spec fn room(self, _id: u32) -> Int { Size.largest() }
+
+  spec fn room(self, id: u32) -> Int {
+    if id < @counts.size { Size.largest() } else { 0 }
+  }
 
   fn add(edit self, id: u32) {
     @distinct += Int(@counts[id] == 0)
@@ -201,6 +218,8 @@ Counts is Tally {
 // For a list that's too long for its positions to fit in the links.
 fn by_tally(numbering: Numbering, spans: [Span]) -> List<Int> {
   proved require every span in spans { span.end <= numbering.ids.size }
+  proved require numbering.is_in_range()
+  claim never panics
   claim are_distinct_counts(result, numbering.ids, spans)
 
   ids = numbering.ids

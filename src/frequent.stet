@@ -7,7 +7,7 @@
 part proofs/frequent
 
 import parallel
-import ./chunks { are_chunks_of, chunks_are_full, item_is_in_its_chunk }
+import ./chunks { are_chunks_of, chunks_are_full }
 import ./ids { Numbering, is_ascending }
 import ./leaders { Leader, is_beaten, is_leader, is_leading_id, leaders_of }
 import ./range { Span }
@@ -85,6 +85,7 @@ pub type Frequent {
   labels: ProofOnly<List<u32>>,
 }
   claim @numbering.ids == frequent_ids(@labels) and are_marks_for(@marks, @labels)
+  claim @numbering.id_count == @positions.size
 
 pub spec fn Frequent.describes<Item: Key + Ordered>(self, items: [Item]) -> Bool {
   are_labels_of(@labels, items, @positions)
@@ -275,6 +276,11 @@ pub fn Frequent.sure_leaders<Item: Key + Ordered>(
     start: @count_before(span.start),
     end: @count_before(span.end),
   })
+
+  prove every label in @labels { label == rare or label < @positions.size }
+  prove every i, span in spans { narrowed[i].end <= @numbering.ids.size } by {
+    narrowing_keeps_frequent(@labels, span)
+  }
 
   var found = leaders_of(@numbering, narrowed)
   spec by_id = found

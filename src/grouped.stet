@@ -28,6 +28,8 @@ pub type Grouped {
   claim every at, level in @levels { level == ids_raising(@group_size, @run_starts, @cursors, at) }
 
 pub fn Grouped.new(numbering: Numbering) -> Grouped {
+  proved require numbering.is_in_range()
+  claim never panics
   claim is_tally_of(result, numbering.ids, 0, 0)
 
   var totals = List.filled(numbering.id_count, 0)

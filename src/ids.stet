@@ -5,9 +5,13 @@ import parallel
 // `ids` has the id of each item, which it shares with equal items. Ids count up from 0.
 pub data Numbering { ids: List<u32>, id_count: Size } where id_count <= u32.max_value()
 
+pub spec fn Numbering.is_in_range(self) -> Bool {
+  every id in @ids { id < @id_count }
+}
+
 // Two items have the same id just if they're equal.
 pub spec fn Numbering.matches<Item: Key>(self, items: [Item]) -> Bool {
-  @ids.size == items.size and (every id in @ids { id < @id_count }) and every i in 0..items.size {
+  @ids.size == items.size and @is_in_range() and every i in 0..items.size {
     every j in 0..items.size { (@ids[i] == @ids[j]) == (items[i] == items[j]) }
   }
 }
@@ -27,6 +31,7 @@ const unknown = u32.max_value()
 // adds those that were missing.
 pub fn Numbering.of<Item: Key + Copy>(items: [Item], batch_size: Size = 1 << 14) -> Numbering {
   require batch_size > 0
+  claim never panics
   claim result.matches(items) and result.uses_every_id()
 
   var known = Map<Item, ()>(), ids = List.filled(items.size, unknown)

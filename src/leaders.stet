@@ -69,7 +69,11 @@ type Flat { counts: List<Int> }
 
 Flat is Tally {
   spec fn count(self, id: u32) -> Int { @counts.get(id) else 0 }
-  spec fn room(self, _id: u32) -> Int { Size.largest() }
+
+  spec fn room(self, id: u32) -> Int {
+    if id < @counts.size { Size.largest() } else { 0 }
+  }
+
   fn add(edit self, id: u32) { @counts[id] += 1 }
   fn remove(edit self, id: u32) { @counts[id] -= 1 }
 }
@@ -98,6 +102,8 @@ simd fn leader_of(counts: [Int]) -> Leader {
 }
 
 pub fn leaders_of(numbering: Numbering, spans: [Span]) -> List<Leader> {
+  proved require numbering.is_in_range() and every span in spans { span.end <= numbering.ids.size }
+  claim never panics
   claim are_leading_ids(result, numbering.ids, spans)
 
   ids = numbering.ids
@@ -124,6 +130,8 @@ fn in_legs<T: Leading + Owned + Copy>(
   empty: T,
 ) -> List<Leader> {
   proved require visits_all(order, spans.size) and is_tally_of(empty, ids, 0, 0)
+  proved require leg_count > 0 and every span in spans { span.end <= ids.size }
+  claim never panics
   claim are_leading_ids(result, ids, spans)
 
   leg_size = order.size / leg_count + 1
@@ -165,6 +173,8 @@ fn along_leg<T: Leading + Owned + Copy>(
   empty: T,
 ) -> List<Leader> {
   proved require is_tally_of(empty, ids, 0, 0)
+  proved require every index in leg { index < spans.size and spans[index].end <= ids.size }
+  claim never panics
   claim result.size == leg.size
   claim every step, index in leg {
     spans.get(index) is some(span) and is_leading_id(result[step], ids, span)

@@ -76,7 +76,7 @@ pub fn moves_along(spans: [Span], order: [Size]) -> i128 {
 
 // Reorders a leg of the curve, between the same two ends.
 fn shorten_leg(spans: [Span], edit leg: [Size], breadths: [Int]) {
-  proved require leg.size <= most_points and every index in leg { index < spans.size }
+  require leg.size <= most_points, every index in leg { index < spans.size }
   claim never panics except ["deep recursion"]
   claim is_permutation(leg, old leg)
 

@@ -35,6 +35,7 @@ pub spec fn is_tally_of<T: Tally>(tally: T, ids: [u32], start: Int, end: Int) ->
 pub fn Tally.slide(edit self, ids: [u32], from: Span, to: Span) {
   require from.end <= ids.size, to.end <= ids.size
   proved require is_tally_of(self, ids, from.start, from.end)
+  claim never panics
   claim is_tally_of(self, ids, to.start, to.end)
 
   if overlap(from, to) > 0 {
@@ -50,6 +51,7 @@ pub fn Tally.slide(edit self, ids: [u32], from: Span, to: Span) {
 fn Tally.grow(edit self, ids: [u32], from: Span, to: Span) {
   require to.start <= from.start, from.end <= to.end <= ids.size
   proved require is_tally_of(self, ids, from.start, from.end)
+  claim never panics
   claim is_tally_of(self, ids, to.start, to.end)
 
   for at in reverse to.start..from.start {
@@ -70,6 +72,7 @@ fn Tally.grow(edit self, ids: [u32], from: Span, to: Span) {
 fn Tally.shrink(edit self, ids: [u32], from: Span, to: Span) {
   require from.start <= to.start, to.end <= from.end <= ids.size
   proved require is_tally_of(self, ids, from.start, from.end)
+  claim never panics
   claim is_tally_of(self, ids, to.start, to.end)
 
   for at in from.start..to.start {
