@@ -15,13 +15,10 @@ pub type Neighbor { packed: u32 }
 pub fn Neighbor.number(self) -> Int { Int(@packed) % most_points }
 pub fn Neighbor.distance(self) -> Int { Int(@packed) / most_points }
 
-// It's one of the points, or stands for none and is further away than any can be.
-pub spec fn Neighbor.is_among(self, point_count: Int) -> Bool {
-  is_packed_among(@packed, point_count)
-}
-
-spec fn is_packed_among(packed: u32, point_count: Int) -> Bool {
-  Int(packed) % most_points < point_count or packed == u32.max_value()
+// It's one of the points, at its true distance, or stands for none and is further than any can be.
+pub spec fn Neighbor.is_seen_from(self, from: Point, points: [Point]) -> Bool {
+  @packed == u32.max_value()
+    or (points.get(@number()) is some(point) and @distance() == distance(from, point))
 }
 
 pub const neighbor_count = 6
@@ -58,36 +55,38 @@ type Search {
   best: [[u32; lanes]; neighbor_count + 1],
 }
 
-spec fn Search.is_among(self, point_count: Int) -> Bool {
-  every rank in @best {
-    every packed in rank { is_packed_among(packed, point_count) }
+spec fn Search.are_true(self, row: [u32; lanes], points: [Point]) -> Bool {
+  every lane, packed in row {
+    Neighbor { packed }.is_seen_from(Point { x: @xs[lane], y: @ys[lane] }, points)
   }
+}
+
+spec fn Search.is_true(self, points: [Point]) -> Bool {
+  every row in @best { @are_true(row, points) }
 }
 
 inline fn Search.offer(edit self, points: [Point], group: Size) {
   require points.size <= most_points
-  proved require @is_among(points.size)
-  claim @is_among(points.size)
+  proved require @is_true(points)
+  claim @is_true(points) and @xs == old @xs and @ys == old @ys
 
   for number in group * lanes..min((group + 1) * lanes, points.size) {
-    invariant @is_among(points.size)
+    invariant @is_true(points)
 
     point = points[number]
-    var offered = [u32(0); lanes]
+    var offered = [u32.max_value(); lanes]
     for lane in 0..lanes {
-      invariant every packed in offered { is_packed_among(packed, points.size) }
+      invariant @are_true(offered, points)
 
       apart = (@xs[lane] - point.x).abs() + (@ys[lane] - point.y).abs()
       offered[lane] = (u32(apart) << number_bits) | u32(number)
     }
 
     for rank in 0..neighbor_count + 1 {
-      invariant @is_among(points.size)
-        and every packed in offered { is_packed_among(packed, points.size) }
+      invariant @is_true(points) and @are_true(offered, points)
 
       for lane in 0..lanes {
-        invariant @is_among(points.size)
-          and every packed in offered { is_packed_among(packed, points.size) }
+        invariant @is_true(points) and @are_true(offered, points)
 
         held = @best[rank][lane]
         @best[rank][lane] = min(held, offered[lane])
@@ -104,9 +103,14 @@ inline fn Search.reach(self) -> Int {
   Neighbor { packed: furthest }.distance()
 }
 
-pub spec fn are_among(found: [Neighbors], point_count: Int) -> Bool {
-  every neighbors in found {
-    every neighbor in neighbors { neighbor.is_among(point_count) }
+spec fn Search.is_for(self, members: [Point]) -> Bool {
+  members.size <= lanes
+    and every lane, member in members { @xs[lane] == member.x and @ys[lane] == member.y }
+}
+
+pub spec fn are_neighbors(found: [Neighbors], points: [Point]) -> Bool {
+  found.size <= points.size and every number, neighbors in found {
+    every neighbor in neighbors { neighbor.is_seen_from(points[number], points) }
   }
 }
 
@@ -114,14 +118,15 @@ pub spec fn are_among(found: [Neighbors], point_count: Int) -> Bool {
 pub simd fn neighbors_of(points: [Point]) -> List<Neighbors> {
   require points.size <= most_points
   claim never panics
-  claim result.size == points.size and are_among(result, points.size)
+  claim terminates
+  claim result.size == points.size and are_neighbors(result, points)
 
   groups = points.chunks(lanes).map(group => Bounds.around(group))
   prove groups.size == points.chunks(lanes).remaining().size
   var found = List<Neighbors>()
   found.reserve(points.size)
   for group, bounds in groups {
-    invariant found.size == min(group * lanes, points.size) and are_among(found, points.size)
+    invariant found.size == min(group * lanes, points.size) and are_neighbors(found, points)
 
     members = points.chunk_up_to(group, lanes)
     var search = Search {
@@ -138,7 +143,7 @@ pub simd fn neighbors_of(points: [Point]) -> List<Neighbors> {
     search.offer(points, group)
     var reach = search.reach()
     for other, other_bounds in groups {
-      invariant search.is_among(points.size)
+      invariant search.is_true(points) and search.is_for(members)
 
       if bounds.gap(other_bounds) < reach and other != group {
         search.offer(points, other)
@@ -147,7 +152,7 @@ pub simd fn neighbors_of(points: [Point]) -> List<Neighbors> {
     }
 
     for lane in 0..members.size {
-      invariant found.size == group * lanes + lane and are_among(found, points.size)
+      invariant found.size == group * lanes + lane and are_neighbors(found, points)
 
       var neighbors = [Neighbor { packed: 0 }; neighbor_count]
       for rank in 0..neighbor_count { neighbors[rank].packed = search.best[rank + 1][lane] }

@@ -177,6 +177,8 @@ fn breadths_for(moves_per_range: i128) -> List<Int>? {
 
 // An order for a caller's own summary, whose moves may each be costly.
 pub fn short_order(spans: [Span]) -> List<Size> {
+  claim never panics except ["deep recursion"]
+  claim terminates
   claim visits_all(result, spans.size)
 
   swept = sweep_order(spans)

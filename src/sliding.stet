@@ -17,6 +17,8 @@ pub spec fn Plan.item_count(self) -> Int { @route.item_count }
 
 // Plans a batch of ranges in a list of `item_count` items.
 pub fn Plan.new(item_count: Size, ranges: [Range]) -> Plan fails BadRange {
+  claim never panics except [too_many_moves, "deep recursion"]
+  claim terminates
   claim succeeds == all_fit(ranges, item_count)
   claim if succeeds {
     result.route.item_count == item_count and are_same(result.route.asked, ranges)

@@ -7,7 +7,7 @@
 part proofs/tour
 
 import ./nearest {
-  Neighbors, Point, are_among, distance, most_points, neighbor_count, neighbors_of,
+  Neighbors, Point, are_neighbors, distance, most_points, neighbor_count, neighbors_of,
 }
 
 // Reverses the points at the places from `low` to `high`, inclusive.
@@ -74,13 +74,14 @@ type Tour {
   is_waiting: List<Bool>,
 }
   claim @points.size <= most_points and @flips.size == @breadths.size + 1
-  claim @neighbors.size == @points.size and are_among(@neighbors, @points.size)
+  claim @neighbors.size == @points.size and are_neighbors(@neighbors, @points)
   claim @path.size == @points.size
     and @places.size == @points.size
     and @is_waiting.size == @points.size
   claim are_below(@path, @points.size)
     and are_below(@places, @points.size)
     and are_below(@waiting, @points.size)
+  claim are_inverse(@path, @places)
   // A flip only reorders the path.
   claim every method { is_permutation(@path, old @path) }
   claim every method { @points == old @points and @breadths == old @breadths }
@@ -88,11 +89,29 @@ type Tour {
 fn Tour.make_flips(edit self, count: Int) {
   proved require are_flips(@flips, count, @points.size)
   claim never panics
-  claim @flips == old @flips
+  claim terminates
+  claim @flips == old @flips and @path == flipped(old @path, @flips[..count])
 
-  for flip in @flips[..count] {
+  for done, flip in @flips[..count] {
+    invariant @path == flipped(old @path, @flips[..done]) and are_inverse(@path, @places)
+
+    spec (earlier_path, earlier_places) = (@path, @places)
     @path[flip.low..flip.high + 1].reverse()
-    for place in flip.low..flip.high + 1 { @places[@path[place]] = u16(place) }
+    prove @path == flip.applied_to(earlier_path)
+    for place in flip.low..flip.high + 1 {
+      invariant @places.size == earlier_places.size and every point, was in earlier_places {
+        @places[point]
+          == if flip.low <= was <= flip.high and flip.low + flip.high - was < place {
+            flip.low + flip.high - was
+          } else {
+            was
+          }
+      }
+
+      @places[@path[place]] = u16(place)
+    }
+
+    prove are_inverse(@path, @places)
     for place in [flip.low - 1, flip.low, flip.high, flip.high + 1] {
       point = @path[place]
       if not @is_waiting[point] { @waiting.push(point) }
@@ -111,23 +130,32 @@ fn Chain.flip_to(self, place: Int) -> Flip {
 fn Tour.extend(edit self, chain: Chain) -> Bool {
   proved require @can_extend(chain)
   claim never panics except ["deep recursion"]
+  decreases @breadths.size - chain.flip_count
+  claim terminates
   claim every at in 0..chain.flip_count { @flips[at] == (old @flips)[at] }
+  claim if result {
+    length(@points, @path) < length(@points, old @path)
+  } else {
+    @path == old @path and @waiting == old @waiting
+  }
 
+  spec tried = flipped(@path, @flips[..chain.flip_count])
   backward = chain.anchor_place - chain.loose_place
   var choices = [0; neighbor_count], choice_count = 0, best_saving = 0, best_place = 0
   for neighbor in @neighbors[chain.loose] {
     invariant every packed in choices {
-      packed == 0 or best_saving > 0 or chain.allows(Choice { packed }, @points.size)
+      packed == 0 or best_saving > 0 or chain.allows(Choice { packed }, @points, tried)
     }
 
-    invariant best_saving >= 0 and (best_saving == 0 or chain.can_join(best_place, @points.size))
+    invariant best_saving >= 0
+      and (best_saving == 0 or chain.saves(best_saving, best_place, @points, tried))
     invariant chain.gain > 0 or choice_count == 0
 
     if neighbor.distance() >= chain.gain { break }
     joined = neighbor.number()
     var place = Int(@places[joined])
-    for flip in @flips[..chain.flip_count] {
-      invariant 0 <= place < @points.size
+    for done, flip in @flips[..chain.flip_count] {
+      invariant 0 <= place < @points.size and flipped(@path, @flips[..done])[place] == joined
 
       place = flip.moved(place)
     }
@@ -135,11 +163,17 @@ fn Tour.extend(edit self, chain: Chain) -> Bool {
     var freed_place = place + backward
     is_useless = (joined == chain.last_joined) | ((place - chain.loose_place).abs() <= 1)
     if is_useless | (freed_place < 0) | (freed_place >= @path.size) { continue }
-    for flip in reverse @flips[..chain.flip_count] { freed_place = flip.moved(freed_place) }
+    for left, flip in reverse @flips[..chain.flip_count] {
+      invariant 0 <= freed_place < @points.size
+        and flipped(@path, @flips[..left])[freed_place] == tried[place + backward]
+
+      freed_place = flip.moved(freed_place)
+    }
 
     freed = @path[freed_place]
     gain = chain.gain - neighbor.distance() + distance(@points[joined], @points[freed])
     saving = gain - distance(chain.anchor, @points[freed])
+    prove chain.can_join(place, @points.size) and gain == chain.gain_at(place, @points, tried)
     if saving > best_saving { (best_saving, best_place) = (saving, place) }
     choices[choice_count] = Choice(gain, joined, place, freed).packed
     choice_count += 1
@@ -147,6 +181,9 @@ fn Tour.extend(edit self, chain: Chain) -> Bool {
 
   if best_saving > 0 {
     @flips[chain.flip_count] = chain.flip_to(best_place)
+    proof joining_relinks(chain, best_place, @points, tried)
+    prove @flips[..chain.flip_count + 1]
+      == (old @flips)[..chain.flip_count] + [chain.flip_to(best_place)]
     @make_flips(chain.flip_count + 1)
     return true
   }
@@ -154,11 +191,12 @@ fn Tour.extend(edit self, chain: Chain) -> Bool {
   if chain.flip_count == @breadths.size { return false }
   for _ in 0..min(choice_count, @breadths[chain.flip_count]) {
     invariant every packed in choices {
-      packed == 0 or chain.allows(Choice { packed }, @points.size)
+      packed == 0 or chain.allows(Choice { packed }, @points, tried)
     }
 
     invariant every at in 0..chain.flip_count { @flips[at] == (old @flips)[at] }
     invariant @points == old @points and @breadths == old @breadths
+    invariant @path == old @path and @waiting == old @waiting
 
     var choice = Choice { packed: 0 }
     for packed in choices { choice.packed = max(choice.packed, packed) }
@@ -176,7 +214,12 @@ fn Tour.extend(edit self, chain: Chain) -> Bool {
       gain: choice.gain(),
     }
 
-    // allow(may-not-terminate): a chain has no more flips than there are breadths.
+    prove @flips[..longer.flip_count] == (old @flips)[..chain.flip_count] + [flip]
+    proof if choice.packed != 0 {
+      joining_relinks(chain, choice.joined_place(), @points, tried)
+    }
+
+    // allow(deep-input): a chain has no more flips than there are breadths.
     if @extend(longer) { return true }
   }
 
@@ -187,9 +230,14 @@ fn Tour.extend(edit self, chain: Chain) -> Bool {
 fn Tour.improve_at(edit self, loose: Int) {
   proved require 0 <= loose < @points.size
   claim never panics except ["deep recursion"]
+  claim terminates
+  claim length(@points, @path) < length(@points, old @path)
+    or (@path == old @path and @waiting == old @waiting)
 
   loose_place = Int(@places[loose])
   for anchor_place in [loose_place - 1, loose_place + 1] {
+    invariant @path == old @path and @waiting == old @waiting
+
     anchor = @points[@path.get(anchor_place) else continue]
     gain = distance(anchor, @points[loose])
     chain = Chain {
@@ -211,6 +259,7 @@ fn Tour.improve_at(edit self, loose: Int) {
 pub fn shortened(points: [Point], breadths: [Int]) -> List<u16> {
   require points.size <= most_points
   claim never panics except ["deep recursion"]
+  claim terminates
   claim is_permutation(result.map(number => Int(number)), range_list(0, points.size))
 
   path = List.filled_by(points.size, place => u16(place))
@@ -225,8 +274,11 @@ pub fn shortened(points: [Point], breadths: [Int]) -> List<u16> {
     is_waiting: List.filled(points.size, true),
   }
 
-  // allow(may-not-terminate): a point only waits again after the path has got shorter.
   while tour.waiting.pop() is some(point) {
+    // A point only waits again after the path has got shorter.
+    decreases (length(points, tour.path), tour.waiting.size)
+    invariant tour.points == points
+
     tour.is_waiting[point] = false
     tour.improve_at(point)
   }
