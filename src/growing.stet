@@ -26,6 +26,7 @@ pub spec fn GrowingPlan.item_count(self) -> Int { @route.item_count }
 // Plans a batch of ranges in a list of `item_count` items.
 pub fn GrowingPlan.new(item_count: Size, ranges: [Range]) -> GrowingPlan fails BadRange {
   claim never panics except [too_many_moves]
+  claim terminates
   claim succeeds == all_fit(ranges, item_count)
   claim if succeeds {
     result.route.item_count == item_count and are_same(result.route.asked, ranges)

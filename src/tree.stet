@@ -76,6 +76,7 @@ type Forest { spans: [Span], joins: List<Join> = [], roots: List<Root> = [] }
 fn Forest.plant(edit self, edit indexes: [Size]) {
   proved require every index in indexes { index < @spans.size }
   claim never panics
+  claim terminates
   claim is_permutation(indexes, old indexes)
   claim every any_index: Size {
     times_in(@roots, any_index)
@@ -131,6 +132,7 @@ fn Forest.join(edit self, a: Root, b: Root) -> Root {
   proved require is_root(@spans, @joins, a) and is_root(@spans, @joins, b)
   proved require overlap(a.span, b.span) > 0 and a.range_count + b.range_count <= @spans.size
   claim never panics
+  claim terminates
   claim result.range_count == a.range_count + b.range_count
   claim @roots == old @roots and is_root(@spans, @joins, result)
   claim result.leaves == a.leaves + b.leaves or result.leaves == b.leaves + a.leaves
@@ -156,11 +158,13 @@ fn Forest.join_neighbors(edit self, least: Int) {
   }
 
   claim never panics
+  claim terminates
   claim every index: Size { times_in(@roots, index) == times_in(old @roots, index) }
 
   // The roots before `kept` have been passed, and those from `next` on are still to come.
   var kept = 0, next = 0
   loop {
+    decreases (kept + @roots.size - next, @roots.size - next)
     invariant 0 <= kept <= next <= @roots.size
     invariant every index: Size {
       times_beside(@roots, kept, next, index) == times_in(old @roots, index)
@@ -201,6 +205,7 @@ fn Forest.join_neighbors(edit self, least: Int) {
 // have. But their lengths have to be close, since a short one keeps its longer neighbors apart.
 fn Forest.new(spans: [Span]) -> Forest {
   claim never panics
+  claim terminates
   claim result.spans == spans
   claim every index: Size {
     times_in(result.roots, index) == range_list(0, spans.size).count_of(index)
@@ -212,6 +217,7 @@ fn Forest.new(spans: [Span]) -> Forest {
   var forest = Forest { spans }, planted = 0
   forest.joins.reserve(spans.size)
   while planted < spans.size {
+    decreases spans.size - planted
     invariant 0 <= planted <= spans.size and forest.spans == spans
     invariant is_permutation(longest_first, range_list(0, spans.size))
     invariant every index: Size {
@@ -222,6 +228,7 @@ fn Forest.new(spans: [Span]) -> Forest {
     shortest = longest - longest / spans.size.isqrt() - 16
     candidates = longest_first[planted..].first_items(1 + forest.roots.size / 4)
     end = planted + candidates.partition_point(index => spans[index].size() >= shortest)
+    prove end > planted
     forest.plant(edit longest_first[planted..end])
     prove every index in longest_first { index < spans.size }
     next_size = longest_first.get(end).map(index => spans[index].size()) else 0
@@ -238,6 +245,7 @@ fn Forest.new(spans: [Span]) -> Forest {
 
 pub fn Walk.new(spans: [Span]) -> Walk {
   claim never panics
+  claim terminates
   claim visits_all(result.order, spans.size)
   claim is_walk(result.order.map(index => spans[index]), result.visits, result.forks)
 
@@ -252,6 +260,7 @@ pub fn Walk.new(spans: [Span]) -> Walk {
   }
 
   while waiting.pop() is some(top) {
+    decreases spans.size - walk.order.size
     invariant every index: Size {
       walk.order.count_of(index) + times_under(forest, waiting, index)
         == times_in(forest.roots, index)
@@ -261,11 +270,14 @@ pub fn Walk.new(spans: [Span]) -> Walk {
     invariant are_waiting(forest, waiting, saved_after(walk.visits, walk.visits.size))
     invariant walk.is_sound_so_far(spans)
 
+    prove every index: Size { walk.order.count_of(index) <= times_in(forest.roots, index) }
+    proof no_more_than_the_batch(walk.order, spans.size)
     spec saved = saved_after(walk.visits, walk.visits.size)
     spec earlier_forks = walk.forks
     first_fork = walk.forks.size
     var node = top
     while node >= spans.size {
+      decreases node
       invariant walk.forks.size >= first_fork and walk.forks[..first_fork] == earlier_forks
       invariant every index: Size {
         walk.order.count_of(index)
@@ -294,6 +306,8 @@ pub fn Walk.new(spans: [Span]) -> Walk {
     prove walk.forks[..first_fork] == earlier_forks
     walk.order.push(node)
     walk.visits.push(visit)
+    prove every index: Size { walk.order.count_of(index) <= times_in(forest.roots, index) }
+    proof no_more_than_the_batch(walk.order, spans.size)
   }
 
   prove is_permutation(walk.order, range_list(0, spans.size))

@@ -54,6 +54,8 @@ spec fn Walk.is_sound_so_far(self, spans: [Span]) -> Bool {
 }
 
 spec fn times_under(forest: Forest, nodes: [Size], index: Size) -> Int {
+  claim result >= 0
+
   nodes.sum(node => leaves_of(forest.spans, forest.joins, node).count_of(index))
 }
 
