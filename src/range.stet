@@ -42,6 +42,13 @@ pub fn check_ranges(ranges: [Range], item_count: Size) -> List<Span> fails BadRa
     total_size(result) == ranges.sum(range => range.end - range.start)
   }
 
+  claim if fails bad {
+    bad.item_count == item_count
+      and ranges.get(bad.index) == bad.range
+      and all_fit(ranges[..bad.index], item_count)
+      and not all_fit([bad.range], item_count)
+  }
+
   var spans = List<Span>()
   for index, range in ranges {
     if not (0 <= range.start <= range.end <= item_count) {

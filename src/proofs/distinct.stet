@@ -97,3 +97,22 @@ proof fn used_counts_are_distinct(counts: [Size], ids: [u32]) {
     prove every id, count in counts { count == ids.count_of(u32(id)) }
   }
 }
+
+// The count that's claimed is the one that a Set would give.
+pub proof fn count_is_that_of_a_set(items: [Int]) {
+  claim distinct_count(items) == Set.of(items).size
+
+  keys = Set.of(items).items().map(entry => entry.key)
+  firsts = first_sightings(items)
+  pigeonhole(keys, key => key, firsts)
+  pigeonhole(firsts, key => key, keys)
+}
+
+spec fn first_sightings(items: [Int]) -> [Int] {
+  claim result.size == distinct_count(items) and result.all_distinct(item => item)
+  claim (every item in items { result.has(item) }) and every item in result { items.has(item) }
+
+  last = items.last() else return []
+  earlier = items[..items.size - 1]
+  first_sightings(earlier) + if earlier.has(last) { [] } else { [last] }
+}
