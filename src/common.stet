@@ -27,7 +27,7 @@ pub fn most_common<Item: Key + Ordered + Copy>(
   items: [Item],
   spans: [Span],
 ) -> List<Common<Item>?> {
-  proved require every span in spans { span.end <= items.size }
+  require every span in spans { span.end <= items.size }
   claim result.size == spans.size
   claim every i, span in spans { is_answer_for(result[i], items[span.start..span.end]) }
 

@@ -29,7 +29,7 @@ pub spec fn are_distinct_counts<Item: Key>(counts: [Int], items: [Item], spans: 
 }
 
 pub fn distinct_counts<Item: Key + Copy>(items: [Item], spans: [Span]) -> List<Int> {
-  proved require every span in spans { span.end <= items.size }
+  require every span in spans { span.end <= items.size }
   claim never panics
   claim are_distinct_counts(result, items, spans)
 

@@ -263,7 +263,7 @@ fn Frequent.rare_limit(self, span: Span) -> Int {
 }
 
 // Returns each range's leader by its position, or `nobody` where a rare value might lead or tie.
-pub fn Frequent.sure_leaders<Item: Key + Ordered>(
+internal fn Frequent.sure_leaders<Item: Key + Ordered>(
   self,
   items: [Item],
   spans: [Span],

@@ -27,7 +27,7 @@ pub type Grouped {
   }
   claim every at, level in @levels { level == ids_raising(@group_size, @run_starts, @cursors, at) }
 
-pub fn Grouped.new(numbering: Numbering) -> Grouped {
+internal fn Grouped.new(numbering: Numbering) -> Grouped {
   proved require numbering.is_in_range()
   claim never panics
   claim is_tally_of(result, numbering.ids, 0, 0)

@@ -87,7 +87,7 @@ spec fn is_numbered<Item: Key>(known: Map<Item, ()>, items: [Item], ids: [u32]) 
 }
 
 // Renumbers the ids so that a smaller value has a smaller one, and returns a position of each.
-pub fn Numbering.sort<Item: Key + Ordered>(edit self, items: [Item]) -> List<Size> {
+internal fn Numbering.sort<Item: Key + Ordered>(edit self, items: [Item]) -> List<Size> {
   proved require @matches(items) and @uses_every_id()
   claim @ids.size == items.size and @id_count == old @id_count and result.size == @id_count
   claim every at, id in @ids {

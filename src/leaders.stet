@@ -55,7 +55,7 @@ pub spec fn are_leading_ids(leaders: [Leader], ids: [u32], spans: [Span]) -> Boo
   leaders.size == spans.size and every i, span in spans { is_leading_id(leaders[i], ids, span) }
 }
 
-pub trait Leading: Tally {
+internal trait Leading: Tally {
   leader(self) -> Leader uses nothing
     claim result.index <= u32.max_value() and result.count == @count(u32(result.index))
     claim every id: u32 {
@@ -101,7 +101,7 @@ simd fn leader_of(counts: [Int]) -> Leader {
   Leader { index: counts.find(count) else return nobody, count }
 }
 
-pub fn leaders_of(numbering: Numbering, spans: [Span]) -> List<Leader> {
+internal fn leaders_of(numbering: Numbering, spans: [Span]) -> List<Leader> {
   proved require numbering.is_in_range() and every span in spans { span.end <= numbering.ids.size }
   claim never panics
   claim are_leading_ids(result, numbering.ids, spans)

@@ -59,7 +59,7 @@ fn sweep_order(spans: [Span]) -> List<Size> {
 }
 
 // The additions and removals that it takes to visit the ranges in this order.
-pub fn moves_along(spans: [Span], order: [Size]) -> i128 {
+internal fn moves_along(spans: [Span], order: [Size]) -> i128 {
   proved require every index in order { index < spans.size }
   claim never panics
   claim 0 <= result <= order.size << 57

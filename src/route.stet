@@ -17,7 +17,7 @@ pub type Route {
   }
   claim every stop in @stops { stop.end <= @item_count }
 
-pub fn Route.new(item_count: Size, spans: [Span], take order: List<Size>) -> Route {
+internal fn Route.new(item_count: Size, spans: [Span], take order: List<Size>) -> Route {
   proved require visits_all(order, spans.size)
   proved require every span in spans { span.end <= item_count }
   claim result.item_count == item_count and result.asked == spans

@@ -7,7 +7,7 @@ import ./range { Span }
 import ./window { overlap }
 
 // Keeps how many times each id is in the window.
-pub trait Tally {
+internal trait Tally {
   spec count(self, id: u32) -> Int
 
   // The highest count that the id may reach.
@@ -32,7 +32,7 @@ pub spec fn is_tally_of<T: Tally>(tally: T, ids: [u32], start: Int, end: Int) ->
 }
 
 // Moves the window to any span, touching only the ids that are in just one of the two.
-pub fn Tally.slide(edit self, ids: [u32], from: Span, to: Span) {
+internal fn Tally.slide(edit self, ids: [u32], from: Span, to: Span) {
   require from.end <= ids.size, to.end <= ids.size
   proved require is_tally_of(self, ids, from.start, from.end)
   claim never panics

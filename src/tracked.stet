@@ -45,7 +45,7 @@ pub inline fn Tracked.add<Item, Summary: Owned, E>(
   )
 }
 
-pub inline fn Tracked.remove<Item, Summary: Owned, E>(
+internal inline fn Tracked.remove<Item, Summary: Owned, E>(
   edit self,
   item: Item,
   side: Side,

@@ -34,7 +34,7 @@ spec fn is_within<Item>(item: Item, items: [Item], start: Int, end: Int) -> Bool
 pub fn overlap(a: Span, b: Span) -> Size { max(0, min(a.end, b.end) - max(a.start, b.start)) }
 
 // Widens the window to a span that contains it.
-pub simd fn grow<Item, Summary: Owned, E>(
+internal simd fn grow<Item, Summary: Owned, E>(
   edit window: Tracked<Item, Summary>,
   items: [Item],
   from: Span,
@@ -97,7 +97,7 @@ simd fn shrink<Item, Summary: Owned, E>(
 // The textbook order is to grow and then shrink, which adds and removes every item in a gap between
 // the spans. Shrinking first skips the gap, and the summary never holds more than one range's
 // items.
-pub fn slide<Item, Summary: Owned, E>(
+internal fn slide<Item, Summary: Owned, E>(
   edit window: Tracked<Item, Summary>,
   items: [Item],
   from: Span,
