@@ -157,6 +157,9 @@ proof fn narrowing_keeps_frequent(labels: [u32], span: Span) {
   (front, middle, back) = (labels[..span.start], labels[span.start..span.end], labels[span.end..])
   prove labels == front + middle + back
   prove frequent_ids(labels) == frequent_ids(front) + frequent_ids(middle) + frequent_ids(back)
+  prove start == frequent_ids(front).size
+  prove labels[..span.end] == front + middle
+  prove end == frequent_ids(front).size + frequent_ids(middle).size
 }
 
 proof fn ids_count_values<Item: Key + Ordered>(
