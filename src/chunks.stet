@@ -21,13 +21,5 @@ pub proof fn chunks_are_full<T>(items: [T], size: Size) {
   decreases items.size
   claim are_chunks_of(items.chunks(size).remaining(), items, size)
 
-  chunks = items.chunks(size).remaining()
-  if items.size > size {
-    later = items[size..].chunks(size).remaining()
-    chunks_are_full(items[size..], size)
-    prove identical(chunks, [items[..size]] + later)
-    prove every i, chunk in later { chunk.size == min(size, items.size - (i + 1) * size) }
-  }
-
-  prove every i, chunk in chunks { chunk.size == min(size, items.size - i * size) }
+  if items.size > size { chunks_are_full(items[size..], size) }
 }

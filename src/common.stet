@@ -58,22 +58,18 @@ fn find_leaders<Item: Key + Ordered + Copy>(
   var leaders = List.filled(spans.size, nobody), unsettled = List<Size>()
   for index, span in spans {
     invariant every waiting in unsettled { waiting < index and spans[waiting].size() > 0 }
-    invariant every i in 0..index { spans[i].size() == 0 or unsettled.has(i) }
 
     if span.size() > 0 { unsettled.push(index) }
   }
 
   for block_size in block_sizes {
+    // A survey settles some of the ranges, and leaves the rest for the next stage.
     invariant are_right_so_far(leaders, items, spans, unsettled)
 
     asked = unsettled.map(index => spans[index])
     if not is_worth_a_survey(asked, items.size, block_size) { continue }
     frequent = Frequent.of(items, block_size) else continue
-    for place, leader in frequent.sure_leaders(items, asked) {
-      invariant are_right_so_far(leaders, items, spans, unsettled)
-
-      leaders[unsettled[place]] = leader
-    }
+    for place, leader in frequent.sure_leaders(items, asked) { leaders[unsettled[place]] = leader }
 
     unsettled.retain(index => leaders[index].count == 0)
   }
@@ -82,9 +78,6 @@ fn find_leaders<Item: Key + Ordered + Copy>(
   clusters = clusters_of(spans, unsettled)
   found = parallel.map(clusters, cluster => cluster.leaders(items, spans))
   for number, cluster in clusters {
-    invariant are_right_so_far(leaders, items, spans, unsettled)
-    invariant every earlier in clusters[..number] { are_settled(leaders, earlier.members) }
-
     for member, index in cluster.members {
       invariant are_right_so_far(leaders, items, spans, unsettled)
       invariant every earlier in clusters[..number] { are_settled(leaders, earlier.members) }
@@ -162,8 +155,6 @@ fn Cluster.leaders<Item: Key + Ordered + Copy>(self, items: [Item], spans: [Span
       )
   } by {
     leading_id_leads(numbering.ids, stretch, positions, within[member], by_id[member])
-    prove stretch[within[member].start..within[member].end]
-      == items[spans[index].start..spans[index].end]
   }
 
   by_id.map(leader => Leader { ..leader, index: offset + positions[leader.index] })

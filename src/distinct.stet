@@ -34,13 +34,6 @@ pub fn distinct_counts<Item: Key + Copy>(items: [Item], spans: [Span]) -> List<I
   claim are_distinct_counts(result, items, spans)
 
   numbering = Numbering.of(items)
-  prove every span in spans {
-    distinct_count(numbering.ids[span.start..span.end])
-      == distinct_count(items[span.start..span.end])
-  } by {
-    ids_are_as_distinct(numbering, items, span.start, span.end)
-  }
-
   if items.size <= u32.max_value() {
     by_links(numbering, spans)
   } else {
@@ -57,6 +50,7 @@ fn by_links(take numbering: Numbering, spans: [Span]) -> List<Int> {
   claim never panics
   claim are_distinct_counts(result, numbering.ids, spans)
 
+  // The links overwrite the ids, so the proofs keep their own.
   ids: ProofOnly<List<u32>> = proof_only(numbering.ids)
   order = curve_order(spans)
   stops = order.map(index => spans[index])
@@ -119,11 +113,6 @@ fn backward_links(take numbering: Numbering) -> List<u32> {
   spec ids = numbering.ids
   var latest = List.filled(numbering.id_count, u32(0)), links = take numbering.ids
   for position, edit link in links {
-    invariant links.size == ids.size
-    invariant every at, each_link in links {
-      if at < position { is_backward_link(ids, at, each_link) } else { each_link == ids[at] }
-    }
-
     invariant every id, past in latest {
       past <= position
         and (past == 0 or ids[past - 1] == id)
@@ -227,8 +216,8 @@ fn by_tally(numbering: Numbering, spans: [Span]) -> List<Int> {
   var tally = Counts { counts: List.filled(numbering.id_count, 0), distinct: 0 }
   var answers = List.filled(spans.size, 0), from = Span.empty_at(0)
   for step, index in order {
+    // The tally has the counts of the last range visited.
     invariant is_tally_of(tally, ids, from.start, from.end)
-    invariant answers.size == spans.size
     invariant every done in order[..step] {
       answers[done] == distinct_in(ids, spans[done].start, spans[done].end)
     }

@@ -11,7 +11,6 @@ import ./chunks { are_chunks_of, chunks_are_full }
 import ./ids { Numbering, is_ascending }
 import ./leaders { Leader, is_beaten, is_leader, is_leading_id, leaders_of }
 import ./range { Span }
-import ./tally { part_has_fewer }
 
 // Each word of marks has to lie in one block.
 pub type BlockSize = Size where it > 0 and it % 64 == 0
@@ -82,6 +81,7 @@ pub type Frequent {
   block_size: BlockSize,
   // The total of the rare limits before each block, and then of them all.
   rare_totals: List<Size>,
+  // For each item in the whole list, its id or `rare`.
   labels: ProofOnly<List<u32>>,
 }
   claim @numbering.ids == frequent_ids(@labels) and are_marks_for(@marks, @labels)
@@ -130,19 +130,11 @@ fn frequent_positions<Item: Key + Ordered + Copy>(items: [Item], surveys: [Surve
     invariant every value, position in found { items.get(position) == value }
     invariant every earlier in surveys[..number] { are_found(found, items, earlier.frequent) }
 
-    for done, position in survey.frequent {
-      invariant every value, kept in found { items.get(kept) == value }
-      invariant every earlier in surveys[..number] { are_found(found, items, earlier.frequent) }
-      invariant are_found(found, items, survey.frequent[..done])
-
-      found.set(items[position], position)
-    }
+    for position in survey.frequent { found.set(items[position], position) }
   }
 
   var positions = found.values()
-  prove positions.all_distinct(position => items[position])
   positions.sort_with((a, b) => items[a] < items[b])
-  prove positions.all_distinct(position => items[position])
   prove every _, position in found { positions.has(position) }
   positions
 }
@@ -221,7 +213,6 @@ fn joined(
   spec var start = 0
   for number, block in blocks {
     invariant start == min(number * block_size, labels.size) and 0 <= start
-    invariant start == 64 * marks.size or (start == labels.size and start <= 64 * marks.size)
     invariant ids == frequent_ids(labels[..start])
     invariant are_marks_for(marks, labels) and before == frequent_before(labels, 64 * marks.size)
 
@@ -234,7 +225,6 @@ fn joined(
       invariant 64 * marks.size == start + 64 * word
       invariant are_marks_for(marks, labels) and before == frequent_before(labels, 64 * marks.size)
 
-      prove are_bits_for(bits, labels, 64 * marks.size)
       proof ones_are_frequent(bits, labels, 64 * marks.size, 64)
       marks.push(Marks { bits, before })
       before += bits.count_ones()
@@ -243,7 +233,6 @@ fn joined(
     spec start = end
   }
 
-  proof zero_has_no_bits()
   marks.push(Marks { bits: 0, before })
   (ids, marks)
 }

@@ -43,18 +43,12 @@ pub fn Numbering.of<Item: Key + Copy>(items: [Item], batch_size: Size = 1 << 14)
     end = min(start + batch_size, items.size)
     if start > 0 {
       ids[start..end].parallel_each((offset, edit id) => {
-        invariant ids.size == items.size and is_numbered(known, items, ids)
-        invariant every at, each_id in ids {
-          if at < start { each_id != unknown } else { at < start + offset or each_id == unknown }
-        }
-
         id = u32(known.position(items[start + offset]) else unknown)
       })
     }
 
     var missing_count = 0
     for position in start..end {
-      invariant 0 <= missing_count <= position - start
       invariant every at in missing[..missing_count] { start <= at < position }
       invariant every at in start..position {
         ids[at] != unknown or missing[..missing_count].has(at)
@@ -65,7 +59,6 @@ pub fn Numbering.of<Item: Key + Copy>(items: [Item], batch_size: Size = 1 << 14)
     }
 
     for done, position in missing[..missing_count] {
-      invariant ids.size == items.size and is_numbered(known, items, ids)
       invariant every at, id in ids {
         if at < end { id != unknown or missing[done..missing_count].has(at) } else { id == unknown }
       }
@@ -98,7 +91,6 @@ internal fn Numbering.sort<Item: Key + Ordered>(edit self, items: [Item]) -> Lis
 
   var positions = List<Size>.filled(@id_count, 0)
   for position, id in @ids {
-    invariant positions.size == @id_count
     invariant every seen in @ids[..position] { @ids.get(positions[seen]) == seen }
 
     positions[id] = position
@@ -109,18 +101,12 @@ internal fn Numbering.sort<Item: Key + Ordered>(edit self, items: [Item]) -> Lis
   parallel.sort_with(edit positions, (a, b) => items[a] < items[b])
 
   var ranks = List.filled(@id_count, u32(0))
-  prove every position in positions { position < items.size }
-  prove positions.all_distinct(position => position)
-  prove is_ascending(items, positions)
   for rank, position in positions {
-    invariant ranks.size == @id_count
     invariant every done in 0..rank { ranks[@ids[positions[done]]] == done }
 
     ranks[@ids[position]] = u32(rank)
   }
 
-  prove every id in 0..@id_count { positions.has(by_id[id]) }
-  prove every id in 0..@id_count { positions.get(ranks[id]) == by_id[id] }
   for edit id in @ids { id = ranks[id] }
   positions
 }

@@ -93,7 +93,6 @@ simd fn leader_of(counts: [Int]) -> Leader {
   var count = 0
   for done, each_count in counts {
     invariant count >= 0 and (counts[..done].has(count) or (done == 0 and count == 0))
-    invariant every earlier in counts[..done] { earlier <= count }
 
     count = max(count, each_count)
   }

@@ -71,13 +71,9 @@ inline fn Search.offer(edit self, points: [Point], group: Size) {
   claim @is_true(points) and @xs == old @xs and @ys == old @ys
 
   for number in group * lanes..min((group + 1) * lanes, points.size) {
-    invariant @is_true(points)
-
     point = points[number]
     var offered = [u32.max_value(); lanes]
     for lane in 0..lanes {
-      invariant @are_true(offered, points)
-
       apart = (@xs[lane] - point.x).abs() + (@ys[lane] - point.y).abs()
       offered[lane] = (u32(apart) << number_bits) | u32(number)
     }
@@ -86,8 +82,6 @@ inline fn Search.offer(edit self, points: [Point], group: Size) {
       invariant @is_true(points) and @are_true(offered, points)
 
       for lane in 0..lanes {
-        invariant @is_true(points) and @are_true(offered, points)
-
         held = @best[rank][lane]
         @best[rank][lane] = min(held, offered[lane])
         offered[lane] = max(held, offered[lane])

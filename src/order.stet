@@ -80,7 +80,6 @@ fn shorten_leg(spans: [Span], edit leg: [Size], breadths: [Int]) {
   claim never panics except ["deep recursion"]
   claim is_permutation(leg, old leg)
 
-  prove every at in 0..leg.size { leg[at] < spans.size }
   stops = leg.map(index => spans[index])
   left = stops.min_by(stop => stop.start)?.start else return
   low = stops.min_by(stop => stop.end)?.end else return
@@ -100,9 +99,6 @@ fn shorten_leg(spans: [Span], edit leg: [Size], breadths: [Int]) {
   for place, stop in stops {
     invariant run_starts.size == points.size and (place == 0) == points.is_empty()
     invariant place == 0 or run_starts[0] == 0
-    invariant every run, start in run_starts {
-      start < place and (run == 0 or run_starts[run - 1] < start)
-    }
 
     point = Point { x: i32((stop.start - left) >> dropped), y: i32((stop.end - low) >> dropped) }
     if points.last() != point {
@@ -134,7 +130,6 @@ fn with_runs_in(path: [u16], leg: [Size], cuts: [Size]) -> List<Size> {
   }
 
   prove every index: Size { joined.count_of(index) == leg.count_of(index) } by {
-    permutation_sum(runs, range_list(0, cuts.size - 1), run => count_in_run(leg, cuts, run, index))
     runs_add_up(leg, cuts, cuts.size - 1, index)
   }
 
@@ -161,10 +156,7 @@ proof fn runs_add_up(leg: [Size], cuts: [Size], count: Int, index: Size) {
   claim range_list(0, count).sum(run => count_in_run(leg, cuts, run, index))
     == leg[..cuts[count]].count_of(index)
 
-  if count > 0 {
-    runs_add_up(leg, cuts, count - 1, index)
-    count_of_concat(leg[..cuts[count - 1]], leg[cuts[count - 1]..cuts[count]], index)
-  }
+  if count > 0 { runs_add_up(leg, cuts, count - 1, index) }
 }
 
 // How hard to search for a shorter route. The first search saves about 15% of the moves for 0.2 us

@@ -88,7 +88,7 @@ fn Tally.shrink(edit self, ids: [u32], from: Span, to: Span) {
   }
 }
 
-pub proof fn part_has_fewer<T: Exact>(items: [T], start: Int, end: Int, value: T) {
+proof fn part_has_fewer<T: Exact>(items: [T], start: Int, end: Int, value: T) {
   require 0 <= start <= end <= items.size
   claim items[start..end].count_of(value) <= items.count_of(value)
 }

@@ -95,9 +95,8 @@ fn Tour.make_flips(edit self, count: Int) {
   for done, flip in @flips[..count] {
     invariant @path == flipped(old @path, @flips[..done]) and are_inverse(@path, @places)
 
-    spec (earlier_path, earlier_places) = (@path, @places)
+    spec earlier_places = @places
     @path[flip.low..flip.high + 1].reverse()
-    prove @path == flip.applied_to(earlier_path)
     for place in flip.low..flip.high + 1 {
       invariant @places.size == earlier_places.size and every point, was in earlier_places {
         @places[point]
@@ -111,7 +110,6 @@ fn Tour.make_flips(edit self, count: Int) {
       @places[@path[place]] = u16(place)
     }
 
-    prove are_inverse(@path, @places)
     for place in [flip.low - 1, flip.low, flip.high, flip.high + 1] {
       point = @path[place]
       if not @is_waiting[point] { @waiting.push(point) }

@@ -62,6 +62,7 @@ pub spec fn is_walk(stops: [Span], visits: [Visit], forks: [Span]) -> Bool {
 
 // The nodes are numbered with the batch's ranges first, and then the joins. `lighter` is the side
 // with fewer ranges. It's walked first, so at most log2(q) summaries are ever waiting.
+// `leaves` has the indexes of the ranges in a node's tree.
 data Join { span: Span, lighter: Size, heavier: Size, leaves: ProofOnly<List<Size>> }
 
 data Root { span: Span, node: Size, range_count: Size, leaves: ProofOnly<List<Size>> }

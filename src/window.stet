@@ -78,6 +78,7 @@ simd fn shrink<Item, Summary: Owned, E>(
 
   simd512.enable()
   for at in from.start..to.start {
+    // The window's front has got to `at`.
     invariant identical(window.held.items, items[at..from.end])
     invariant Tracked.remove.calls.size == at - from.start
 
@@ -85,6 +86,7 @@ simd fn shrink<Item, Summary: Owned, E>(
   }
 
   for at in reverse to.end..from.end {
+    // Its front is in place, and its back has got to `at`.
     invariant identical(window.held.items, items[to.start..at])
     invariant Tracked.remove.calls.size == to.start - from.start + from.end - at
 

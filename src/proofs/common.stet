@@ -73,7 +73,6 @@ proof fn leading_id_leads<Item: Key + Ordered>(
 
   unfold is_leading_id(leader, ids, span)
   prove ids[span.start..span.end].count_of(ids[span.start]) > 0
-  prove ids[span.start..span.end].has(u32(leader.index))
   id_counts_its_value(ids, items, positions, span.start, span.end, u32(leader.index))
   prove every at in span.start..span.end {
     is_beaten(items[at], items[positions[leader.index]], leader.count, items[span.start..span.end])

@@ -36,10 +36,7 @@ proof fn back_adds(ids: [u32], links: [u32], start: Int, near: Int, far: Int) {
   claim distinct_in(ids, start, far)
     == distinct_in(ids, start, near) + links[near..far].count(link => link <= start)
 
-  if near < far {
-    back_adds(ids, links, start, near, far - 1)
-    prove (links[far - 1] <= start) == not ids[start..far - 1].has(ids[far - 1])
-  }
+  if near < far { back_adds(ids, links, start, near, far - 1) }
 }
 
 proof fn front_adds(ids: [u32], links: [u32], far: Int, near: Int, end: Int) {
@@ -51,7 +48,6 @@ proof fn front_adds(ids: [u32], links: [u32], far: Int, near: Int, end: Int) {
   if far < near {
     front_adds(ids, links, far + 1, near, end)
     first_counts_if_new(ids[far..end])
-    prove (links[far] <= ids.size - end) == not ids[far + 1..end].has(ids[far])
   }
 }
 
@@ -61,18 +57,6 @@ proof fn first_counts_if_new(ids: [u32]) {
   claim distinct_count(ids) == distinct_count(ids[1..]) + Int(not ids[1..].has(ids[0]))
 
   if ids.size > 1 { first_counts_if_new(ids[..ids.size - 1]) }
-}
-
-proof fn ids_are_as_distinct<Item: Key>(numbering: Numbering, items: [Item], start: Int, end: Int) {
-  require numbering.matches(items), 0 <= start <= end <= items.size
-  decreases end - start
-  claim distinct_count(numbering.ids[start..end]) == distinct_count(items[start..end])
-
-  if start < end {
-    ids_are_as_distinct(numbering, items, start, end - 1)
-    prove numbering.ids[start..end - 1].has(numbering.ids[end - 1])
-      == items[start..end - 1].has(items[end - 1])
-  }
 }
 
 spec fn change_on_step(ids: [u32], stops: [Span], step: Int) -> Int {
@@ -90,11 +74,7 @@ proof fn used_counts_are_distinct(counts: [Size], ids: [u32]) {
 
   if ids.last() is some(id) {
     earlier = ids[..ids.size - 1]
-    prove ids.count_of(id) == earlier.count_of(id) + 1
-    count_of_positive(earlier, id)
     used_counts_are_distinct(counts.with_item_at(id, Size(counts[id] - 1)), earlier)
-  } else {
-    prove every id, count in counts { count == ids.count_of(u32(id)) }
   }
 }
 

@@ -39,9 +39,7 @@ spec fn ones_below(bits: u64, count: Int) -> Int {
 
 proof fn one_more_bit(bits: u64, count: Int) {
   require 0 <= count < 64
-  claim ones_below(bits, count + 1) == ones_below(bits, count) + Int(has_bit(bits, count)) by {
-    cases count
-  }
+  claim ones_below(bits, count + 1) == ones_below(bits, count) + Int(has_bit(bits, count))
 }
 
 proof fn ones_are_frequent(bits: u64, labels: [u32], start: Int, count: Int) {
@@ -113,11 +111,6 @@ proof fn limits_add_up<Item: Key>(
 
   if first < end {
     limits_add_up(totals, labels, items, block_size, at, first, end - 1)
-    from = min(first * block_size, items.size)
-    middle = min((end - 1) * block_size, items.size)
-    to = min(end * block_size, items.size)
-    prove 0 <= from <= middle <= to
-    count_of_concat(items[from..middle], items[middle..to], items[at])
   }
 }
 
@@ -138,11 +131,8 @@ proof fn limit_covers_span<Item: Key>(
       and items[span.start..span.end].count_of(items[at]) <= totals[end] - totals[first]
   }
 
-  (from, to) = (min(first * block_size, items.size), min(end * block_size, items.size))
-  prove 0 <= from <= span.start and span.end <= to and 0 <= first <= end
   if end < totals.size {
     limits_add_up(totals, labels, items, block_size, at, first, end)
-    part_has_fewer(items[from..to], span.start - from, span.end - from, items[at])
   }
 }
 
@@ -155,10 +145,7 @@ proof fn narrowing_keeps_frequent(labels: [u32], span: Span) {
   claim frequent_ids(labels)[start..end] == frequent_ids(labels[span.start..span.end])
 
   (front, middle, back) = (labels[..span.start], labels[span.start..span.end], labels[span.end..])
-  prove labels == front + middle + back
-  prove frequent_ids(labels) == frequent_ids(front) + frequent_ids(middle) + frequent_ids(back)
   prove start == frequent_ids(front).size
-  prove labels[..span.end] == front + middle
   prove end == frequent_ids(front).size + frequent_ids(middle).size
 }
 
@@ -205,7 +192,6 @@ proof fn sure_leader_leads<Item: Key + Ordered>(
   slice = items[span.start..span.end]
   ids = frequent_ids(labels[span.start..span.end])
   narrowing_keeps_frequent(labels, span)
-  unfold is_leading_id(leader, frequent.numbering.ids, narrowed)
   ids_count_values(labels, items, positions, span.start, span.end, u32(leader.index))
   prove every at in span.start..span.end {
     is_beaten(items[at], items[positions[leader.index]], leader.count, slice)

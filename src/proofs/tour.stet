@@ -159,8 +159,6 @@ proof fn flipped_stretch(points: [Point], path: [u16], flip: Flip, count: Int) {
   if count > 0 {
     flipped_stretch(points, path, flip, count - 1)
     length_splits(points, path, flip.high - count, flip.high - count + 1, flip.high)
-    prove link(points, flip.applied_to(path), flip.low + count - 1, flip.low + count)
-      == link(points, path, flip.high - count, flip.high - count + 1)
   }
 }
 
@@ -179,11 +177,11 @@ proof fn flip_relinks(points: [Point], path: [u16], flip: Flip) {
   length_splits(points, after, 0, high + 1, last)
   length_splits(points, path, 0, low, high)
   length_splits(points, after, 0, low, high)
+
+  // The stretches on both sides are as they were, and the one between is as long as it was.
   same_stretch(points, path, after, 0, low - 1)
   same_stretch(points, path, after, high + 1, last)
   flipped_stretch(points, path, flip, high - low)
-  prove link(points, after, low - 1, low) == link(points, path, low - 1, high)
-  prove link(points, after, high, high + 1) == link(points, path, low, high + 1)
 }
 
 proof fn joining_relinks(chain: Chain, place: Int, points: [Point], path: [u16]) {

@@ -85,12 +85,7 @@ proof fn no_more_than_the_batch(leaves: [Size], count: Size) {
 
   claim leaves.size <= count
 
-  prove every index in leaves { index < count and leaves.count_of(index) == 1 }
-  prove every j in 0..leaves.size { not leaves[..j].has(leaves[j]) } by {
-    count_of_concat(leaves[..j], leaves[j..], leaves[j])
-  }
-
-  prove leaves.all_distinct(index => index)
+  prove every j in 0..leaves.size { not leaves[..j].has(leaves[j]) }
 
   pigeonhole_in_range(leaves, index => index, 0, count)
 }
