@@ -79,23 +79,33 @@ The calls need up to 100 MB beside the log. To run it, use `stet build slow/site
 - `most_common` first slides over just the values that come often. If none stands out, the batches above take 2.3 s.
 
 ## What's proved
-These hold for both kinds of plan, for calls that return.
-- A plan is refused exactly when one of its ranges isn't a slice of the list, and then no window is moved.
-- There's one answer for each range, in the order asked. Each was read when the items added and not removed were exactly that slice, in its order.
+**Your own summary,** by `answer`, `answer_growing` or either kind of plan:
+- A batch is refused exactly when one of its ranges isn't a slice of the list, and then no window is moved. The first such range is the one that's named.
+- There's one answer for each range, in the order asked. Each was read once, when the items added and not removed were exactly that slice, in its order.
 - An item is only removed when it's in the window, at the end that's named.
+- A summary only ever holds items of one range, so an item that's in no range is never added.
 - A batch that finishes makes exactly the additions and removals that its plan gave.
 - A plan never adds more items than summarizing each slice from scratch would.
+- A growing batch that finishes has made at most q copies, and none ever has more than log₂ q waiting.
+- Planning always ends, with a route that has each range once. It can't panic, unless its moves are too many to count in 64 bits or the stack runs out.
 
-The proofs are checked for any functions on Ints. Of the ready-made calls, it's only proved that they refuse just the bad batches, and give one answer for each range.
+**The ready-made calls** refuse just the bad batches, and otherwise answer each range in the order asked:
+- `distinct_counts` gives the number of different values in the slice, and can't panic.
+- `most_common`, if it returns, gives none just for an empty range. Otherwise it gives a value with its true count, and no other value is there more often, or as often and smaller. That covers the rare values that it leaves out, and its clusters and legs.
 
-The proofs are about a record of what your functions are told, which the short src/tracked.stet keeps. That it makes each call that it records is only tested, and so is the way `answer` and `answer_growing` hand your functions to a plan. Whether your `remove` undoes your `add` is up to you.
+### Where the proofs stop
+- Those about your summary are checked for any functions on Ints, and those of the ready-made calls for Ints and Texts. They take Stet's own library to be right.
+- They're about a record of what your functions are told, which the short src/tracked.stet keeps. That it makes each call that it records is only tested, and so is the way `answer` and `answer_growing` hand your functions to a plan. Whether your `remove` undoes your `add` is up to you.
+- The copies that are counted are those that src/tracked.stet makes and src/growing.stet saves. test/waiting_summaries.stet also measures how many are alive, by the memory in use.
+- That running a plan can't panic is proved for a sum and a maximum, in proved.stet. Your own functions still can.
 
 ## What's only tested
-- Distinct counts and most common values equal those from scratch, on generated batches and on a sample of fifty thousand ranges of a million items (test/full_size.stet).
-- The route is short: about n√q moves for scattered or clustered ranges.
-- The limits on how many summaries are copied and kept.
+- The route is short: about n√q moves for scattered or clustered ranges. Nothing is proved about time or memory.
+- `most_common` doesn't panic. That's proved of its sliding, but not of how it picks out, sorts and clusters the values.
+- A failure in one of your functions ends the batch, and is passed on.
+- A program can import the package, use it on types of its own, and be released (test/importer.sh).
+
+The tests also compare each call with answers from scratch, on generated batches and on a sample of fifty thousand ranges of a million items (test/full_size.stet).
 
 ## What's checked at run time
-The searches for a short route aren't proved. So each plan checks that its order has every range once, and a growing summary is checked to be inside the range that it grows to. The proofs above rest on those checks, and only a bug in the package could fail one.
-
-Running a plan on a list of another size panics, and so does planning a batch whose moves are too many to count in 64 bits. Some indexes inside the package are checked as it runs, and not proved.
+Running a plan on a list of another size panics, and so does planning a batch whose moves are too many to count in 64 bits. Some indexes inside `most_common` are checked as it runs, and not proved.
