@@ -50,3 +50,9 @@ pub fn grow_without_a_panic(plan: GrowingPlan, items: [Int]) -> List<Int> {
 
   plan.answer(items, 0, (edit top, item, _) => { top = max(top, item) }, top => top)
 }
+
+// The ready-made calls are proved for the types that they're given here, whatever the demo uses.
+pub fn ready_made_answers(numbers: [Int], names: [Text], ranges: [Range]) fails BadRange {
+  _ = (mo.distinct_counts(numbers, ranges), mo.most_common(numbers, ranges))
+  _ = (mo.distinct_counts(names, ranges), mo.most_common(names, ranges))
+}
