@@ -179,15 +179,15 @@ fn along_leg<T: Leading + Owned + Copy>(
     spans.get(index) is some(span) and is_leading_id(result[step], ids, span)
   }
 
+  // Gathering the stops first saves a wait for memory at each one.
+  stops = leg.map(index => spans[index])
   var tally = copy empty, from = Span.empty_at(0), found = List<Leader>()
-  for step, index in leg {
-    invariant found.size == step and is_tally_of(tally, ids, from.start, from.end)
-    invariant every done, leader in found {
-      spans.get(leg[done]) is some(span) and is_leading_id(leader, ids, span)
-    }
+  for step, stop in stops {
+    invariant is_tally_of(tally, ids, from.start, from.end)
+    invariant are_leading_ids(found, ids, stops[..step])
 
-    tally.slide(ids, from, spans[index])
-    from = spans[index]
+    tally.slide(ids, from, stop)
+    from = stop
     found.push(tally.leader())
   }
 
