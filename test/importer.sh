@@ -3,16 +3,9 @@
 #
 # A release proves again each `proved require` that's on a `pub` function, with all that it rests on.
 # That takes minutes and may fail, so the functions in src/ that have one are `internal`.
-set -eu
+. test/helpers/importing.sh
 
-package=$PWD
-folder=$(mktemp -d)
-trap 'rm -rf "$folder"' EXIT
-mkdir "$folder/importer"
-cd "$folder/importer"
-stet new . tool empty
-stet add "$package" local/mo
-cat > src/main.stet <<'END'
+release <<'END'
 import local/mo { Range }
 
 data Visitor { name: Text, age: u8 }
@@ -51,9 +44,8 @@ fn main() {
   Console.print("{sums} {sizes}")
 }
 END
-stet release
-out/main > printed
-diff - printed <<'END'
+
+expect_printed <<'END'
 [2, 1] [1, 2]
 [2, 1] [1, 2]
 [2, 1] [1, 2]
