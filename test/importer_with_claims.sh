@@ -3,20 +3,86 @@
 . test/helpers/importing.sh
 
 release <<'END'
-import local/mo { Common, Range }
+import local/mo { Common, GrowingPlan, Plan, Range }
 
-fn regulars(visitors: [Int], ranges: [Range]) -> List<Common<Int>?> {
-  claim if succeeds { result.size == ranges.size }
+data Visitor { name: Text, age: u8 }
+Visitor is Ordered
+
+spec fn are_slices(ranges: [Range], size: Int) -> Bool {
+  every range in ranges { 0 <= range.start <= range.end <= size }
+}
+
+fn regulars(visitors: [Visitor], ranges: [Range]) -> List<Common<Visitor>?> {
+  claim succeeds == are_slices(ranges, visitors.size)
+  claim if succeeds {
+    every i, range in ranges {
+      if result[i] is some(top) {
+        visitors[range.start..range.end].count_of(top.value) == top.count
+      }
+    }
+  }
 
   mo.most_common(visitors, ranges)
 }
 
+fn head_counts(visitors: [Visitor], ranges: [Range]) -> List<Int> {
+  claim never panics
+  claim succeeds == are_slices(ranges, visitors.size)
+  claim if succeeds {
+    every i, range in ranges { result[i] <= range.end - range.start }
+  }
+
+  mo.distinct_counts(visitors, ranges)
+}
+
+fn total_ages(visitors: [Visitor], ranges: [Range]) -> List<Int> {
+  claim succeeds == are_slices(ranges, visitors.size)
+
+  mo.answer(
+    visitors,
+    ranges,
+    empty: 0,
+    add: (edit total, visitor) => { total += visitor.age },
+    remove: (edit total, visitor) => { total -= visitor.age },
+    read: total => total,
+  )
+}
+
+fn name_counts(visitors: [Visitor], ranges: [Range]) -> List<Int> {
+  claim succeeds == are_slices(ranges, visitors.size)
+
+  mo.answer_growing(
+    visitors,
+    ranges,
+    empty: Set<Text>(),
+    add: (edit names, visitor) => { names.add(visitor.name) },
+    read: names => names.size,
+  )
+}
+
+fn additions(size: Size, ranges: [Range]) -> (Int, Int) {
+  claim if succeeds {
+    max(result.0, result.1) <= ranges.sum(range => range.end - range.start)
+  }
+
+  (Plan(size, ranges).additions, GrowingPlan(size, ranges).additions)
+}
+
 fn main() {
+  visitors = "a b b".words().map(name => Visitor { name, age: 30 })
   ranges = [Range(0, 2), Range(1, 3)]
-  Console.print("{regulars([1, 2, 2], ranges).map(top => top?.count else 0)}")
+  Console.print("{regulars(visitors, ranges).map(top => top?.count else 0)}")
+  Console.print("{head_counts(visitors, ranges)}")
+  Console.print("{total_ages(visitors, ranges)}")
+  Console.print("{name_counts(visitors, ranges)}")
+  Console.print("{additions(visitors.size, ranges)}")
 }
 END
 
 expect_printed <<'END'
 [1, 2]
+[2, 1]
+[60, 60]
+[2, 1]
+(3, 3)
 END
