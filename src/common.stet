@@ -76,7 +76,9 @@ fn find_leaders<Item: Key + Ordered + Copy>(
 
   unsettled.sort_by_int(index => spans[index].start)
   clusters = clusters_of(spans, unsettled)
-  found = parallel.map(clusters, cluster => cluster.leaders(items, spans))
+
+  // With parallel.map, an importer's release couldn't prove what the call requires.
+  found = parallel.filled_by(clusters.size, number => clusters[number].leaders(items, spans))
   for number, cluster in clusters {
     for member, index in cluster.members {
       invariant are_right_so_far(leaders, items, spans, unsettled)

@@ -136,7 +136,9 @@ fn in_legs<T: Leading + Owned + Copy>(
   leg_size = order.size / leg_count + 1
   legs = order.chunks(leg_size).list()
   proof chunks_are_full(order, leg_size)
-  answers = parallel.map(legs, leg => along_leg(ids, spans, leg, empty))
+
+  // With parallel.map, an importer's release couldn't prove what the call requires.
+  answers = parallel.filled_by(legs.size, number => along_leg(ids, spans, legs[number], empty))
 
   var leaders = List.filled(spans.size, nobody)
   for number, leg in legs {
