@@ -55,6 +55,7 @@ demo/main.stet is a whole program, which also turns periods of days into ranges.
 | `Plan(items.size, ranges)` | Has the exact `additions` and `removals` that `answer` would make. |
 | `GrowingPlan(items.size, ranges)` | Has the exact `additions` that `answer_growing` would make. |
 | `plan.answer(items, empty, add, remove, read)` | Runs a plan, on any list of the size that it was made for. A GrowingPlan's takes no `remove`. |
+| `plan.item_count()` | Gives that size. |
 
 - A range may be empty or repeated. One that runs backward or leaves the list fails the batch with `BadRange`, which says which it was. A failure in one of your functions ends the batch, and is passed on.
 - **Items come and go at both ends of the window,** so `answer` and `answer_growing` are for summaries that ignore order. If yours doesn't, as with a count of inversions, use `plan.answer`. Its `add` and `remove` get a third argument, `:front` or `:back`.

@@ -53,6 +53,7 @@ fn find_leaders<Item: Key + Ordered + Copy>(
   block_sizes: [BlockSize],
 ) -> List<Leader> {
   proved require every span in spans { span.end <= items.size }
+  claim result.size == spans.size
   claim are_right_so_far(result, items, spans, [])
 
   var leaders = List.filled(spans.size, nobody), unsettled = List<Size>()

@@ -31,6 +31,7 @@ pub spec fn are_distinct_counts<Item: Key>(counts: [Int], items: [Item], spans: 
 pub fn distinct_counts<Item: Key + Copy>(items: [Item], spans: [Span]) -> List<Int> {
   require every span in spans { span.end <= items.size }
   claim never panics
+  claim result.size == spans.size
   claim are_distinct_counts(result, items, spans)
 
   numbering = Numbering.of(items)
@@ -48,6 +49,7 @@ fn by_links(take numbering: Numbering, spans: [Span]) -> List<Int> {
   proved require every span in spans { span.end <= numbering.ids.size }
   proved require numbering.is_in_range()
   claim never panics
+  claim result.size == spans.size
   claim are_distinct_counts(result, numbering.ids, spans)
 
   // The links overwrite the ids, so the proofs keep their own.
@@ -209,6 +211,7 @@ fn by_tally(numbering: Numbering, spans: [Span]) -> List<Int> {
   proved require every span in spans { span.end <= numbering.ids.size }
   proved require numbering.is_in_range()
   claim never panics
+  claim result.size == spans.size
   claim are_distinct_counts(result, numbering.ids, spans)
 
   ids = numbering.ids

@@ -21,7 +21,7 @@ pub type GrowingPlan {
   claim @additions == additions_along(@route.stops, @visits)
 
 // The size of the lists that it can be run on.
-pub spec fn GrowingPlan.item_count(self) -> Int { @route.item_count }
+pub fn GrowingPlan.item_count(self) -> Size { @route.item_count }
 
 // Plans a batch of ranges in a list of `item_count` items.
 pub fn GrowingPlan.new(item_count: Size, ranges: [Range]) -> GrowingPlan fails BadRange {
@@ -29,8 +29,10 @@ pub fn GrowingPlan.new(item_count: Size, ranges: [Range]) -> GrowingPlan fails B
   claim terminates
   claim succeeds == all_fit(ranges, item_count)
   claim if succeeds {
-    result.route.item_count == item_count and are_same(result.route.asked, ranges)
+    result.route.item_count == item_count and result.route.stops.size == ranges.size
   }
+
+  claim if succeeds { are_same(result.route.asked, ranges) }
 
   // It never adds more items than starting each slice from scratch would.
   claim if succeeds {
@@ -93,7 +95,7 @@ pub fn GrowingPlan.answer<Item, Summary: Owned + Copy, Answer: Owned, E>(
   read: fn(Summary) -> Answer fails E,
 ) -> List<Answer> fails E {
   require items.size == @route.item_count
-  claim if succeeds { result.size == @route.asked.size }
+  claim if succeeds { result.size == @route.stops.size }
 
   // Answers are in the order asked, and each was read from just its own slice.
   claim if succeeds {
@@ -128,6 +130,7 @@ fn GrowingPlan.readings<Item, Summary: Owned + Copy, Answer: Owned, E>(
   read: fn(Summary) -> Answer fails E,
 ) -> List<Reading<Item, Answer>> fails E {
   proved require items.size == @route.item_count
+  claim if succeeds { result.size == @route.stops.size }
   claim if succeeds { are_readings_of(result, items, @route.asked) }
   claim if succeeds { Tracked.add.calls.size == @additions }
   claim if succeeds { Tracked.read.calls.size == @route.asked.size }

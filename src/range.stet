@@ -37,6 +37,7 @@ pub spec fn are_same(spans: [Span], ranges: [Range]) -> Bool {
 // Fails at the first range that runs backward or reaches outside the list.
 pub fn check_ranges(ranges: [Range], item_count: Size) -> List<Span> fails BadRange {
   claim succeeds == all_fit(ranges, item_count)
+  claim if succeeds { result.size == ranges.size }
   claim if succeeds { are_same(result, ranges) }
   claim if succeeds {
     total_size(result) == ranges.sum(range => range.end - range.start)

@@ -18,9 +18,11 @@ pub type Route {
   claim every stop in @stops { stop.end <= @item_count }
 
 internal fn Route.new(item_count: Size, spans: [Span], take order: List<Size>) -> Route {
+  require order.size == spans.size
   proved require visits_all(order, spans.size)
   proved require every span in spans { span.end <= item_count }
-  claim result.item_count == item_count and result.asked == spans
+  claim result.item_count == item_count and result.stops.size == spans.size
+  claim result.asked == spans
   claim result.stops == (old order).map(index => spans[index])
   claim total_size(result.stops) == total_size(spans)
 
@@ -46,7 +48,7 @@ pub spec fn are_readings_of<Item, Answer: Owned>(
 pub fn Route.in_asked_order<Value: Owned>(self, take values: List<Value>) -> List<Value> {
   require values.size == @stops.size
   claim never panics
-  claim result.size == @asked.size
+  claim result.size == @stops.size
   claim every index, value in result {
     any step, stop in @stops {
       stop == @asked[index] and identical(value, (old values)[step])

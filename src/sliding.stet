@@ -13,7 +13,7 @@ pub type Plan { route: Route, pub readonly additions: Int, pub readonly removals
   claim @removals == removals_along(@route.stops)
 
 // The size of the lists that it can be run on.
-pub spec fn Plan.item_count(self) -> Int { @route.item_count }
+pub fn Plan.item_count(self) -> Size { @route.item_count }
 
 // Plans a batch of ranges in a list of `item_count` items.
 pub fn Plan.new(item_count: Size, ranges: [Range]) -> Plan fails BadRange {
@@ -21,8 +21,10 @@ pub fn Plan.new(item_count: Size, ranges: [Range]) -> Plan fails BadRange {
   claim terminates
   claim succeeds == all_fit(ranges, item_count)
   claim if succeeds {
-    result.route.item_count == item_count and are_same(result.route.asked, ranges)
+    result.route.item_count == item_count and result.route.stops.size == ranges.size
   }
+
+  claim if succeeds { are_same(result.route.asked, ranges) }
 
   // It never adds more items than starting each slice from scratch would.
   claim if succeeds {
@@ -37,7 +39,8 @@ internal fn Plan.along(item_count: Size, spans: [Span], take order: List<Size>) 
   proved require visits_all(order, spans.size)
   proved require every span in spans { span.end <= item_count }
   claim never panics except [too_many_moves]
-  claim result.route.item_count == item_count and result.route.asked == spans
+  claim result.route.item_count == item_count and result.route.stops.size == spans.size
+  claim result.route.asked == spans
   claim result.additions <= total_size(spans)
 
   route = Route(item_count, spans, order)
@@ -67,7 +70,7 @@ pub fn Plan.answer<Item, Summary: Owned, Answer: Owned, E>(
   read: fn(Summary) -> Answer fails E,
 ) -> List<Answer> fails E {
   require items.size == @route.item_count
-  claim if succeeds { result.size == @route.asked.size }
+  claim if succeeds { result.size == @route.stops.size }
 
   // Answers are in the order asked, and each was read from just its own slice.
   claim if succeeds {
@@ -98,6 +101,7 @@ fn Plan.readings<Item, Summary: Owned, Answer: Owned, E>(
   read: fn(Summary) -> Answer fails E,
 ) -> List<Reading<Item, Answer>> fails E {
   proved require items.size == @route.item_count
+  claim if succeeds { result.size == @route.stops.size }
   claim if succeeds { are_readings_of(result, items, @route.asked) }
   claim if succeeds { Tracked.add.calls.size == @additions }
   claim if succeeds { Tracked.remove.calls.size == @removals }

@@ -81,6 +81,7 @@ pub spec fn are_answers_of<Item, Answer: Owned>(
 }
 
 pub fn answers_of<Item, Answer: Owned>(take readings: List<Reading<Item, Answer>>) -> List<Answer> {
+  claim result.size == old readings.size
   claim are_answers_of(result, old readings)
 
   var answers = List<Answer>()
