@@ -45,8 +45,10 @@ pub fn answer<Item, Summary: Owned, Answer: Owned, E>(
   claim if E is nothing { succeeds == range.all_fit(ranges, items.size) }
   claim if succeeds { result.size == ranges.size }
 
-  // A bad range is refused before any of the caller's functions is called.
-  claim if not range.all_fit(ranges, items.size) { fails and Plan.answer never called }
+  // The first bad range is refused before any of the caller's functions is called.
+  claim if not range.all_fit(ranges, items.size) {
+    fails BadRange(bad) and bad.is_first_in(ranges, items.size) and Plan.answer never called
+  }
 
   // Answers are in the order asked, and each was read once, from just its own slice.
   claim if succeeds {
@@ -92,8 +94,10 @@ pub fn answer_growing<Item, Summary: Owned + Copy, Answer: Owned, E>(
   claim if E is nothing { succeeds == range.all_fit(ranges, items.size) }
   claim if succeeds { result.size == ranges.size }
 
-  // A bad range is refused before any of the caller's functions is called.
-  claim if not range.all_fit(ranges, items.size) { fails and GrowingPlan.answer never called }
+  // The first bad range is refused before any of the caller's functions is called.
+  claim if not range.all_fit(ranges, items.size) {
+    fails BadRange(bad) and bad.is_first_in(ranges, items.size) and GrowingPlan.answer never called
+  }
 
   // Answers are in the order asked, and each was read once, from just its own slice.
   claim if succeeds {
@@ -129,6 +133,7 @@ pub fn distinct_counts<Item: Key + Copy>(items: [Item], ranges: [Range]) -> List
     fails BadRange {
   claim never panics
   claim succeeds == range.all_fit(ranges, items.size)
+  claim if fails bad { bad.is_first_in(ranges, items.size) }
   claim if succeeds { result.size == ranges.size }
   claim if succeeds {
     every i, asked in ranges {
@@ -146,6 +151,7 @@ pub fn most_common<Item: Key + Ordered + Copy>(
   ranges: [Range],
 ) -> List<Common<Item>?> fails BadRange {
   claim succeeds == range.all_fit(ranges, items.size)
+  claim if fails bad { bad.is_first_in(ranges, items.size) }
   claim if succeeds { result.size == ranges.size }
   claim if succeeds {
     every i, asked in ranges {

@@ -28,6 +28,7 @@ pub fn GrowingPlan.new(item_count: Size, ranges: [Range]) -> GrowingPlan fails B
   claim never panics except [too_many_moves]
   claim terminates
   claim succeeds == all_fit(ranges, item_count)
+  claim if fails bad { bad.is_first_in(ranges, item_count) }
   claim if succeeds {
     result.route.item_count == item_count and result.route.stops.size == ranges.size
   }

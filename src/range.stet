@@ -34,6 +34,14 @@ pub spec fn are_same(spans: [Span], ranges: [Range]) -> Bool {
     and every i, span in spans { span.start == ranges[i].start and span.end == ranges[i].end }
 }
 
+// It names the batch's first range that isn't a slice of the list.
+pub spec fn BadRange.is_first_in(self, ranges: [Range], item_count: Int) -> Bool {
+  @item_count == item_count
+    and ranges.get(@index) == @range
+    and all_fit(ranges[..@index], item_count)
+    and not all_fit([@range], item_count)
+}
+
 // Fails at the first range that runs backward or reaches outside the list.
 pub fn check_ranges(ranges: [Range], item_count: Size) -> List<Span> fails BadRange {
   claim succeeds == all_fit(ranges, item_count)
@@ -43,12 +51,7 @@ pub fn check_ranges(ranges: [Range], item_count: Size) -> List<Span> fails BadRa
     total_size(result) == ranges.sum(range => range.end - range.start)
   }
 
-  claim if fails bad {
-    bad.item_count == item_count
-      and ranges.get(bad.index) == bad.range
-      and all_fit(ranges[..bad.index], item_count)
-      and not all_fit([bad.range], item_count)
-  }
+  claim if fails bad { bad.is_first_in(ranges, item_count) }
 
   var spans = List<Span>()
   for index, range in ranges {
