@@ -90,9 +90,9 @@ The calls need up to 100 MB beside the log. To run it, use `stet build slow/site
 - A growing batch that finishes has made at most q copies, and none ever has more than log₂ q waiting.
 - Planning always ends, with a route that has each range once. It can't panic, unless its moves are too many to count in 64 bits or the stack runs out.
 
-**The ready-made calls** refuse just the bad batches, and otherwise answer each range in the order asked:
-- `distinct_counts` gives the number of different values in the slice, and can't panic.
-- `most_common`, if it returns, gives none just for an empty range. Otherwise it gives a value with its true count, and no other value is there more often, or as often and smaller. That covers the rare values that it leaves out, and its clusters and legs.
+**The ready-made calls** can't panic. They refuse just the bad batches, naming the first bad range, and otherwise answer each range in the order asked:
+- `distinct_counts` gives the number of different values in the slice.
+- `most_common` gives none just for an empty range. Otherwise it gives a value with its true count, and no other value is there more often, or as often and smaller. That covers the rare values that it leaves out, and its clusters and legs.
 
 ### Where the proofs stop
 - Those about your summary are checked for any functions on Ints, and those of the ready-made calls for Ints and Texts. They take Stet's own library to be right.
@@ -102,11 +102,10 @@ The calls need up to 100 MB beside the log. To run it, use `stet build slow/site
 
 ## What's only tested
 - The route is short: about n√q moves for scattered or clustered ranges. Nothing is proved about time or memory.
-- `most_common` doesn't panic. That's proved of its sliding, but not of how it picks out, sorts and clusters the values.
 - A failure in one of your functions ends the batch, and is passed on.
 - A program can import the package, use it on types of its own, and be released (test/importer.sh).
 
 The tests also compare each call with answers from scratch, on generated batches and on a sample of fifty thousand ranges of a million items (test/full_size.stet).
 
 ## What's checked at run time
-Running a plan on a list of another size panics, and so does planning a batch whose moves are too many to count in 64 bits. Some indexes inside `most_common` are checked as it runs, and not proved.
+Running a plan on a list of another size panics, and so does planning a batch whose moves are too many to count in 64 bits.

@@ -150,6 +150,7 @@ pub fn most_common<Item: Key + Ordered + Copy>(
   items: [Item],
   ranges: [Range],
 ) -> List<Common<Item>?> fails BadRange {
+  claim never panics
   claim succeeds == range.all_fit(ranges, items.size)
   claim if fails bad { bad.is_first_in(ranges, items.size) }
   claim if succeeds { result.size == ranges.size }

@@ -23,3 +23,15 @@ pub proof fn chunks_are_full<T>(items: [T], size: Size) {
 
   if items.size > size { chunks_are_full(items[size..], size) }
 }
+
+// A count of some of the items in each of the first chunks comes to no more than the whole list.
+pub proof fn shares_fit_the_list<T: Exact>(chunks: [[T]], items: [T], size: Int, shares: [Int]) {
+  require are_chunks_of(chunks, items, size), shares.size <= chunks.size
+  require every i, share in shares { 0 <= share <= chunks[i].size }
+  decreases shares.size
+  claim shares.sum() <= min(shares.size * size, items.size)
+
+  if shares.size > 0 {
+    shares_fit_the_list(chunks, items, size, shares[..shares.size - 1])
+  }
+}

@@ -28,6 +28,7 @@ pub fn most_common<Item: Key + Ordered + Copy>(
   spans: [Span],
 ) -> List<Common<Item>?> {
   require every span in spans { span.end <= items.size }
+  claim never panics
   claim result.size == spans.size
   claim every i, span in spans { is_answer_for(result[i], items[span.start..span.end]) }
 
@@ -53,6 +54,7 @@ fn find_leaders<Item: Key + Ordered + Copy>(
   block_sizes: [BlockSize],
 ) -> List<Leader> {
   proved require every span in spans { span.end <= items.size }
+  claim never panics
   claim result.size == spans.size
   claim are_right_so_far(result, items, spans, [])
 
@@ -100,6 +102,7 @@ data Cluster { members: [Size], span: Span }
 fn clusters_of(spans: [Span], by_start: [Size]) -> List<Cluster> {
   from by_start
   proved require are_by_start(spans, by_start)
+  claim never panics
 
   // No range is left out, and each is inside its cluster's stretch.
   claim every index in by_start {
@@ -109,6 +112,8 @@ fn clusters_of(spans: [Span], by_start: [Size]) -> List<Cluster> {
   claim every cluster in result {
     cluster.covers(spans) and every index in cluster.members { by_start.has(index) }
   }
+
+  claim every cluster in result { is_an_end(cluster.span.end, spans) }
 
   var clusters = List<Cluster>(), first = 0, end = 0
   for place, index in by_start {
@@ -122,6 +127,8 @@ fn clusters_of(spans: [Span], by_start: [Size]) -> List<Cluster> {
     }
 
     invariant every done in by_start[..place] { spans[done].end <= end }
+    invariant is_an_end(end, spans)
+      and every cluster in clusters { is_an_end(cluster.span.end, spans) }
 
     end = max(end, spans[index].end)
     if by_start.get(place + 1) is some(next) and spans[next].start < end { continue }
@@ -135,7 +142,9 @@ fn clusters_of(spans: [Span], by_start: [Size]) -> List<Cluster> {
 
 // Finds its ranges' leaders among all the values, and returns them by their positions.
 fn Cluster.leaders<Item: Key + Ordered + Copy>(self, items: [Item], spans: [Span]) -> List<Leader> {
+  proved require @span.end <= items.size
   proved require @covers(spans) and every index in @members { spans[index].size() > 0 }
+  claim never panics
   claim result.size == @members.size
   claim every member, index in @members { is_leader(result[member], items, spans[index]) }
 

@@ -7,13 +7,13 @@
 part proofs/frequent
 
 import parallel
-import ./chunks { are_chunks_of, chunks_are_full }
+import ./chunks { are_chunks_of, chunks_are_full, shares_fit_the_list }
 import ./ids { Numbering, is_ascending }
 import ./leaders { Leader, is_beaten, is_leader, is_leading_id, leaders_of }
 import ./range { Span }
 
-// Each word of marks has to lie in one block.
-pub type BlockSize = Size where it > 0 and it % 64 == 0
+// Each word of marks has to lie in one block, and a block's counts are kept in 32 bits.
+pub type BlockSize = Size where 0 < it <= u32.max_value() and it % 64 == 0
 
 // A Map's key that points to an item, and so doesn't copy it.
 data Borrowed<Item> { item: read Item }
@@ -32,7 +32,9 @@ spec fn Survey.covers<Item: Key>(self, block: [Item], start: Int) -> Bool {
 data Sighting { offset: u32, count: u32 }
 
 fn Survey.of<Item: Key>(block: [Item], start: Size) -> Survey {
-  claim result.covers(block, start)
+  require block.size <= u32.max_value(), start + block.size <= Size.largest()
+  claim never panics
+  claim result.covers(block, start) and result.rare_limit <= block.size
 
   var sightings = Map<Borrowed<Item>, Sighting>(), top = 0
   sightings.reserve(block.size)
@@ -54,6 +56,7 @@ fn Survey.of<Item: Key>(block: [Item], start: Size) -> Survey {
   var survey = Survey { frequent: [], rare_limit: 0 }
   for _, seen in sightings {
     invariant every position in survey.frequent { start <= position < start + block.size }
+    invariant survey.rare_limit <= block.size
     invariant every key, each_seen in sightings {
       _rest.has(key)
         or each_seen.count <= survey.rare_limit
@@ -86,6 +89,8 @@ pub type Frequent {
 }
   claim @numbering.ids == frequent_ids(@labels) and are_marks_for(@marks, @labels)
   claim @numbering.id_count == @positions.size
+  claim @marks.size == @labels.size.ceil_div(64) + 1
+  claim @rare_totals.size == @labels.size.ceil_div(@block_size) + 1 and never_fall(@rare_totals)
 
 pub spec fn Frequent.describes<Item: Key + Ordered>(self, items: [Item]) -> Bool {
   are_labels_of(@labels, items, @positions)
@@ -98,6 +103,7 @@ type Picked { ids: List<u32>, words: List<u64>, labels: ProofOnly<List<u32>> }
   claim every word, bits in @words { are_bits_for(bits, @labels, 64 * word) }
 
 fn pick_out<Item: Key>(block: [Item], values: Set<Item>) -> Picked {
+  claim never panics
   claim result.labels == labels_of(block, values)
 
   labels: ProofOnly<List<u32>> = proof_only(labels_of(block, values))
@@ -118,6 +124,11 @@ fn pick_out<Item: Key>(block: [Item], values: Set<Item>) -> Picked {
 
 // Returns a position of each value that's frequent in some block, smallest value first.
 fn frequent_positions<Item: Key + Ordered + Copy>(items: [Item], surveys: [Survey]) -> List<Size> {
+  proved require every survey in surveys {
+    every position in survey.frequent { position < items.size }
+  }
+
+  claim never panics
   claim is_ascending(items, result)
   claim every survey in surveys {
     every position in survey.frequent {
@@ -146,6 +157,7 @@ spec fn are_found<Item: Key>(found: Map<Item, Size>, items: [Item], positions: [
 // Returns the values at these positions, in the same order.
 fn values_at<Item: Key + Ordered + Copy>(items: [Item], positions: [Size]) -> Set<Item> {
   proved require is_ascending(items, positions)
+  claim never panics
   claim are_labels_of(labels_of(items, result), items, positions)
 
   var values = Set<Item>()
@@ -160,16 +172,26 @@ fn values_at<Item: Key + Ordered + Copy>(items: [Item], positions: [Size]) -> Se
 }
 
 fn running_limits(surveys: [Survey]) -> List<Size> {
-  claim result.size == surveys.size + 1
+  proved require surveys.sum(survey => survey.rare_limit) <= Size.largest()
+  claim never panics
+  claim result.size == surveys.size + 1 and never_fall(result)
   claim every number, survey in surveys { result[number + 1] - result[number] == survey.rare_limit }
 
   var totals: List<Size> = [0]
-  for number, survey in surveys { totals.push(totals[number] + survey.rare_limit) }
+  for number, survey in surveys {
+    invariant totals.size == number + 1
+      and totals[number] == surveys[..number].sum(done => done.rare_limit)
+    invariant never_fall(totals)
+
+    totals.push(totals[number] + survey.rare_limit)
+  }
+
   totals
 }
 
 // Returns none if no value is frequent, or if so many items are that little would be saved.
 pub fn Frequent.of<Item: Key + Ordered + Copy>(items: [Item], block_size: BlockSize) -> Frequent? {
+  claim never panics
   claim if result is some(frequent) { frequent.describes(items) }
 
   blocks = items.chunks(block_size).list()
@@ -181,12 +203,19 @@ pub fn Frequent.of<Item: Key + Ordered + Copy>(items: [Item], block_size: BlockS
 
   values = values_at(items, positions)
   picked = parallel.map(blocks, block => pick_out(block, values))
+  proof shares_fit_the_list(blocks, items, block_size, picked.map(block => block.ids.size))
   frequent_count = picked.sum(block => block.ids.size)
   if frequent_count > items.size / 4 * 3 { return none }
 
   labels: ProofOnly<List<u32>> = proof_only(labels_of(items, values))
   prove are_chunks_of(picked.map(block => block.labels), labels, block_size)
   (ids, marks) = joined(picked, frequent_count, block_size, labels)
+  proof shares_fit_the_list(
+    blocks,
+    items,
+    block_size,
+    surveys.map(survey => Int(survey.rare_limit)),
+  )
   rare_totals = running_limits(surveys)
   prove every number, survey in surveys { survey.covers(blocks[number], number * block_size) }
   prove every at, label in labels {
@@ -206,14 +235,16 @@ fn joined(
   labels: ProofOnly<List<u32>>,
 ) -> (List<u32>, List<Marks>) {
   proved require are_chunks_of(blocks.map(block => block.labels), labels, block_size)
+  claim never panics
   claim result.0 == frequent_ids(labels) and are_marks_for(result.1, labels)
+  claim result.1.size == labels.size.ceil_div(64) + 1
 
   var ids = List<u32>(), marks = List<Marks>(), before = 0
   ids.reserve(id_count)
   spec var start = 0
   for number, block in blocks {
     invariant start == min(number * block_size, labels.size) and 0 <= start
-    invariant ids == frequent_ids(labels[..start])
+    invariant ids == frequent_ids(labels[..start]) and marks.size == start.ceil_div(64)
     invariant are_marks_for(marks, labels) and before == frequent_before(labels, 64 * marks.size)
 
     spec end = start + block.labels.size
@@ -239,6 +270,8 @@ fn joined(
 
 // The number of frequent items before a position.
 fn Frequent.count_before(self, position: Size) -> Size {
+  proved require position <= @labels.size
+  claim never panics
   claim result == frequent_before(@labels, position)
 
   marks = @marks[position / 64]
@@ -258,12 +291,13 @@ internal fn Frequent.sure_leaders<Item: Key + Ordered>(
   spans: [Span],
 ) -> List<Leader> {
   proved require @describes(items) and every span in spans { span.end <= items.size }
+  claim never panics
   claim result.size == spans.size
   claim every i, leader in result { leader.count == 0 or is_leader(leader, items, spans[i]) }
 
-  narrowed = parallel.map(spans, span => Span {
-    start: @count_before(span.start),
-    end: @count_before(span.end),
+  narrowed = parallel.filled_by(spans.size, index => Span {
+    start: @count_before(spans[index].start),
+    end: @count_before(spans[index].end),
   })
 
   prove every label in @labels { label == rare or label < @positions.size }

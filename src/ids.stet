@@ -82,6 +82,7 @@ spec fn is_numbered<Item: Key>(known: Map<Item, ()>, items: [Item], ids: [u32]) 
 // Renumbers the ids so that a smaller value has a smaller one, and returns a position of each.
 internal fn Numbering.sort<Item: Key + Ordered>(edit self, items: [Item]) -> List<Size> {
   proved require @matches(items) and @uses_every_id()
+  claim never panics
   claim @ids.size == items.size and @id_count == old @id_count and result.size == @id_count
   claim every at, id in @ids {
     result.get(id) is some(position) and items.get(position) == items[at]
@@ -98,7 +99,13 @@ internal fn Numbering.sort<Item: Key + Ordered>(edit self, items: [Item]) -> Lis
 
   spec by_id = positions
   prove every id, position in by_id { @ids.get(position) is some(found) and found == id }
-  parallel.sort_with(edit positions, (a, b) => items[a] < items[b])
+
+  // The sort doesn't claim to compare only its list's items, so the test has to take any position.
+  parallel.sort_with(edit positions, (a, b) => {
+    items.get(a) is some(first) and items.get(b) is some(second) and first < second
+  })
+
+  prove every position in positions { position < items.size }
 
   var ranks = List.filled(@id_count, u32(0))
   for rank, position in positions {

@@ -35,6 +35,11 @@ spec fn Cluster.covers(self, spans: [Span]) -> Bool {
   every index in @members { index < spans.size and @span.contains(spans[index]) }
 }
 
+// It's 0 or the end of a range, and so is never past the end of the list.
+spec fn is_an_end(position: Int, spans: [Span]) -> Bool {
+  position == 0 or any span in spans { span.end == position }
+}
+
 // `positions` has a position of each id's value, and a smaller id has a smaller value.
 spec fn are_ranks_of<Item: Key + Ordered>(ids: [u32], items: [Item], positions: [Size]) -> Bool {
   ids.size == items.size

@@ -80,6 +80,12 @@ spec fn count_in_blocks<Item: Key>(
   if 0 <= from <= to { items[from..to].count_of(value) } else { 0 }
 }
 
+spec fn never_fall(totals: [Size]) -> Bool {
+  every j in 0..totals.size {
+    every i in 0..j { totals[i] <= totals[j] }
+  }
+}
+
 // No rare value is in a block more often than that block's limit.
 spec fn are_limits_for<Item: Key>(
   totals: [Size],
