@@ -1,0 +1,48 @@
+// Times most_common on many short ranges of many values. It has to number the list's values once,
+// and beyond that it shouldn't cost much more than counting each slice from scratch.
+//
+// It compares CPU times on one core, so that other work on the machine doesn't count.
+
+import cores
+import mo { Common, Range }
+import random
+import unix
+
+const item_count = 1_000_000
+const range_count = 3_000_000
+const most_times_slower = 5
+
+data TooSlow { batch: Text }
+data WrongAnswers { batch: Text }
+
+fn timed<Result: Owned, E>(work: fn() -> Result fails E) -> (Result, Duration) fails E {
+  start = unix.Process.read_clock(:thread)
+  outcome = work()
+  (outcome, Duration.from_ms((unix.Process.read_clock(:thread) - start) / 1_000_000))
+}
+
+fn from_scratch(slice: [Int]) -> Common<Int>? {
+  var counts = Map<Int, Int>()
+  for item in slice { counts.increment(item) }
+  (value, count) = try counts.into_list().min_by(((item, times)) => (-times, item))
+  Common { value, count }
+}
+
+fn check(batch: Str, items: [Int], ranges: [Range]) {
+  (_, numbering) = timed(() => mo.most_common(items, [Range(0, items.size)]))
+  (expected, counting) =
+    timed(() => ranges.map(range => from_scratch(items[range.start..range.end])))
+  (answers, batched) = timed(() => mo.most_common(items, ranges))
+  Console.print("{batch}: {batched}, against {numbering} to number and {counting} from scratch")
+  if answers != expected { fail WrongAnswers { batch } }
+  if batched > (numbering + counting) * most_times_slower { fail TooSlow { batch } }
+}
+
+fn range_from(start: Int, width: Int) -> Range { Range(start, min(start + width, item_count)) }
+
+fn main() {
+  cores.at_most(1)
+  var rng = random.new(1)
+  items = List.filled_by(item_count, _ => Int(rng.below(100 * item_count)))
+  check("3 wide", items, List.filled_by(range_count, i => range_from(i % item_count, 3)))
+}
