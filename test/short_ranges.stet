@@ -44,5 +44,15 @@ fn main() {
   cores.at_most(1)
   var rng = random.new(1)
   items = List.filled_by(item_count, _ => Int(rng.below(100 * item_count)))
-  check("3 wide", items, List.filled_by(range_count, i => range_from(i % item_count, 3)))
+  for width in [0, 1, 3, 20] {
+    moving = List.filled_by(range_count, i => range_from(i % item_count, width))
+    check("{width} wide", items, moving)
+  }
+
+  // One long range makes a single cluster of them all, however short the rest are.
+  for longest in [1, 10] {
+    drawn =
+      List.filled_by(range_count, _ => range_from(rng.below(item_count), rng.below(longest + 1)))
+    check("up to {longest} wide", items, drawn + [Range(0, item_count)])
+  }
 }
