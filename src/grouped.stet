@@ -1,5 +1,5 @@
 // A tally of many ids, whose moves take constant time, and whose leader is found among about
-// sqrt(v) groups of v ids.
+// sqrt(v) groups of v ids, or among a short window's own ids.
 
 part proofs/grouped
 
@@ -96,36 +96,70 @@ pub Grouped is Tally {
 }
 
 pub Grouped is Leading {
-  fn leader(self) -> Leader {
-    var count: Size = 0, leading_group = 0
-    for group in 0..@run_starts.size - 1 {
-      invariant count == 0 or (0 <= leading_group < group and @has_count(leading_group, count))
-      invariant every id in 0..@cursors.size {
-        if id / @group_size < group {
-          @count_at(id) <= count
-            and (count == 0 or id / @group_size >= leading_group or @count_at(id) < count)
-        }
-      }
+  fn leader(self, window: [u32]) -> Leader {
+    if window.size < @group_size { @leader_among(window) } else { @leader_by_groups() }
+  }
+}
 
-      run = @levels[@run_starts[group]..@run_starts[group + 1]]
-      prove every offset, level in run { (level > 0) == @has_more(group, offset) } by {
-        level_shows_counts(self, group, offset)
-      }
+fn Grouped.leader_among(self, window: [u32]) -> Leader {
+  proved require every id: u32 { @count_at(id) == window.count_of(id) }
+  claim never panics
+  claim @is_led_by(result)
 
-      if count < run.size and run[count] > 0 {
-        count = run.partition_point(level => level > 0)
-        leading_group = group
-        prove @has_more(group, count - 1) and not @has_more(group, count)
-      }
-
-      prove not @has_more(group, count)
+  var leader = nobody
+  for done, id in window {
+    invariant if done == 0 {
+      leader == nobody
+    } else {
+      leader.index <= u32.max_value()
+        and leader.count == @count_at(leader.index)
+        and leader.count > 0
     }
 
-    if count == 0 { return nobody }
-    first_id = leading_group * @group_size
-    offset = @cursors[first_id..].find(@run_starts[leading_group] + count)
-      else panic("no id has its group's highest count")
-    prove (first_id + offset) / @group_size == leading_group
-    Leader { index: first_id + offset, count }
+    invariant every seen in window[..done] { @is_behind(seen, leader) }
+
+    prove @count_at(id) > 0
+    count = @cursors[id] - @run_starts[id / @group_size]
+    if count > leader.count or (count == leader.count and id < leader.index) {
+      leader = Leader { index: id, count }
+    }
   }
+
+  leader
+}
+
+fn Grouped.leader_by_groups(self) -> Leader {
+  claim never panics
+  claim @is_led_by(result)
+
+  var count: Size = 0, leading_group = 0
+  for group in 0..@run_starts.size - 1 {
+    invariant count == 0 or (0 <= leading_group < group and @has_count(leading_group, count))
+    invariant every id in 0..@cursors.size {
+      if id / @group_size < group {
+        @count_at(id) <= count
+          and (count == 0 or id / @group_size >= leading_group or @count_at(id) < count)
+      }
+    }
+
+    run = @levels[@run_starts[group]..@run_starts[group + 1]]
+    prove every offset, level in run { (level > 0) == @has_more(group, offset) } by {
+      level_shows_counts(self, group, offset)
+    }
+
+    if count < run.size and run[count] > 0 {
+      count = run.partition_point(level => level > 0)
+      leading_group = group
+      prove @has_more(group, count - 1) and not @has_more(group, count)
+    }
+
+    prove not @has_more(group, count)
+  }
+
+  if count == 0 { return nobody }
+  first_id = leading_group * @group_size
+  offset = @cursors[first_id..].find(@run_starts[leading_group] + count)
+    else panic("no id has its group's highest count")
+  prove (first_id + offset) / @group_size == leading_group
+  Leader { index: first_id + offset, count }
 }

@@ -2,7 +2,7 @@
 //
 // A window moves far more often than it's read. So instead of a heap, this has tallies whose moves
 // take constant time. With few ids, a read looks at all their counts. With v of them, it looks at
-// about sqrt(v) groups.
+// about sqrt(v) groups, or at the window's own ids if those are fewer.
 
 import parallel
 import ./chunks { chunks_are_full, item_is_in_its_chunk }
@@ -56,7 +56,8 @@ pub spec fn are_leading_ids(leaders: [Leader], ids: [u32], spans: [Span]) -> Boo
 }
 
 internal trait Leading: Tally {
-  leader(self) -> Leader uses nothing
+  leader(self, window: [u32]) -> Leader uses nothing
+    proved require every id: u32 { @count(id) == window.count_of(id) }
     claim result.index <= u32.max_value() and result.count == @count(u32(result.index))
     claim every id: u32 {
       @count(id) < result.count or (@count(id) == result.count and result.index <= id)
@@ -79,7 +80,7 @@ Flat is Tally {
 }
 
 Flat is Leading {
-  fn leader(self) -> Leader { leader_of(@counts) }
+  fn leader(self, _window: [u32]) -> Leader { leader_of(@counts) }
 }
 
 simd fn leader_of(counts: [Int]) -> Leader {
@@ -190,7 +191,7 @@ fn along_leg<T: Leading + Owned + Copy>(
 
     tally.slide(ids, from, stop)
     from = stop
-    found.push(tally.leader())
+    found.push(tally.leader(ids[stop.start..stop.end]))
   }
 
   found

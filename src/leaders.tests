@@ -5,10 +5,11 @@ test "the grouped tally's leader is that of the plain counts" (values: List<u8>)
   numbering = Numbering.of(values.map(value => value % 20))
   var tally = Grouped(numbering), counts = List.filled(numbering.id_count, 0)
   for change in [1, -1] {
-    for id in numbering.ids {
+    for at, id in numbering.ids {
       if change == 1 { tally.add(id) } else { tally.remove(id) }
       counts[id] += change
-      expect tally.leader() == leader_of(counts)
+      window = if change == 1 { numbering.ids[..at + 1] } else { numbering.ids[at + 1..] }
+      expect tally.leader(window) == leader_of(counts)
     }
   }
 }

@@ -64,3 +64,14 @@ proof fn level_shows_counts(tally: Grouped, group: Int, offset: Int) {
       == (id / tally.group_size == group and tally.count_at(id) > offset)
   }
 }
+
+// The leader has its true count, and no id has a higher one, or the same unless it's larger.
+spec fn Grouped.is_led_by(self, leader: Leader) -> Bool {
+  leader.index <= u32.max_value()
+    and leader.count == @count_at(leader.index)
+    and every id: u32 { @is_behind(id, leader) }
+}
+
+spec fn Grouped.is_behind(self, id: Int, leader: Leader) -> Bool {
+  @count_at(id) < leader.count or (@count_at(id) == leader.count and leader.index <= id)
+}
