@@ -108,14 +108,12 @@ fn pick_out<Item: Key>(block: [Item], values: Set<Item>) -> Picked {
 
   labels: ProofOnly<List<u32>> = proof_only(labels_of(block, values))
   var ids = List<u32>(), words = List.filled(block.size.ceil_div(64), u64(0))
-  proof zero_has_no_bits()
   for offset, item in block {
     invariant ids == frequent_ids(labels[..offset]) and words.size == block.size.ceil_div(64)
     invariant every word, bits in words { are_bits_for(bits, labels[..offset], 64 * word) }
 
     id = values.position(item) else continue
     ids.push(u32(id))
-    proof set_bit_if(words[offset / 64], offset % 64, true)
     words[offset / 64] |= u64(1) << (offset % 64)
   }
 
@@ -181,7 +179,6 @@ fn running_limits(surveys: [Survey]) -> List<Size> {
   for number, survey in surveys {
     invariant totals.size == number + 1
       and totals[number] == surveys[..number].sum(done => done.rare_limit)
-    invariant never_fall(totals)
 
     totals.push(totals[number] + survey.rare_limit)
   }
@@ -300,7 +297,6 @@ internal fn Frequent.sure_leaders<Item: Key + Ordered>(
     end: @count_before(spans[index].end),
   })
 
-  prove every label in @labels { label == rare or label < @positions.size }
   prove every i, span in spans { narrowed[i].end <= @numbering.ids.size } by {
     narrowing_keeps_frequent(@labels, span)
   }

@@ -118,7 +118,6 @@ fn Grouped.leader_among(self, window: [u32]) -> Leader {
 
     invariant every seen in window[..done] { @is_behind(seen, leader) }
 
-    prove @count_at(id) > 0
     count = @cursors[id] - @run_starts[id / @group_size]
     if count > leader.count or (count == leader.count and id < leader.index) {
       leader = Leader { index: id, count }
@@ -152,14 +151,11 @@ fn Grouped.leader_by_groups(self) -> Leader {
       leading_group = group
       prove @has_more(group, count - 1) and not @has_more(group, count)
     }
-
-    prove not @has_more(group, count)
   }
 
   if count == 0 { return nobody }
   first_id = leading_group * @group_size
   offset = @cursors[first_id..].find(@run_starts[leading_group] + count)
     else panic("no id has its group's highest count")
-  prove (first_id + offset) / @group_size == leading_group
   Leader { index: first_id + offset, count }
 }

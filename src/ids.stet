@@ -105,8 +105,6 @@ internal fn Numbering.sort<Item: Key + Ordered>(edit self, items: [Item]) -> Lis
     items.get(a) is some(first) and items.get(b) is some(second) and first < second
   })
 
-  prove every position in positions { position < items.size }
-
   var ranks = List.filled(@id_count, u32(0))
   for rank, position in positions {
     invariant every done in 0..rank { ranks[@ids[positions[done]]] == done }

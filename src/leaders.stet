@@ -143,11 +143,7 @@ fn in_legs<T: Leading + Owned + Copy>(
 
   var leaders = List.filled(spans.size, nobody)
   for number, leg in legs {
-    invariant leaders.size == spans.size
-    invariant every earlier in legs[..number] { are_answered(leaders, ids, spans, earlier) }
-
     for step, index in leg {
-      invariant leaders.size == spans.size
       invariant every earlier in legs[..number] { are_answered(leaders, ids, spans, earlier) }
       invariant are_answered(leaders, ids, spans, leg[..step])
 

@@ -98,7 +98,6 @@ fn shorten_leg(spans: [Span], edit leg: [Size], breadths: [Int]) {
   var points = List<Point>(), run_starts = List<Size>()
   for place, stop in stops {
     invariant run_starts.size == points.size and (place == 0) == points.is_empty()
-    invariant place == 0 or run_starts[0] == 0
 
     point = Point { x: i32((stop.start - left) >> dropped), y: i32((stop.end - low) >> dropped) }
     if points.last() != point {
