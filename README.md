@@ -59,7 +59,8 @@ demo/main.stet is a whole program, which also turns periods of days into ranges.
 
 - A range may be empty or repeated. One that runs backward or leaves the list fails the batch with `BadRange`, which says which it was. A failure in one of your functions ends the batch, and is passed on.
 - **Items come and go at both ends of the window,** so `answer` and `answer_growing` are for summaries that ignore order. If yours doesn't, as with a count of inversions, use `plan.answer`. Its `add` and `remove` get a third argument, `:front` or `:back`.
-- **A sum of floats drifts,** since subtracting a float doesn't exactly undo adding it. Keep totals as integers or Decimals.
+- **Don't slide a sum of floats,** since subtracting a float doesn't exactly undo adding it. One huge value, infinity or NaN can spoil the answers of ranges that don't have it. Keep totals as integers or Decimals, or use `answer_growing`, which only adds a range's own items, though in another order.
+- `most_common` needs items that have an order, to settle ties. For a variant, pass each case's `name`.
 
 ## Speed
 slow/site_log.stet asks about five million visits by a million visitors, of whom a few come very often. These are its times on four cores, for a batch of 200,000 ranges.
@@ -99,11 +100,13 @@ The calls need up to 100 MB beside the log. To run it, use `stet build slow/site
 - They're about a record of what your functions are told, which the short src/tracked.stet keeps. That it makes each call that it records is only tested, and so is the way `answer` and `answer_growing` hand your functions to a plan. Whether your `remove` undoes your `add` is up to you.
 - The copies that are counted are those that src/tracked.stet makes and src/growing.stet saves. test/waiting_summaries.stet also measures how many are alive, by the memory in use.
 - That running a plan can't panic is proved for a sum and a maximum, in proved.stet. Your own functions still can.
+- Your release proves again what it relies on, and may not get as far. It can show `claim never panics` of `distinct_counts`, but not of `most_common`. A program that says `must not panic` can't use the package, though one that says `must only panic explicitly` can.
 
 ## What's only tested
-- The route is short: about n√q moves for scattered or clustered ranges. Nothing is proved about time or memory.
+- The route is short: under n√q moves for each shape of batch in tests/routes.tests. Nothing is proved about time or memory.
+- On short ranges, `most_common` takes at most a few times as long as numbering the list and counting each slice from scratch (test/short_ranges.stet).
 - A failure in one of your functions ends the batch, and is passed on.
-- A program can import the package, use it on types of its own, and be released (test/importer.sh).
+- A program can import the package, use it on types of its own, rest its own claims and indexes on the package's claims, and be released (test/*importer.sh).
 
 The tests also compare each call with answers from scratch, on generated batches and on a sample of fifty thousand ranges of a million items (test/full_size.stet).
 
