@@ -1,11 +1,7 @@
 # Notes
 
 ## Open questions
-- **Which value is the most common when several tie?** SPEC.md doesn't say. The smallest is returned, since that depends on the slice alone, and not on the path that the window took. The price is that `most_common` can't take variants or optionals, which have no order. Returning the one that comes first in the slice would allow them, but needs another algorithm.
-- **May a summary depend on the order of its items?** SPEC.md has one function to add an item, but a window grows at both ends. The short calls are for summaries that ignore order. A plan also tells its functions which end is changing, so the others can be right too.
-- **Does "equal summarizing each slice from scratch" cover a `remove` that doesn't exactly undo `add`?** I take it not to. A sliding sum of the floats 1e18, 1 and 2 can give -1 for an empty range. README.md warns of it, and points to `answer_growing`.
-- **Should a program that says `must not panic` be able to import the package?** It can't now. Every guard would need a proof from short claims, and a batch with too many moves would have to fail and not panic.
-- **Do the ready-made calls have to use Mo's algorithm?** I read SPEC.md as saying so, and they do slide a window along its order. But nobody can see their moves, so they take their own route, in parts on several cores, and a plan's counts are only for a caller's own summary.
+None.
 
 ## Rules that must always hold
 1. Each answer is the one that I'd get by summarizing that slice from scratch, whatever else I asked.
@@ -14,8 +10,16 @@
 4. I know exactly how many additions and removals there will be before any is made.
 5. The window travels a short way, and never adds more items than starting each slice from scratch would.
 6. A range that isn't a slice of my list is refused before any of my functions is called.
+7. A period's answer comes from exactly the rows dated within it, each once, whatever order I gave them in.
+8. Each report is the one that I'd get by counting that period's rows from scratch, in the order that I asked, whatever else I asked.
+9. Every rule for ranges holds for periods too.
 
 ## Other rules
 - A caller's summary only ever holds part of one range that was asked, so an item that's in no range is never added.
 - The last window isn't emptied, so a plan has that many fewer removals than additions.
 - `read` is called once for each range, even an empty or repeated one, in the order visited and not the order asked.
+- A dated log keeps every row, in order of date, and rows of one date stay in the order given.
+- A period includes both its dates. One whose first date is after its last fails the batch, even if no row is near it, and the first such is named.
+- A report's regulars are the values on at least D different dates of the period. Its top K has most rows first, and ties go smallest value first, also at the cut.
+- K below 0, or D below 1, is refused, even for a batch of no periods. If a period is bad too, that's the failure that's given.
+- The function that gets a row's value is called once for each row that's in some period, in the log's order, and for no other row.
