@@ -4,8 +4,10 @@
 pub module
 
 import ./src/common
+import ./src/dated
 import ./src/distinct
 import ./src/growing
+import ./src/period
 import ./src/range
 import ./src/sliding
 import ./src/tracked { Reading, Tracked, are_answers_of }
@@ -28,6 +30,15 @@ pub type GrowingPlan = growing.GrowingPlan
 
 // A `value`, and its `count` in a range.
 pub type Common<Item> = common.Common<Item>
+
+// `DatedLog(rows, row => row.day)` puts rows in order of date, and answers questions about periods.
+pub type DatedLog<Row, Date> = dated.DatedLog<Row, Date>
+
+// `Period(first, last)` asks about the rows with those dates, and all between.
+pub type Period<Date> = period.Period<Date>
+
+// The failure for a period whose first date is after its last.
+pub type BadPeriod<Date> = period.BadPeriod<Date>
 
 // Returns an answer for each range, in the order asked. `empty` is the summary of no items, and
 // `remove` has to undo `add`.
