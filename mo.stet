@@ -8,6 +8,7 @@ import ./src/dated
 import ./src/distinct
 import ./src/growing
 import ./src/period
+import ./src/period_plans
 import ./src/range
 import ./src/sliding
 import ./src/tracked { Reading, Tracked, are_answers_of }
@@ -32,13 +33,17 @@ pub type GrowingPlan = growing.GrowingPlan
 pub type Common<Item> = common.Common<Item>
 
 // `DatedLog(rows, row => row.day)` puts rows in order of date, and answers questions about periods.
-pub type DatedLog<Row, Date> = dated.DatedLog<Row, Date>
+pub type DatedLog<Row, Date: Ordered + Owned + Copy> = dated.DatedLog<Row, Date>
 
 // `Period(first, last)` asks about the rows with those dates, and all between.
 pub type Period<Date> = period.Period<Date>
 
 // The failure for a period whose first date is after its last.
 pub type BadPeriod<Date> = period.BadPeriod<Date>
+
+// What a dated log's `plan` and `growing_plan` return.
+pub type PeriodPlan<Row> = period_plans.PeriodPlan<Row>
+pub type GrowingPeriodPlan<Row> = period_plans.GrowingPeriodPlan<Row>
 
 // Returns an answer for each range, in the order asked. `empty` is the summary of no items, and
 // `remove` has to undo `add`.

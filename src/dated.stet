@@ -1,13 +1,17 @@
 // Keeps a caller's rows in order of date, so that each period's rows are a slice.
 
 import ./period { BadPeriod, Period, check_periods }
+import ./period_plans { GrowingPeriodPlan, PeriodPlan }
 import ./range { Span }
 
 // `rows` are in order of date, and those of one date are in the order given.
-pub type DatedLog<Row, Date> { pub readonly rows: List<Row>, dates: List<Date> }
+pub type DatedLog<Row, Date: Ordered + Owned + Copy> {
+  pub readonly rows: List<Row>,
+  dates: List<Date>,
+}
 
 // The rows may be in any order. `date` is called once for each, in the order given.
-pub fn DatedLog.new<Row, Date: Ordered + Owned + Copy, E>(
+pub fn DatedLog.new<Row, Date, E>(
   take rows: List<Row>,
   date: fn(Row) -> Date fails E,
 ) -> DatedLog<Row, Date> fails E {
@@ -25,10 +29,7 @@ pub fn DatedLog.new<Row, Date: Ordered + Owned + Copy, E>(
 }
 
 // Returns where each period's rows are.
-internal fn DatedLog.spans_of<Row, Date: Ordered + Owned + Copy>(
-  self,
-  periods: [Period<Date>],
-) -> List<Span> fails BadPeriod<Date> {
+fn DatedLog.spans_of(self, periods: [Period<Date>]) -> List<Span> fails BadPeriod<Date> {
   check_periods(periods)
 
   // A date with a NaN in it isn't equal to itself. It's sorted last, and is in no period.
@@ -37,4 +38,54 @@ internal fn DatedLog.spans_of<Row, Date: Ordered + Owned + Copy>(
     start: dates.partition_point(date => date < period.first),
     end: dates.partition_point(date => date <= period.last),
   })
+}
+
+// Says what `answer` will cost before any row is touched.
+pub fn DatedLog.plan(self, periods: [Period<Date>]) -> PeriodPlan<Row> fails BadPeriod<Date> {
+  from self
+
+  PeriodPlan(@rows, @spans_of(periods))
+}
+
+// The same, for `answer_growing`.
+pub fn DatedLog.growing_plan(self, periods: [Period<Date>]) -> GrowingPeriodPlan<Row>
+    fails BadPeriod<Date> {
+  from self
+
+  GrowingPeriodPlan(@rows, @spans_of(periods))
+}
+
+// Returns an answer for each period, in the order asked. `empty` is the summary of no rows, and
+// `remove` has to undo `add`.
+//
+// Rows come and go at both ends of the window, so the answer mustn't depend on their order. If it
+// does, use `plan`, whose `answer` says which end is changing.
+pub fn DatedLog.answer<Row, Date, Summary: Owned, Answer: Owned, E>(
+  self,
+  periods: [Period<Date>],
+  take empty: Summary,
+  add: fn(edit Summary, Row) fails E,
+  remove: fn(edit Summary, Row) fails E,
+  read: fn(Summary) -> Answer fails E,
+) -> List<Answer> fails BadPeriod<Date> | E {
+  @plan(periods).answer(
+    empty,
+    (edit summary, row, _) => add(edit summary, row),
+    (edit summary, row, _) => remove(edit summary, row),
+    read,
+  )
+}
+
+// Like `answer`, for a summary that can't undo an addition, such as a maximum. It may make as many
+// copies of the summary as there are periods, so it suits one that's cheap to copy.
+//
+// If the answer depends on the order of the rows, use `growing_plan`.
+pub fn DatedLog.answer_growing<Row, Date, Summary: Owned + Copy, Answer: Owned, E>(
+  self,
+  periods: [Period<Date>],
+  empty: Summary,
+  add: fn(edit Summary, Row) fails E,
+  read: fn(Summary) -> Answer fails E,
+) -> List<Answer> fails BadPeriod<Date> | E {
+  @growing_plan(periods).answer(empty, (edit summary, row, _) => add(edit summary, row), read)
 }

@@ -40,7 +40,17 @@ pub fn GrowingPlan.new(item_count: Size, ranges: [Range]) -> GrowingPlan fails B
     result.additions <= ranges.sum(range => range.end - range.start)
   }
 
-  spans = check_ranges(ranges, item_count)
+  GrowingPlan.of_spans(item_count, check_ranges(ranges, item_count))
+}
+
+internal fn GrowingPlan.of_spans(item_count: Size, spans: [Span]) -> GrowingPlan {
+  proved require every span in spans { span.end <= item_count }
+  claim never panics except [too_many_moves]
+  claim terminates
+  claim result.route.item_count == item_count and result.route.stops.size == spans.size
+  claim result.route.asked == spans
+  claim result.additions <= total_size(spans)
+
   Walk { order, visits, forks } = Walk(spans)
   route = Route(item_count, spans, order)
   var additions = 0, saved = List<Span>()

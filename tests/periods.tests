@@ -1,0 +1,128 @@
+// A caller's own summaries, by period.
+
+import mo { BadPeriod, DatedLog, Period }
+import /src/helpers { Recorder, positions }
+import ./visits { Day, Visit, periods_from, sample_log }
+
+const batch: List<Period<Int>> = [Period(1, 2), Period(3, 3), Period(8, 9)]
+
+test "a sum slides over whole rows" {
+  totals = sample_log().answer(
+    batch,
+    empty: 0,
+    add: (edit total, visit) => { total += visit.minutes },
+    remove: (edit total, visit) => { total -= visit.minutes },
+    read: total => total,
+  )
+
+  expect totals == [25, 48, 0]
+}
+
+test "a maximum grows" {
+  longest = sample_log().answer_growing(
+    batch,
+    empty: 0,
+    add: (edit most, visit) => { most = max(most, visit.minutes) },
+    read: most => most,
+  )
+
+  expect longest == [12, 40, 0]
+}
+
+// Runs both kinds of plan, and expects the same rows of each, in just the moves that it told of.
+fn rows_by_plans<Row>(
+  log: DatedLog<Row, Int>,
+  periods: [Period<Int>],
+  number: pure fn(Row) -> Int,
+) -> List<List<Int>> {
+  sliding = log.plan(periods)
+  var additions = 0, removals = 0
+  slid = sliding.answer(
+    Recorder {},
+    (edit recorder, row, side) => {
+      additions += 1
+      recorder.add(number(row), side)
+    },
+    (edit recorder, row, side) => {
+      removals += 1
+      recorder.remove(number(row), side)
+    },
+    recorder => recorder.contents(),
+  )
+
+  expect (additions, removals) == (sliding.additions, sliding.removals)
+
+  growing = log.growing_plan(periods)
+  additions = 0
+  grown = growing.answer(
+    Recorder {},
+    (edit recorder, row, side) => {
+      additions += 1
+      recorder.add(number(row), side)
+    },
+    recorder => recorder.contents(),
+  )
+
+  expect additions == growing.additions and grown == slid
+  slid
+}
+
+test "a plan's summary sees the log's order" {
+  expected: List<List<Int>> = [[12, 5, 4, 1, 3], [40, 8], []]
+  expect rows_by_plans(sample_log(), batch, visit => visit.minutes) == expected
+}
+
+test "each answer is from just its period's rows" (days: List<Day>, picks: List<(Day, Day)>) {
+  rows = positions(days.size)
+  periods = periods_from(picks)
+  expected = periods.map(period => {
+    rows.filter(at => period.first <= days[at] <= period.last).sorted_by(at => (days[at], at))
+  })
+
+  expect rows_by_plans(DatedLog(rows, at => Int(days[at])), periods, at => at) == expected
+}
+
+fn never_read(_summary: Int) -> Int { panic("read") }
+
+test "a backward period is refused before any function is called" {
+  log = sample_log()
+  periods = [Period(1, 2), Period(5, 4), Period(9, 8)]
+  expect log.answer(
+    periods,
+    0,
+    (edit _, _) => panic("added"),
+    (edit _, _) => panic("removed"),
+    never_read,
+  ) fails BadPeriod { index: 1, period: Period { first: 5, last: 4 } }
+  expect log.answer_growing(periods, 0, (edit _, _) => panic("added"), never_read) fails BadPeriod {
+    index: 1,
+    period: Period { first: 5, last: 4 },
+  }
+
+  expect log.plan(periods) fails BadPeriod { index: 1, .. }
+  expect log.growing_plan(periods) fails BadPeriod { index: 1, .. }
+}
+
+data TooLong { minutes: Int }
+
+fn check_length(visit: Visit) {
+  if visit.minutes > 30 { fail TooLong { minutes: visit.minutes } }
+}
+
+test "a failure in a caller's function is passed on" {
+  log = sample_log()
+  expect log.answer(
+    batch,
+    (),
+    (edit _, visit) => check_length(visit),
+    (edit _, _) => {},
+    _ => (),
+  ) fails TooLong { minutes: 40 }
+  expect log.answer_growing(
+    batch,
+    (),
+    (edit _, visit) => check_length(visit),
+    _ => (),
+  ) fails TooLong { minutes: 40 }
+  expect DatedLog(log.rows, visit => check_length(visit)) fails TooLong { minutes: 40 }
+}
