@@ -1,5 +1,8 @@
 // Keeps a caller's rows in order of date, so that each period's rows are a slice.
 
+import ./common { Common }
+import ./covered { Covered }
+import ./distinct
 import ./period { BadPeriod, Period, check_periods }
 import ./period_plans { GrowingPeriodPlan, PeriodPlan }
 import ./range { Span }
@@ -88,4 +91,26 @@ pub fn DatedLog.answer_growing<Row, Date, Summary: Owned + Copy, Answer: Owned, 
   read: fn(Summary) -> Answer fails E,
 ) -> List<Answer> fails BadPeriod<Date> | E {
   @growing_plan(periods).answer(empty, (edit summary, row, _) => add(edit summary, row), read)
+}
+
+// Returns the number of different values in each period, in the order asked. `value` is called once
+// for each row that's in some period.
+pub fn DatedLog.distinct_counts<Row, Date, Value: Key + Copy, E>(
+  self,
+  periods: [Period<Date>],
+  value: fn(Row) -> Value fails E,
+) -> List<Int> fails BadPeriod<Date> | E {
+  covered = Covered.by(@spans_of(periods))
+  distinct.distinct_counts(covered.positions.map(at => value(@rows[at])), covered.spans)
+}
+
+// Returns the most common value in each period, in the order asked, or none if it has no rows. If
+// several values tie, it's the smallest of them.
+pub fn DatedLog.most_common<Row, Date, Value: Key + Ordered + Copy, E>(
+  self,
+  periods: [Period<Date>],
+  value: fn(Row) -> Value fails E,
+) -> List<Common<Value>?> fails BadPeriod<Date> | E {
+  covered = Covered.by(@spans_of(periods))
+  common.most_common(covered.positions.map(at => value(@rows[at])), covered.spans)
 }
