@@ -1,4 +1,4 @@
-// A tally of many ids, whose moves take constant time, and whose leader is found among about
+// A tally of many ids, whose moves take constant time, and whose leaders are found among about
 // sqrt(v) groups of v ids, or among a short window's own ids.
 
 part proofs/grouped
@@ -6,6 +6,7 @@ part proofs/grouped
 import ./chunks { chunks_are_full, item_is_in_its_chunk }
 import ./ids { Numbering }
 import ./leaders { Leader, Leading, nobody }
+import ./shortlist { Shortlist, TopSize }
 import ./tally { Tally, is_tally_of }
 
 // Consecutive ids form groups, and each group has a run of `levels`. The level at offset c in a run
@@ -158,4 +159,37 @@ fn Grouped.leader_by_groups(self) -> Leader {
   offset = @cursors[first_id..].find(@run_starts[leading_group] + count)
     else panic("no id has its group's highest count")
   Leader { index: first_id + offset, count }
+}
+
+// Returns the ids with the highest counts, in order. Ties go to the smallest.
+internal fn Grouped.top(self, window: [u32], top_size: TopSize) -> List<Leader> {
+  var shortlist = Shortlist(top_size)
+  if window.size < @group_size {
+    for id in window {
+      shortlist.offer(Leader { index: id, count: @cursors[id] - @run_starts[id / @group_size] })
+    }
+  } else {
+    // Taking the best groups first raises the bar early, so that the rest are passed over.
+    var limits = List.filled_by(@run_starts.size - 1, group => @limit_of(group))
+    limits.sort_by_int(limit => -limit.count)
+    for limit in limits {
+      if shortlist.would_take(limit) { @offer_group(edit shortlist, limit.index / @group_size) }
+    }
+  }
+
+  shortlist.finish()
+}
+
+// The group's first id with its highest count, which none of its ids can beat.
+fn Grouped.limit_of(self, group: Size) -> Leader {
+  run = @levels[@run_starts[group]..@run_starts[group + 1]]
+  Leader { index: group * @group_size, count: run.partition_point(level => level > 0) }
+}
+
+fn Grouped.offer_group(self, edit shortlist: Shortlist, group: Size) {
+  first_id = group * @group_size
+  run_start = @run_starts[group]
+  for id in first_id..min(first_id + @group_size, @cursors.size) {
+    shortlist.offer(Leader { index: id, count: @cursors[id] - run_start })
+  }
 }
