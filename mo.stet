@@ -10,6 +10,7 @@ import ./src/growing
 import ./src/period
 import ./src/period_plans
 import ./src/range
+import ./src/report
 import ./src/sliding
 import ./src/tracked { Reading, Tracked, are_answers_of }
 import ./src/window { stays_within }
@@ -40,6 +41,12 @@ pub type Period<Date> = period.Period<Date>
 
 // The failure for a period whose first date is after its last.
 pub type BadPeriod<Date> = period.BadPeriod<Date>
+
+// A period's `row_count`, `distinct_count`, `regular_count` and `top` values.
+pub type Report<Value> = report.Report<Value>
+
+// The failure for a report's `top_size` below 0, or its `min_dates` below 1.
+pub type BadReportOption = report.BadReportOption
 
 // What a dated log's `plan` and `growing_plan` return.
 pub type PeriodPlan<Row> = period_plans.PeriodPlan<Row>

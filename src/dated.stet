@@ -6,6 +6,7 @@ import ./distinct
 import ./period { BadPeriod, Period, check_periods }
 import ./period_plans { GrowingPeriodPlan, PeriodPlan }
 import ./range { Span }
+import ./report { BadReportOption, Options, Report, reports }
 
 // `rows` are in order of date, and those of one date are in the order given.
 pub type DatedLog<Row, Date: Ordered + Owned + Copy> {
@@ -113,4 +114,19 @@ pub fn DatedLog.most_common<Row, Date, Value: Key + Ordered + Copy, E>(
 ) -> List<Common<Value>?> fails BadPeriod<Date> | E {
   covered = Covered.by(@spans_of(periods))
   common.most_common(covered.positions.map(at => value(@rows[at])), covered.spans)
+}
+
+// Returns a report on each period, in the order asked. Its regulars are the values that occur on at
+// least `min_dates` different dates of the period, and its top has up to `top_size` values.
+pub fn DatedLog.report<Row, Date, Value: Key + Ordered + Copy, E>(
+  self,
+  periods: [Period<Date>],
+  value: fn(Row) -> Value fails E,
+  top_size: Int,
+  min_dates: Int,
+) -> List<Report<Value>> fails BadPeriod<Date> | BadReportOption | E {
+  covered = Covered.by(@spans_of(periods))
+  options = Options(top_size, min_dates)
+  values = covered.positions.map(at => value(@rows[at]))
+  reports(values, covered.positions.map(at => @dates[at]), covered.spans, options)
 }

@@ -34,8 +34,17 @@ pub fn distinct_counts<Item: Key + Copy>(items: [Item], spans: [Span]) -> List<I
   claim result.size == spans.size
   claim are_distinct_counts(result, items, spans)
 
-  numbering = Numbering.of(items)
-  if items.size <= u32.max_value() {
+  distinct_ids(Numbering.of(items), spans)
+}
+
+internal fn distinct_ids(take numbering: Numbering, spans: [Span]) -> List<Int> {
+  proved require every span in spans { span.end <= numbering.ids.size }
+  proved require numbering.is_in_range()
+  claim never panics
+  claim result.size == spans.size
+  claim are_distinct_counts(result, numbering.ids, spans)
+
+  if numbering.ids.size <= u32.max_value() {
     by_links(numbering, spans)
   } else {
     by_tally(numbering, spans)

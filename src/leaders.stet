@@ -8,7 +8,7 @@ import parallel
 import ./chunks { chunks_are_full, item_is_in_its_chunk }
 import ./grouped { Grouped }
 import ./ids { Numbering }
-import ./order { curve_order, moves_along, visits_all }
+import ./order { curve_order, leg_count_for, moves_along, visits_all }
 import ./range { Span }
 import ./tally { Tally, is_tally_of }
 
@@ -109,9 +109,7 @@ internal fn leaders_of(numbering: Numbering, spans: [Span]) -> List<Leader> {
   ids = numbering.ids
   order = curve_order(spans)
   moves = moves_along(spans, order)
-
-  // Each leg has to fill a window of its own, so there are only as many as can pay for that.
-  leg_count = Int((moves / (8 * ids.size + 100_000)).clamp(1, 16))
+  leg_count = leg_count_for(moves, ids.size)
 
   // Looking at a count takes about a quarter of the time that a move saves.
   if i128(numbering.id_count) * spans.size <= 4 * moves {
