@@ -83,6 +83,8 @@ pub Grouped is Tally {
     }
   }
 
+  fn prefetch(self, id: u32) { @cursors.prefetch(id) }
+
   fn add(edit self, id: u32) {
     proof raising_one_more(@group_size, @run_starts, @cursors, id, @cursors[id] + 1)
     @levels[@cursors[id]] += 1

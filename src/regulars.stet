@@ -48,6 +48,8 @@ pub Regulars is Tally {
     if id < @counts.size { Size.largest() } else { 0 }
   }
 
+  fn prefetch(self, id: u32) { @counts.prefetch(id) }
+
   fn add(edit self, id: u32) {
     @counts[id] += 1
     @total += Int(@counts[id] == @min_dates)

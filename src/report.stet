@@ -7,7 +7,7 @@ import ./distinct { distinct_ids }
 import ./grouped { Grouped }
 import ./ids { Numbering }
 import ./leaders { Leader }
-import ./order { curve_order, leg_count_for, moves_along }
+import ./order { leg_count_for, moves_along, short_order }
 import ./range { Span }
 import ./regulars { DateCount, OnceADate, Regulars }
 import ./route { Route }
@@ -74,7 +74,7 @@ fn read_tallies(
   options: Options,
 ) -> List<Tallied> {
   ids = numbering.ids
-  order = curve_order(spans)
+  order = short_order(spans)
 
   // Finding a top takes about as long as eight moves for each group of ids.
   work = moves_along(spans, order) + i128(spans.size) * 8 * numbering.id_count.isqrt()

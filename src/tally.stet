@@ -6,12 +6,18 @@
 import ./range { Span }
 import ./window { overlap }
 
+// How many moves early an id's count is fetched from memory.
+const lead = 32
+
 // Keeps how many times each id is in the window.
 internal trait Tally {
   spec count(self, id: u32) -> Int
 
   // The highest count that the id may reach.
   spec room(self, id: u32) -> Int
+
+  // A hint that the id will soon be added or removed, for a tally that may not fit in the cache.
+  prefetch(self, _id: u32) {}
 
   add(edit self, id: u32)
     proved require @count(id) < @room(id)
@@ -57,6 +63,7 @@ fn Tally.grow(edit self, ids: [u32], from: Span, to: Span) {
   for at in reverse to.start..from.start {
     invariant is_tally_of(self, ids, at, from.end)
 
+    @look_ahead(ids, at - lead)
     proof part_has_fewer(ids, at, from.end, ids[at])
     @add(ids[at])
   }
@@ -64,6 +71,7 @@ fn Tally.grow(edit self, ids: [u32], from: Span, to: Span) {
   for at in from.end..to.end {
     invariant is_tally_of(self, ids, to.start, at)
 
+    @look_ahead(ids, at + lead)
     proof part_has_fewer(ids, to.start, at + 1, ids[at])
     @add(ids[at])
   }
@@ -78,14 +86,20 @@ fn Tally.shrink(edit self, ids: [u32], from: Span, to: Span) {
   for at in from.start..to.start {
     invariant is_tally_of(self, ids, at, from.end)
 
+    @look_ahead(ids, at + lead)
     @remove(ids[at])
   }
 
   for at in reverse to.end..from.end {
     invariant is_tally_of(self, ids, to.start, at)
 
+    @look_ahead(ids, at - lead)
     @remove(ids[at])
   }
+}
+
+fn Tally.look_ahead(self, ids: [u32], at: Int) {
+  if ids.get(at) is some(id) { @prefetch(id) }
 }
 
 proof fn part_has_fewer<T: Exact>(items: [T], start: Int, end: Int, value: T) {
