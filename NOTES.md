@@ -23,3 +23,4 @@ None.
 - A report's regulars are the values on at least D different dates of the period. Its top K has most rows first, and ties go smallest value first, also at the cut.
 - K below 0, or D below 1, is refused, even for a batch of no periods. If a period is bad too, that's the failure that's given.
 - The function that gets a row's value is called once for each row that's in some period, in the log's order, and for no other row.
+- A row whose date is a float's NaN, or has one in it, is kept last and is in no period. A period is refused unless its first date is at or before its last, so a NaN for either is refused.

@@ -1,8 +1,54 @@
 # mo
-Answers a batch of questions about slices of one list, such as the number of distinct visitors in each of fifty thousand date ranges. It reorders the ranges by Mo's algorithm, so that one window, updated item by item, makes about n√q moves for q ranges of n items, and not n × q. The answers come back in the order that you asked.
+Answers a batch of questions about periods of a dated log, or slices of a list, such as the number of distinct visitors in each of fifty thousand date ranges. It reorders the ranges by Mo's algorithm, so that one window, updated item by item, makes about n√q moves for q ranges of n items, and not n × q. The answers come back in the order that you asked.
 
 Add it to your project with `stet add DIR local/mo`, where DIR is this folder.
 
+## By date
+```stet
+import local/mo { DatedLog, Period }
+
+data Visit { day: Int, visitor: Text, minutes: Int }
+
+test "a report on each period, and a summary of your own" {
+  visits = [(3, "Cy", 40), (1, "Bo", 12), (3, "Ann", 8), (1, "Ann", 5), (1, "Bo", 4)]
+    .map(((day, visitor, minutes)) => Visit { day, visitor, minutes })
+  log = DatedLog(visits, visit => visit.day)
+  periods = [Period(1, 3), Period(2, 9)]  // Both days are included.
+
+  reports = log.report(periods, visit => visit.visitor, top_size: 2, min_dates: 2)
+  expect reports[0].row_count == 5 and reports[0].distinct_count == 3
+  expect reports[0].regular_count == 1  // Bo came twice, but on one day.
+  expect reports[0].top.map(top => "{top.value} {top.count}") == ["Ann 2", "Bo 2"]
+
+  minutes = log.answer(
+    periods,
+    empty: 0,
+    add: (edit total, visit) => { total += visit.minutes },
+    remove: (edit total, visit) => { total -= visit.minutes },
+    read: total => total,
+  )
+
+  expect minutes == [69, 48]
+}
+```
+
+demo/main.stet is a whole program.
+
+| Call | What it does |
+|-|-|
+| `DatedLog(rows, date)` | Keeps the rows in order of date, as `log.rows`. Those of one date stay in the order given. A log serves any number of batches. |
+| `log.report(periods, value, top_size, min_dates)` | Gives each period's `row_count`, `distinct_count`, `regular_count` and `top`. |
+| `log.distinct_counts(periods, value)`, `log.most_common(periods, value)` | The ready-made answers below, for a value that's taken from each row. |
+| `log.answer(periods, empty, add, remove, read)`, `log.answer_growing(periods, empty, add, read)` | The two modes below, on whole rows. |
+| `log.plan(periods)`, `log.growing_plan(periods)` | The two kinds of plan below, with their exact counts. Each is tied to its log, so its `answer` takes no list. A summary that depends on order sees the log's. |
+
+- A date is anything with an order, such as a number, a `time.Date` or a Text. For text, write `Period<Text>("2026-02-01", "2026-03-01")`.
+- A period includes its `first` and `last` dates, which needn't be in the log. One that runs backward fails the batch with `BadPeriod`, which has its `index` and the `period`.
+- A regular is a value that's on at least `min_dates` different dates of the period.
+- `top` has up to `top_size` values, each with its `count` of rows. Most rows come first, and ties go smallest value first. A huge `top_size` lists them all, and costs no more than that.
+- A `top_size` below 0, or a `min_dates` below 1, fails with `BadReportOption`.
+
+## By position
 ```stet
 import local/mo { Plan, Range }
 
@@ -43,8 +89,6 @@ test "the cost is known first" {
   expect plan.additions == 3 and plan.removals == 1
 }
 ```
-
-demo/main.stet is a whole program, which also turns periods of days into ranges.
 
 | Call | What it does |
 |-|-|
