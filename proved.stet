@@ -3,7 +3,7 @@
 // A function that takes closures is proved for those that the package passes it. Nothing calls
 // these, so they stand for a user who may pass any functions, including ones that fail.
 
-import ./mo { BadRange, GrowingPlan, Plan, Range }
+import ./mo { BadPeriod, BadRange, DatedLog, GrowingPlan, Period, Plan, Range }
 
 pub fn answer_with_any_functions<E>(
   items: [Int],
@@ -55,4 +55,25 @@ pub fn grow_without_a_panic(plan: GrowingPlan, items: [Int]) -> List<Int> {
 pub fn ready_made_answers(numbers: [Int], names: [Text], ranges: [Range]) fails BadRange {
   _ = (mo.distinct_counts(numbers, ranges), mo.most_common(numbers, ranges))
   _ = (mo.distinct_counts(names, ranges), mo.most_common(names, ranges))
+}
+
+// A log is proved for numbers and for text as its dates.
+pub fn logs_with_any_dates<E>(
+  rows: List<Int>,
+  day: fn(Int) -> Int fails E,
+  text: fn(Int) -> Text fails E,
+) fails E {
+  _ = (DatedLog(rows, day), DatedLog(rows, text))
+}
+
+pub fn periods_with_any_functions<E>(
+  log: DatedLog<Int, Int>,
+  periods: [Period<Int>],
+  empty: Int,
+  add: fn(edit Int, Int) fails E,
+  remove: fn(edit Int, Int) fails E,
+  read: fn(Int) -> Int fails E,
+) fails BadPeriod<Int> | E {
+  _ = log.answer(periods, empty, add, remove, read)
+  _ = log.answer_growing(periods, empty, add, read)
 }

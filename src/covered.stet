@@ -5,18 +5,70 @@ import ./range { Span }
 // The positions that are in some span, in order, and where each span is among those.
 pub data Covered { positions: List<Size>, spans: List<Span> }
 
+// `narrowed` is where the span's positions are.
+pub spec fn is_found_at(span: Span, positions: [Size], narrowed: Span) -> Bool {
+  narrowed.end <= positions.size
+    and narrowed.size() == span.size()
+    and every at in narrowed.start..narrowed.end {
+      positions[at] == at - narrowed.start + span.start
+    }
+}
+
 pub fn Covered.by(spans: [Span]) -> Covered {
+  claim never panics
+  claim result.spans.size == spans.size
+  claim every i, span in spans { is_found_at(span, result.positions, result.spans[i]) }
+
+  // A position is kept at most once, and only if it's in a span.
+  claim is_rising(result.positions)
+  claim every position in result.positions { is_in_some(position, spans) }
+
   var by_start = List.filled_by(spans.size, index => Size(index))
   by_start.sort_by_int(index => spans[index].start)
 
   var positions = List<Size>(), narrowed = List.filled(spans.size, Span.empty_at(0)), end = 0
-  for index in by_start {
+  spec var start = 0
+  for done, index in by_start {
+    invariant start == if done == 0 { 0 } else { spans[by_start[done - 1]].start }
+    invariant 0 <= start <= end <= Size.largest() and end - start <= positions.size <= end
+    invariant every at in positions.size - (end - start)..positions.size {
+      positions[at] == at + end - positions.size
+    }
+
+    invariant is_rising(positions)
+      and every position in positions { position < end and is_in_some(position, spans) }
+    invariant narrowed.size == spans.size
+    invariant every earlier in by_start[..done] {
+      is_found_at(spans[earlier], positions, narrowed[earlier])
+    }
+
     span = spans[index]
-    for position in max(end, span.start)..span.end { positions.push(position) }
+    spec before = positions
+    first = max(end, span.start)
+    for position in first..span.end {
+      invariant positions.size == before.size + position - first and before.is_prefix_of(positions)
+      invariant every at in before.size..positions.size {
+        positions[at] == first + at - before.size
+      }
+
+      positions.push(position)
+    }
+
+    spec start = span.start
     end = max(end, span.end)
     skipped = end - positions.size
     narrowed[index] = Span { start: span.start - skipped, end: span.end - skipped }
   }
 
   Covered { positions, spans: narrowed }
+}
+
+pub spec fn is_rising(positions: [Size]) -> Bool {
+  every j in 0..positions.size {
+    every i in 0..j { positions[i] < positions[j] }
+  }
+}
+
+pub spec fn is_in_some(position: Int, spans: [Span]) -> Bool {
+  any span in spans { span.start <= position < span.end }
 }

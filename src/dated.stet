@@ -3,37 +3,97 @@
 import ./common { Common }
 import ./covered { Covered }
 import ./distinct
-import ./period { BadPeriod, Period, check_periods }
+import ./growing
+import ./period { BadPeriod, Period, all_run_forward, check_periods }
 import ./period_plans { GrowingPeriodPlan, PeriodPlan }
-import ./range { Span }
+import ./range { Span, total_size }
 import ./report { BadReportOption, Options, Report, reports }
+import ./route { are_readings_of, too_many_moves }
+import ./sliding
+import ./tracked { Tracked, are_answers_of }
+import ./window { stays_within }
 
 // `rows` are in order of date, and those of one date are in the order given.
 pub type DatedLog<Row, Date: Ordered + Owned + Copy> {
   pub readonly rows: List<Row>,
   dates: List<Date>,
+  // Where each row was among those that were given.
+  sources: ProofOnly<List<Int>>,
 }
+  claim @dates.size == @rows.size and @dates.sorted((a, b) => a < b)
 
 // The rows may be in any order. `date` is called once for each, in the order given.
 pub fn DatedLog.new<Row, Date, E>(
   take rows: List<Row>,
   date: fn(Row) -> Date fails E,
 ) -> DatedLog<Row, Date> fails E {
-  var entries = List<(Date, Row)>()
-  for row in take rows { entries.push((date(row), row)) }
-  entries.sort_by(entry => entry.0)
+  claim if E is nothing { succeeds }
 
-  var log = DatedLog<Row, Date> { rows: [], dates: [] }
-  for (row_date, row) in take entries {
-    log.dates.push(row_date)
-    log.rows.push(row)
+  // Every row is kept once, with its own date, and rows of one date stay in the order given.
+  claim if succeeds { is_gathered(result.rows, old rows, result.sources) }
+  claim if succeeds {
+    every at, row in result.rows { result.dates[at] == date(row) }
   }
 
-  log
+  claim if succeeds {
+    every j in 0..result.rows.size {
+      every i in 0..j {
+        result.dates[i] < result.dates[j] or result.sources[i] < result.sources[j]
+      }
+    }
+  }
+
+  var entries = List<Entry<Row, Date>>()
+  for at, row in take rows {
+    invariant entries.size == at and every done, entry in entries {
+      entry.source == done
+        and identical(entry.row, (old rows)[done])
+        and entry.date == date(entry.row)
+    }
+
+    entries.push(Entry { date: date(row), row, source: proof_only(at) })
+  }
+
+  spec given = entries
+  entries.sort_by(entry => entry.date)
+  spec by_date = entries
+  var sorted_rows = List<Row>(), dates = List<Date>()
+  for at, entry in take entries {
+    invariant identical(sorted_rows, by_date[..at].map(done => done.row))
+    invariant dates == by_date[..at].map(done => done.date)
+
+    dates.push(take entry.date)
+    sorted_rows.push(take entry.row)
+  }
+
+  sources: ProofOnly<List<Int>> = proof_only(by_date.map(entry => Int(entry.source)))
+  prove given.map(entry => Int(entry.source)) == range_list(0, given.size)
+  prove is_permutation(sources, range_list(0, given.size))
+  DatedLog { rows: sorted_rows, dates, sources }
+}
+
+// A row with its date, and its place among those that were given.
+data Entry<Row, Date> { date: Date, row: Row, source: ProofOnly<Int> }
+
+// The span has each row that's dated within the period, and no other.
+spec fn DatedLog.is_span_of(self, span: Span, period: Period<Date>) -> Bool {
+  span.end <= @rows.size and every at, date in @dates {
+    (span.start <= at < span.end) == (period.first <= date <= period.last)
+  }
+}
+
+spec fn DatedLog.are_spans_of(self, spans: [Span], periods: [Period<Date>]) -> Bool {
+  spans.size == periods.size and every i, span in spans { @is_span_of(span, periods[i]) }
 }
 
 // Returns where each period's rows are.
 fn DatedLog.spans_of(self, periods: [Period<Date>]) -> List<Span> fails BadPeriod<Date> {
+  claim never panics
+  claim succeeds == all_run_forward(periods)
+  claim if fails bad { bad.is_first_in(periods) }
+  claim if succeeds { result.size == periods.size }
+  claim if succeeds { @are_spans_of(result, periods) }
+
   check_periods(periods)
 
   // A date with a NaN in it isn't equal to itself. It's sorted last, and is in no period.
@@ -47,6 +107,16 @@ fn DatedLog.spans_of(self, periods: [Period<Date>]) -> List<Span> fails BadPerio
 // Says what `answer` will cost before any row is touched.
 pub fn DatedLog.plan(self, periods: [Period<Date>]) -> PeriodPlan<Row> fails BadPeriod<Date> {
   from self
+  claim never panics except [too_many_moves, "deep recursion"]
+  claim succeeds == all_run_forward(periods)
+  claim if fails bad { bad.is_first_in(periods) }
+  claim if succeeds { result.spans().size == periods.size }
+  claim if succeeds {
+    identical(result.rows, @rows) and @are_spans_of(result.spans(), periods)
+  }
+
+  // It never adds more rows than starting each period from scratch would.
+  claim if succeeds { result.additions <= total_size(result.spans()) }
 
   PeriodPlan(@rows, @spans_of(periods))
 }
@@ -55,6 +125,16 @@ pub fn DatedLog.plan(self, periods: [Period<Date>]) -> PeriodPlan<Row> fails Bad
 pub fn DatedLog.growing_plan(self, periods: [Period<Date>]) -> GrowingPeriodPlan<Row>
     fails BadPeriod<Date> {
   from self
+  claim never panics except [too_many_moves]
+  claim succeeds == all_run_forward(periods)
+  claim if fails bad { bad.is_first_in(periods) }
+  claim if succeeds { result.spans().size == periods.size }
+  claim if succeeds {
+    identical(result.rows, @rows) and @are_spans_of(result.spans(), periods)
+  }
+
+  // It never adds more rows than starting each period from scratch would.
+  claim if succeeds { result.additions <= total_size(result.spans()) }
 
   GrowingPeriodPlan(@rows, @spans_of(periods))
 }
@@ -72,6 +152,37 @@ pub fn DatedLog.answer<Row, Date, Summary: Owned, Answer: Owned, E>(
   remove: fn(edit Summary, Row) fails E,
   read: fn(Summary) -> Answer fails E,
 ) -> List<Answer> fails BadPeriod<Date> | E {
+  claim if E is nothing { succeeds == all_run_forward(periods) }
+  claim if succeeds { result.size == periods.size }
+
+  // The first bad period is refused before any of the caller's functions is called.
+  claim if not all_run_forward(periods) {
+    fails BadPeriod(bad) and bad.is_first_in(periods) and PeriodPlan.answer never called
+  }
+
+  // Answers are in the order asked, and each was read once, from just its own rows.
+  claim if succeeds {
+    @plan(periods) returns planned
+      and any sliding.Plan.readings<Row, Summary, Answer> returned readings {
+        are_readings_of(readings, @rows, planned.spans()) and are_answers_of(result, readings)
+      }
+  }
+
+  claim if succeeds { Tracked.read.calls.size == periods.size }
+
+  // It makes exactly the moves that a plan would tell of beforehand.
+  claim if succeeds {
+    @plan(periods) returns planned
+      and Tracked.add.calls.size == planned.additions
+      and Tracked.remove.calls.size == planned.removals
+  }
+
+  // The summary only ever holds rows of one period.
+  claim before Tracked<Row, Summary>.add(grown, row) {
+    @spans_of(periods) returns spans
+      and any span in spans { stays_within(grown, row, @rows, span.start, span.end) }
+  }
+
   @plan(periods).answer(
     empty,
     (edit summary, row, _) => add(edit summary, row),
@@ -91,6 +202,35 @@ pub fn DatedLog.answer_growing<Row, Date, Summary: Owned + Copy, Answer: Owned, 
   add: fn(edit Summary, Row) fails E,
   read: fn(Summary) -> Answer fails E,
 ) -> List<Answer> fails BadPeriod<Date> | E {
+  claim if E is nothing { succeeds == all_run_forward(periods) }
+  claim if succeeds { result.size == periods.size }
+
+  // The first bad period is refused before any of the caller's functions is called.
+  claim if not all_run_forward(periods) {
+    fails BadPeriod(bad) and bad.is_first_in(periods) and GrowingPeriodPlan.answer never called
+  }
+
+  // Answers are in the order asked, and each was read once, from just its own rows.
+  claim if succeeds {
+    @growing_plan(periods) returns planned
+      and any growing.GrowingPlan.readings<Row, Summary, Answer> returned readings {
+        are_readings_of(readings, @rows, planned.spans()) and are_answers_of(result, readings)
+      }
+  }
+
+  claim if succeeds { Tracked.read.calls.size == periods.size }
+
+  // It makes exactly the moves that a plan would tell of beforehand.
+  claim if succeeds {
+    @growing_plan(periods) returns planned and Tracked.add.calls.size == planned.additions
+  }
+
+  // The summary only ever holds rows of one period.
+  claim before Tracked<Row, Summary>.add(grown, row) {
+    @spans_of(periods) returns spans
+      and any span in spans { stays_within(grown, row, @rows, span.start, span.end) }
+  }
+
   @growing_plan(periods).answer(empty, (edit summary, row, _) => add(edit summary, row), read)
 }
 

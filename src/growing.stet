@@ -23,6 +23,8 @@ pub type GrowingPlan {
 // The size of the lists that it can be run on.
 pub fn GrowingPlan.item_count(self) -> Size { @route.item_count }
 
+internal spec fn GrowingPlan.spans(self) -> [Span] { @route.asked }
+
 // Plans a batch of ranges in a list of `item_count` items.
 pub fn GrowingPlan.new(item_count: Size, ranges: [Range]) -> GrowingPlan fails BadRange {
   claim never panics except [too_many_moves]

@@ -5,21 +5,31 @@
 
 import ./growing { GrowingPlan }
 import ./order { short_order }
-import ./range { Span }
+import ./range { Span, total_size }
+import ./route { are_readings_of, too_many_moves }
 import ./sliding { Plan }
-import ./tracked { Side }
+import ./tracked { Side, Tracked, are_answers_of }
+import ./window { stays_within }
 
 // How a window will slide through the periods, and exactly how many rows it will add and remove.
 pub type PeriodPlan<Row> {
-  rows: [Row],
+  internal readonly rows: [Row],
   plan: Plan,
   pub readonly additions: Int,
   pub readonly removals: Int,
 }
+  claim @plan.item_count() == @rows.size
+  claim @additions == @plan.additions and @removals == @plan.removals
+
+// Where its periods' rows are, in the order asked.
+internal spec fn PeriodPlan.spans(self) -> [Span] { @plan.spans() }
 
 internal fn PeriodPlan.new(rows: [Row], spans: [Span]) -> PeriodPlan<Row> {
   from rows
   proved require every span in spans { span.end <= rows.size }
+  claim never panics except [too_many_moves, "deep recursion"]
+  claim identical(result.rows, rows) and result.spans() == spans
+  claim result.additions <= total_size(spans)
 
   plan = Plan.along(rows.size, spans, short_order(spans))
   PeriodPlan { rows, additions: plan.additions, removals: plan.removals, plan }
@@ -35,15 +45,46 @@ pub fn PeriodPlan.answer<Row, Summary: Owned, Answer: Owned, E>(
   remove: fn(edit Summary, Row, Side) fails E,
   read: fn(Summary) -> Answer fails E,
 ) -> List<Answer> fails E {
+  claim if E is nothing { succeeds }
+  claim if succeeds { result.size == @spans().size }
+
+  // Answers are in the order asked, and each was read once, from just its own rows.
+  claim if succeeds {
+    any Plan.readings<Row, Summary, Answer> returned readings {
+      are_readings_of(readings, @rows, @spans()) and are_answers_of(result, readings)
+    }
+  }
+
+  claim if succeeds { Tracked.read.calls.size == @spans().size }
+
+  // The plan's counts are exact.
+  claim if succeeds { Tracked.add.calls.size == @additions }
+  claim if succeeds { Tracked.remove.calls.size == @removals }
+
+  // The summary only ever holds rows of one period.
+  claim before Tracked<Row, Summary>.add(grown, row) {
+    any span in @spans() { stays_within(grown, row, @rows, span.start, span.end) }
+  }
+
   @plan.answer(@rows, empty, add, remove, read)
 }
 
 // How the periods will be answered with no removals, and exactly how many rows that will add.
-pub type GrowingPeriodPlan<Row> { rows: [Row], plan: GrowingPlan, pub readonly additions: Int }
+pub type GrowingPeriodPlan<Row> {
+  internal readonly rows: [Row],
+  plan: GrowingPlan,
+  pub readonly additions: Int,
+}
+  claim @plan.item_count() == @rows.size and @additions == @plan.additions
+
+internal spec fn GrowingPeriodPlan.spans(self) -> [Span] { @plan.spans() }
 
 internal fn GrowingPeriodPlan.new(rows: [Row], spans: [Span]) -> GrowingPeriodPlan<Row> {
   from rows
   proved require every span in spans { span.end <= rows.size }
+  claim never panics except [too_many_moves]
+  claim identical(result.rows, rows) and result.spans() == spans
+  claim result.additions <= total_size(spans)
 
   plan = GrowingPlan.of_spans(rows.size, spans)
   GrowingPeriodPlan { rows, additions: plan.additions, plan }
@@ -57,5 +98,31 @@ pub fn GrowingPeriodPlan.answer<Row, Summary: Owned + Copy, Answer: Owned, E>(
   add: fn(edit Summary, Row, Side) fails E,
   read: fn(Summary) -> Answer fails E,
 ) -> List<Answer> fails E {
+  claim if E is nothing { succeeds }
+  claim if succeeds { result.size == @spans().size }
+
+  // Answers are in the order asked, and each was read once, from just its own rows.
+  claim if succeeds {
+    any GrowingPlan.readings<Row, Summary, Answer> returned readings {
+      are_readings_of(readings, @rows, @spans()) and are_answers_of(result, readings)
+    }
+  }
+
+  claim if succeeds { Tracked.read.calls.size == @spans().size }
+
+  // The plan's count is exact.
+  claim if succeeds { Tracked.add.calls.size == @additions }
+
+  // The summary only ever holds rows of one period.
+  claim before Tracked<Row, Summary>.add(grown, row) {
+    any span in @spans() { stays_within(grown, row, @rows, span.start, span.end) }
+  }
+
+  // It makes at most q copies, and keeps at most log2(q) of them waiting.
+  claim if succeeds { growing.copies_made() <= @spans().size }
+  claim before growing.Branch<Row, Summary>.save(_, waiting) {
+    1 << (waiting.size + 1) <= @spans().size
+  }
+
   @plan.answer(@rows, empty, add, read)
 }

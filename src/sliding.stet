@@ -15,6 +15,8 @@ pub type Plan { route: Route, pub readonly additions: Int, pub readonly removals
 // The size of the lists that it can be run on.
 pub fn Plan.item_count(self) -> Size { @route.item_count }
 
+internal spec fn Plan.spans(self) -> [Span] { @route.asked }
+
 // Plans a batch of ranges in a list of `item_count` items.
 pub fn Plan.new(item_count: Size, ranges: [Range]) -> Plan fails BadRange {
   claim never panics except [too_many_moves, "deep recursion"]
