@@ -77,3 +77,13 @@ pub fn periods_with_any_functions<E>(
   _ = log.answer(periods, empty, add, remove, read)
   _ = log.answer_growing(periods, empty, add, read)
 }
+
+pub fn ready_made_by_period<E>(
+  log: DatedLog<Int, Int>,
+  periods: [Period<Int>],
+  number: fn(Int) -> Int fails E,
+  name: fn(Int) -> Text fails E,
+) fails BadPeriod<Int> | E {
+  _ = (log.distinct_counts(periods, number), log.most_common(periods, number))
+  _ = (log.distinct_counts(periods, name), log.most_common(periods, name))
+}

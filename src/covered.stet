@@ -3,7 +3,15 @@
 import ./range { Span }
 
 // The positions that are in some span, in order, and where each span is among those.
-pub data Covered { positions: List<Size>, spans: List<Span> }
+pub type Covered {
+  pub readonly positions: List<Size>,
+  pub readonly spans: List<Span>,
+  pub readonly asked: ProofOnly<List<Span>>,
+}
+  claim @spans.size == @asked.size
+  claim every i, span in @asked { is_found_at(span, @positions, @spans[i]) }
+  // A position is kept at most once, and only if it's in a span.
+  claim is_rising(@positions) and every position in @positions { is_in_some(position, @asked) }
 
 // `narrowed` is where the span's positions are.
 pub spec fn is_found_at(span: Span, positions: [Size], narrowed: Span) -> Bool {
@@ -17,11 +25,7 @@ pub spec fn is_found_at(span: Span, positions: [Size], narrowed: Span) -> Bool {
 pub fn Covered.by(spans: [Span]) -> Covered {
   claim never panics
   claim result.spans.size == spans.size
-  claim every i, span in spans { is_found_at(span, result.positions, result.spans[i]) }
-
-  // A position is kept at most once, and only if it's in a span.
-  claim is_rising(result.positions)
-  claim every position in result.positions { is_in_some(position, spans) }
+  claim result.asked == spans
 
   var by_start = List.filled_by(spans.size, index => Size(index))
   by_start.sort_by_int(index => spans[index].start)
@@ -60,7 +64,38 @@ pub fn Covered.by(spans: [Span]) -> Covered {
     narrowed[index] = Span { start: span.start - skipped, end: span.end - skipped }
   }
 
-  Covered { positions, spans: narrowed }
+  Covered { positions, spans: narrowed, asked: proof_only(spans) }
+}
+
+// Returns the value of each item that's covered, in order.
+internal fn Covered.values<Item, Value, E>(
+  self,
+  items: [Item],
+  value: fn(Item) -> Value fails E,
+) -> List<Value> fails E {
+  from items, value
+  proved require every span in @asked { span.end <= items.size }
+  claim if E is nothing { succeeds }
+  claim if succeeds { result.size == @positions.size }
+  claim if succeeds {
+    every i, span in @asked {
+      identical(
+        result[@spans[i].start..@spans[i].end],
+        items[span.start..span.end].map(item => value(item)),
+      )
+    }
+  }
+
+  values = @positions.map(at => value(items[at]))
+  prove every at, position in @positions { identical(values[at], value(items[position])) }
+  prove every i, span in @asked {
+    every at in span.start..span.end {
+      @positions[at - span.start + @spans[i].start] == at
+        and identical(values[at - span.start + @spans[i].start], value(items[at]))
+    }
+  }
+
+  values
 }
 
 pub spec fn is_rising(positions: [Size]) -> Bool {

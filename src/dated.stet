@@ -241,8 +241,20 @@ pub fn DatedLog.distinct_counts<Row, Date, Value: Key + Copy, E>(
   periods: [Period<Date>],
   value: fn(Row) -> Value fails E,
 ) -> List<Int> fails BadPeriod<Date> | E {
+  claim if E is nothing { succeeds == all_run_forward(periods) }
+  claim if succeeds { result.size == periods.size }
+  claim if not all_run_forward(periods) {
+    fails BadPeriod(bad) and bad.is_first_in(periods) and Covered.values never called
+  }
+
+  claim if succeeds {
+    @spans_of(periods) returns spans and every i, span in spans {
+      result[i] == distinct.distinct_count(@rows[span.start..span.end].map(row => value(row)))
+    }
+  }
+
   covered = Covered.by(@spans_of(periods))
-  distinct.distinct_counts(covered.positions.map(at => value(@rows[at])), covered.spans)
+  distinct.distinct_counts(covered.values(@rows, value), covered.spans)
 }
 
 // Returns the most common value in each period, in the order asked, or none if it has no rows. If
@@ -252,8 +264,20 @@ pub fn DatedLog.most_common<Row, Date, Value: Key + Ordered + Copy, E>(
   periods: [Period<Date>],
   value: fn(Row) -> Value fails E,
 ) -> List<Common<Value>?> fails BadPeriod<Date> | E {
+  claim if E is nothing { succeeds == all_run_forward(periods) }
+  claim if succeeds { result.size == periods.size }
+  claim if not all_run_forward(periods) {
+    fails BadPeriod(bad) and bad.is_first_in(periods) and Covered.values never called
+  }
+
+  claim if succeeds {
+    @spans_of(periods) returns spans and every i, span in spans {
+      common.is_answer_for(result[i], @rows[span.start..span.end].map(row => value(row)))
+    }
+  }
+
   covered = Covered.by(@spans_of(periods))
-  common.most_common(covered.positions.map(at => value(@rows[at])), covered.spans)
+  common.most_common(covered.values(@rows, value), covered.spans)
 }
 
 // Returns a report on each period, in the order asked. Its regulars are the values that occur on at
@@ -267,6 +291,6 @@ pub fn DatedLog.report<Row, Date, Value: Key + Ordered + Copy, E>(
 ) -> List<Report<Value>> fails BadPeriod<Date> | BadReportOption | E {
   covered = Covered.by(@spans_of(periods))
   options = Options(top_size, min_dates)
-  values = covered.positions.map(at => value(@rows[at]))
+  values = covered.values(@rows, value)
   reports(values, covered.positions.map(at => @dates[at]), covered.spans, options)
 }

@@ -51,3 +51,11 @@ test "a failure to get a value is passed on, but a backward period is refused fi
   expect log.distinct_counts(periods, known_visitor) fails Backward { index: 1, .. }
   expect log.most_common(periods, known_visitor) fails Backward { index: 1, .. }
 }
+
+test "rows and values may be borrowed text" {
+  log = DatedLog("bo ann cy bo".words().list(), word => word.size)
+  periods = [Period(2, 2)]
+  expect log.distinct_counts(periods, word => word) == [2]
+  expect log.most_common(periods, word => word)[0]?.value == "bo"
+  expect log.report(periods, word => word, 2, 1)[0].top[1].value == "cy"
+}
