@@ -6,7 +6,7 @@ part proofs/grouped
 import ./chunks { chunks_are_full, item_is_in_its_chunk }
 import ./ids { Numbering }
 import ./leaders { Leader, Leading, nobody }
-import ./shortlist { Shortlist, TopSize }
+import ./shortlist { Shortlist, TopSize, are_ranked }
 import ./tally { Tally, is_tally_of }
 
 // Consecutive ids form groups, and each group has a run of `levels`. The level at offset c in a run
@@ -163,35 +163,120 @@ fn Grouped.leader_by_groups(self) -> Leader {
   Leader { index: first_id + offset, count }
 }
 
+// Each id in `top` has its true count, and one that's left out is beaten by a full list.
+pub spec fn are_top_ids(top: [Leader], window: [u32], top_size: Int) -> Bool {
+  top.size <= top_size
+    and are_ranked(top)
+    and (every leader in top {
+      leader.index <= u32.max_value()
+        and leader.count > 0
+        and leader.count == window.count_of(u32(leader.index))
+    })
+    and every id in window {
+      (any leader in top { leader.index == id })
+        or (top.size == top_size and every leader in top {
+          leader.count > window.count_of(id)
+            or (leader.count == window.count_of(id) and leader.index < id)
+        })
+    }
+}
+
 // Returns the ids with the highest counts, in order. Ties go to the smallest.
 internal fn Grouped.top(self, window: [u32], top_size: TopSize) -> List<Leader> {
+  proved require every id: u32 { @count(id) == window.count_of(id) }
+  claim never panics
+  claim are_top_ids(result, window, top_size)
+
   var shortlist = Shortlist(top_size)
   if window.size < @group_size {
-    for id in window {
-      shortlist.offer(Leader { index: id, count: @cursors[id] - @run_starts[id / @group_size] })
-    }
+    @offer_among(edit shortlist, window)
   } else {
-    // Taking the best groups first raises the bar early, so that the rest are passed over.
-    var limits = List.filled_by(@run_starts.size - 1, group => @limit_of(group))
-    limits.sort_by_int(limit => -limit.count)
-    for limit in limits {
-      if shortlist.would_take(limit) { @offer_group(edit shortlist, limit.index / @group_size) }
-    }
+    @offer_by_groups(edit shortlist)
   }
 
+  prove every id in window { id < @cursors.size and shortlist.has_seen(@standing(id)) }
   shortlist.finish()
 }
 
-// The group's first id with its highest count, which none of its ids can beat.
-fn Grouped.limit_of(self, group: Size) -> Leader {
+fn Grouped.offer_among(self, edit shortlist: Shortlist, window: [u32]) {
+  proved require @are_true(shortlist.candidates) and every id in window { id < @cursors.size }
+  claim never panics
+  claim shortlist.top_size == old shortlist.top_size and @are_true(shortlist.candidates)
+  claim every id in window { shortlist.has_seen(@standing(id)) }
+
+  for done, id in window {
+    invariant shortlist.top_size == old shortlist.top_size and @are_true(shortlist.candidates)
+    invariant every seen in window[..done] { shortlist.has_seen(@standing(seen)) }
+
+    shortlist.offer(Leader { index: id, count: @cursors[id] - @run_starts[id / @group_size] })
+  }
+}
+
+// Taking the best groups first raises the shortlist's bar early, so that the rest are passed over.
+fn Grouped.offer_by_groups(self, edit shortlist: Shortlist) {
+  proved require @are_true(shortlist.candidates)
+  claim never panics
+  claim shortlist.top_size == old shortlist.top_size and @are_true(shortlist.candidates)
+  claim every id in 0..@cursors.size { shortlist.has_seen(@standing(id)) }
+
+  highest = List.filled_by(@cursors.size.ceil_div(@group_size), group => @highest_count(group))
+  var groups = List.filled_by(highest.size, group => Size(group))
+  groups.sort_by_int(group => -highest[group])
+  prove every group in 0..highest.size { groups.has(group) }
+  prove every id in 0..@cursors.size {
+    id / @group_size < highest.size and groups.has(Size(id / @group_size))
+  }
+
+  for done, group in groups {
+    invariant shortlist.top_size == old shortlist.top_size and @are_true(shortlist.candidates)
+    invariant every id in 0..@cursors.size {
+      if groups[..done].has(Size(id / @group_size)) { shortlist.has_seen(@standing(id)) }
+    }
+
+    // None of the group's ids can do better than this.
+    limit = Leader { index: group * @group_size, count: highest[group] }
+    if shortlist.would_take(limit) { @offer_group(edit shortlist, group) }
+  }
+}
+
+fn Grouped.highest_count(self, group: Size) -> Size {
+  proved require group * @group_size < @cursors.size
+  claim never panics
+  claim not @has_more(group, result)
+
+  prove group * @group_size / @group_size == group and @cursors[group * @group_size] >= 0
   run = @levels[@run_starts[group]..@run_starts[group + 1]]
-  Leader { index: group * @group_size, count: run.partition_point(level => level > 0) }
+  prove every offset, level in run { (level > 0) == @has_more(group, offset) } by {
+    level_shows_counts(self, group, offset)
+  }
+
+  run.partition_point(level => level > 0)
 }
 
 fn Grouped.offer_group(self, edit shortlist: Shortlist, group: Size) {
+  proved require @are_true(shortlist.candidates) and group * @group_size < @cursors.size
+  claim never panics
+  claim shortlist.top_size == old shortlist.top_size and @are_true(shortlist.candidates)
+  claim every other: Leader {
+    if (old shortlist).has_seen(other) { shortlist.has_seen(other) }
+  }
+
+  claim every id in 0..@cursors.size {
+    if id / @group_size == group { shortlist.has_seen(@standing(id)) }
+  }
+
   first_id = group * @group_size
+  prove first_id / @group_size == group and @cursors[first_id] >= 0
   run_start = @run_starts[group]
   for id in first_id..min(first_id + @group_size, @cursors.size) {
+    invariant shortlist.top_size == old shortlist.top_size and @are_true(shortlist.candidates)
+    invariant every other: Leader {
+      if (old shortlist).has_seen(other) { shortlist.has_seen(other) }
+    }
+
+    invariant every seen in first_id..id { shortlist.has_seen(@standing(seen)) }
+
+    prove id / @group_size == group
     shortlist.offer(Leader { index: id, count: @cursors[id] - run_start })
   }
 }

@@ -11,7 +11,29 @@ pub fn beats(a: Leader, b: Leader) -> Bool {
 }
 
 // `bar` is the last of the best that have been found, or `nobody` until there are enough of them.
-pub type Shortlist { top_size: TopSize, candidates: List<Leader>, bar: Leader }
+pub type Shortlist {
+  pub readonly top_size: TopSize,
+  pub readonly candidates: List<Leader>,
+  bar: Leader,
+}
+  claim every candidate in @candidates { candidate.count > 0 and not beats(@bar, candidate) }
+  claim @top_size > 0 or @candidates.is_empty()
+  claim @bar == nobody
+    or (0 < @top_size <= @candidates.size
+      and @candidates[@top_size - 1] == @bar
+      and are_ranked(@candidates[..@top_size]))
+
+// The best comes first, and none is there twice.
+pub spec fn are_ranked(leaders: [Leader]) -> Bool {
+  every j in 0..leaders.size {
+    every i in 0..j { beats(leaders[i], leaders[j]) }
+  }
+}
+
+// Offering it now would change nothing.
+pub spec fn Shortlist.has_seen(self, candidate: Leader) -> Bool {
+  @candidates.has(candidate) or not @would_take(candidate)
+}
 
 pub fn Shortlist.new(top_size: TopSize) -> Shortlist {
   Shortlist { top_size, candidates: [], bar: nobody }
@@ -23,6 +45,14 @@ pub fn Shortlist.would_take(self, candidate: Leader) -> Bool {
 
 // An id may be offered again, with the same count.
 pub inline fn Shortlist.offer(edit self, candidate: Leader) {
+  claim never panics
+  claim @top_size == old @top_size and @has_seen(candidate)
+  claim every other: Leader {
+    if (old self).has_seen(other) { @has_seen(other) }
+  }
+
+  claim every kept in @candidates { kept == candidate or (old @candidates).has(kept) }
+
   if not @would_take(candidate) { return }
   @candidates.push(candidate)
 
@@ -31,8 +61,24 @@ pub inline fn Shortlist.offer(edit self, candidate: Leader) {
 }
 
 fn Shortlist.trim(edit self) {
+  claim never panics
+  claim @top_size == old @top_size and are_ranked(@candidates) and @candidates.size <= @top_size
+  claim @bar == nobody or @candidates.size == @top_size
+  claim every other: Leader {
+    if (old self).has_seen(other) { @has_seen(other) }
+  }
+
+  claim every kept in @candidates { (old @candidates).has(kept) }
+
+  spec before = @candidates
   @candidates.sort_with(beats)
   @candidates.dedup()
+  prove are_ranked(@candidates)
+  prove every candidate in before { @candidates.has(candidate) }
+  proof if @bar != nobody {
+    pigeonhole(before[..@top_size], leader => leader, @candidates)
+  }
+
   if @candidates.size >= @top_size > 0 {
     @candidates.truncate(@top_size)
     @bar = @candidates[@top_size - 1]
@@ -41,6 +87,17 @@ fn Shortlist.trim(edit self) {
 
 // Returns the best, in order.
 pub fn Shortlist.finish(take self) -> List<Leader> {
+  claim never panics
+  claim are_ranked(result) and result.size <= old @top_size
+  claim every kept in result { kept.count > 0 and (old @candidates).has(kept) }
+
+  // One that was offered is only left out if the list is full of better ones.
+  claim every other: Leader {
+    if other.count > 0 and (old self).has_seen(other) and not result.has(other) {
+      result.size == old @top_size and every kept in result { beats(kept, other) }
+    }
+  }
+
   @trim()
   take @candidates
 }

@@ -75,3 +75,14 @@ spec fn Grouped.is_led_by(self, leader: Leader) -> Bool {
 spec fn Grouped.is_behind(self, id: Int, leader: Leader) -> Bool {
   @count_at(id) < leader.count or (@count_at(id) == leader.count and leader.index <= id)
 }
+
+// An id with its count.
+spec fn Grouped.standing(self, id: Int) -> Leader {
+  Leader { index: Size.of(id) else 0, count: Size.of(@count_at(id)) else 0 }
+}
+
+spec fn Grouped.are_true(self, leaders: [Leader]) -> Bool {
+  every leader in leaders {
+    leader.index < @cursors.size and leader.count == @count_at(leader.index)
+  }
+}
