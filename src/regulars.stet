@@ -3,24 +3,100 @@
 // A period has all of a date's rows or none. So once an id's repeats on each date are dropped, its
 // count in a period is its number of dates there.
 
+part proofs/regulars
+
 import ./ids { Numbering }
 import ./range { Span }
-import ./tally { Tally }
+import ./tally { Tally, is_tally_of }
 
 // How many different dates make a regular.
 pub type DateCount = Int where it >= 1
 
+// No earlier row has both this one's value and its date.
+pub spec fn is_new_date<Value: Equal, Date: Equal>(
+  values: [Value],
+  dates: [Date],
+  at: Int,
+) -> Bool {
+  0 <= at < values.size == dates.size
+    and every earlier in 0..at { values[earlier] != values[at] or dates[earlier] != dates[at] }
+}
+
+// The number of different dates that the value occurs on.
+pub spec fn date_count<Value: Equal, Date: Equal>(
+  value: Value,
+  values: [Value],
+  dates: [Date],
+) -> Int {
+  range_list(0, values.size).count(at => values.get(at) == value and is_new_date(values, dates, at))
+}
+
+// The number of different values that occur on at least `min_dates` different dates.
+pub spec fn regular_count<Value: Equal, Date: Equal>(
+  values: [Value],
+  dates: [Date],
+  min_dates: Int,
+) -> Int {
+  range_list(0, values.size).count(at => {
+    values.get(at) is some(value)
+      and not values[..at].has(value)
+      and date_count(value, values, dates) >= min_dates
+  })
+}
+
+// None of the span's dates is also before it.
+pub spec fn has_whole_dates<Date: Equal>(dates: [Date], span: Span) -> Bool {
+  span.end <= dates.size and every at in span.start..span.end {
+    every earlier in 0..span.start { dates[earlier] != dates[at] }
+  }
+}
+
 // A list's ids without their repeats on each date, and how many are kept before each position.
 pub type OnceADate { pub readonly ids: List<u32>, kept_before: List<Size> }
+  claim every j, kept in @kept_before {
+    kept <= @ids.size and every i in 0..j { @kept_before[i] <= kept }
+  }
 
-// `dates` has the date of each id, and equal dates are next to each other.
-internal fn OnceADate.of<Date: Equal>(numbering: Numbering, dates: [Date]) -> OnceADate {
+pub spec fn OnceADate.describes<Date: Equal>(self, numbering: Numbering, dates: [Date]) -> Bool {
+  @kept_before.size == numbering.ids.size + 1
+    and dates.size == numbering.ids.size
+    and (every id in @ids { id < numbering.id_count })
+    and are_kept(@ids, @kept_before, numbering.ids, dates)
+}
+
+// `dates` has the date of each id.
+internal fn OnceADate.of<Date: Ordered>(numbering: Numbering, dates: [Date]) -> OnceADate {
+  proved require numbering.is_in_range() and dates.size == numbering.ids.size
+  proved require dates.sorted((a, b) => a < b)
+  claim never panics
+  claim result.describes(numbering, dates)
+
   var ids = List<u32>(), kept_before: List<Size> = [0], date_start = 0
 
   // For each id, the position just past the last one so far.
   var latest = List.filled(numbering.id_count, 0)
   for at, id in numbering.ids {
+    invariant kept_before.size == at + 1
+      and kept_before[at] == ids.size
+      and latest.size == numbering.id_count
+    invariant every j, kept in kept_before {
+      kept <= ids.size and every i in 0..j { kept_before[i] <= kept }
+    }
+
+    invariant every kept in ids { kept < numbering.id_count }
+    invariant are_kept(ids, kept_before, numbering.ids, dates)
+    invariant 0 <= date_start <= max(0, at - 1) and every earlier in 0..at {
+      (dates[earlier] == dates[date_start]) == (earlier >= date_start)
+    }
+
+    invariant every each_id, past in latest {
+      0 <= past <= at and (past == 0 or numbering.ids[past - 1] == each_id)
+    }
+
+    invariant every earlier in 0..at { latest[numbering.ids[earlier]] > earlier }
+
     if dates[at] != dates[date_start] { date_start = at }
+    prove (latest[id] <= date_start) == is_new_date(numbering.ids, dates, at)
     if latest[id] <= date_start { ids.push(id) }
     latest[id] = at + 1
     kept_before.push(ids.size)
@@ -31,13 +107,20 @@ internal fn OnceADate.of<Date: Equal>(numbering: Numbering, dates: [Date]) -> On
 
 // Where the ids that are kept of a span are.
 internal fn OnceADate.narrowed(self, span: Span) -> Span {
+  proved require span.end < @kept_before.size
+  claim never panics
+  claim result.end <= @ids.size
+
   Span { start: @kept_before[span.start], end: @kept_before[span.end] }
 }
 
 // How often each id is in the window, and the `total` of ids that are there often enough.
-pub type Regulars { counts: List<Size>, min_dates: DateCount, pub readonly total: Int }
+pub type Regulars { counts: List<Size>, pub readonly min_dates: DateCount, pub readonly total: Int }
+  claim @counts.size <= u32.max_value() and @total == @counts.count(count => count >= @min_dates)
 
 internal fn Regulars.new(id_count: Size, min_dates: DateCount) -> Regulars {
+  proved require id_count <= u32.max_value()
+
   Regulars { counts: List.filled(id_count, 0), min_dates, total: 0 }
 }
 

@@ -43,7 +43,7 @@ pub fn Options.new(top_size: Int, min_dates: Int) -> Options fails BadReportOpti
 }
 
 // `dates` has each value's date, in order. A span has all of a date's values or none.
-internal fn reports<Value: Key + Ordered + Copy, Date: Equal>(
+internal fn reports<Value: Key + Ordered + Copy, Date: Ordered>(
   values: [Value],
   dates: [Date],
   spans: [Span],
