@@ -3,7 +3,7 @@
 // A function that takes closures is proved for those that the package passes it. Nothing calls
 // these, so they stand for a user who may pass any functions, including ones that fail.
 
-import ./mo { BadPeriod, BadRange, DatedLog, GrowingPlan, Period, Plan, Range }
+import ./mo { BadPeriod, BadRange, BadReportOption, DatedLog, GrowingPlan, Period, Plan, Range }
 
 pub fn answer_with_any_functions<E>(
   items: [Int],
@@ -86,4 +86,24 @@ pub fn ready_made_by_period<E>(
 ) fails BadPeriod<Int> | E {
   _ = (log.distinct_counts(periods, number), log.most_common(periods, number))
   _ = (log.distinct_counts(periods, name), log.most_common(periods, name))
+}
+
+pub fn reports_by_day<E>(
+  log: DatedLog<Int, Int>,
+  periods: [Period<Int>],
+  name: fn(Int) -> Text fails E,
+  top_size: Int,
+  min_dates: Int,
+) fails BadPeriod<Int> | BadReportOption | E {
+  _ = log.report(periods, name, top_size, min_dates)
+}
+
+pub fn reports_by_text<E>(
+  log: DatedLog<Int, Text>,
+  periods: [Period<Text>],
+  number: fn(Int) -> Int fails E,
+  top_size: Int,
+  min_dates: Int,
+) fails BadPeriod<Text> | BadReportOption | E {
+  _ = log.report(periods, number, top_size, min_dates)
 }

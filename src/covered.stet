@@ -75,8 +75,11 @@ internal fn Covered.values<Item, Value, E>(
 ) -> List<Value> fails E {
   from items, value
   proved require every span in @asked { span.end <= items.size }
-  claim if E is nothing { succeeds }
   claim if succeeds { result.size == @positions.size }
+  claim if succeeds {
+    every at, position in @positions { identical(result[at], value(items[position])) }
+  }
+
   claim if succeeds {
     every i, span in @asked {
       identical(

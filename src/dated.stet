@@ -27,8 +27,6 @@ pub fn DatedLog.new<Row, Date, E>(
   take rows: List<Row>,
   date: fn(Row) -> Date fails E,
 ) -> DatedLog<Row, Date> fails E {
-  claim if E is nothing { succeeds }
-
   // Every row is kept once, with its own date, and rows of one date stay in the order given.
   claim if succeeds { is_gathered(result.rows, old rows, result.sources) }
   claim if succeeds {
@@ -289,8 +287,27 @@ pub fn DatedLog.report<Row, Date, Value: Key + Ordered + Copy, E>(
   top_size: Int,
   min_dates: Int,
 ) -> List<Report<Value>> fails BadPeriod<Date> | BadReportOption | E {
+  spec is_valid = all_run_forward(periods) and top_size >= 0 and min_dates >= 1
+
+  claim if E is nothing { succeeds == is_valid }
+  claim if succeeds { result.size == periods.size }
+  claim if not is_valid { fails and Covered.values never called }
+  claim if not all_run_forward(periods) { fails BadPeriod(bad) and bad.is_first_in(periods) }
+  claim if all_run_forward(periods) and not is_valid { fails BadReportOption(_) }
+  claim if succeeds {
+    @spans_of(periods) returns spans and every i, span in spans {
+      result[i].is_for(
+        @rows[span.start..span.end].map(row => value(row)),
+        @dates[span.start..span.end],
+        top_size,
+        min_dates,
+      )
+    }
+  }
+
   covered = Covered.by(@spans_of(periods))
   options = Options(top_size, min_dates)
   values = covered.values(@rows, value)
-  reports(values, covered.positions.map(at => @dates[at]), covered.spans, options)
+  dates = covered.values(@dates, date => date)
+  reports(values, dates, covered.spans, options)
 }

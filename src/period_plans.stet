@@ -45,7 +45,6 @@ pub fn PeriodPlan.answer<Row, Summary: Owned, Answer: Owned, E>(
   remove: fn(edit Summary, Row, Side) fails E,
   read: fn(Summary) -> Answer fails E,
 ) -> List<Answer> fails E {
-  claim if E is nothing { succeeds }
   claim if succeeds { result.size == @spans().size }
 
   // Answers are in the order asked, and each was read once, from just its own rows.
@@ -98,7 +97,6 @@ pub fn GrowingPeriodPlan.answer<Row, Summary: Owned + Copy, Answer: Owned, E>(
   add: fn(edit Summary, Row, Side) fails E,
   read: fn(Summary) -> Answer fails E,
 ) -> List<Answer> fails E {
-  claim if E is nothing { succeeds }
   claim if succeeds { result.size == @spans().size }
 
   // Answers are in the order asked, and each was read once, from just its own rows.

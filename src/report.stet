@@ -2,17 +2,18 @@
 // top few.
 
 import parallel
-import ./common { Common }
-import ./distinct { distinct_ids }
-import ./grouped { Grouped }
+import ./chunks { chunks_are_full }
+import ./common { Common, are_ranks_of, id_counts_its_value }
+import ./distinct { are_distinct_counts, distinct_count, distinct_ids }
+import ./grouped { Grouped, are_top_ids }
 import ./ids { Numbering }
 import ./leaders { Leader }
 import ./order { leg_count_for, moves_along, short_order }
 import ./range { Span }
-import ./regulars { DateCount, OnceADate, Regulars }
+import ./regulars { DateCount, OnceADate, Regulars, has_whole_dates, regular_count }
 import ./route { Route }
 import ./shortlist { TopSize }
-import ./tally { Tally }
+import ./tally { Tally, is_tally_of }
 
 // `top` has the values with the most rows first, and ties go smallest value first.
 pub data Report<Value> {
@@ -20,6 +21,47 @@ pub data Report<Value> {
   distinct_count: Int,
   regular_count: Int,
   top: List<Common<Value>>,
+}
+
+// It's the report on the rows that have these values and dates.
+pub spec fn Report.is_for<Value: Key + Ordered, Date: Equal>(
+  self,
+  values: [Value],
+  dates: [Date],
+  top_size: Int,
+  min_dates: Int,
+) -> Bool {
+  @row_count == values.size
+    and @distinct_count == distinct_count(values)
+    and @regular_count == regular_count(values, dates, min_dates)
+    and is_top_of(@top, values, top_size)
+}
+
+// Each entry has its true count, they're in order, and a value is only left out if the top is full
+// of better ones.
+spec fn is_top_of<Value: Key + Ordered>(top: [Common<Value>], values: [Value], size: Int) -> Bool {
+  top.size <= size
+    and (every entry in top {
+      entry.count > 0 and entry.count == values.count_of(entry.value)
+    })
+    and (every j, later in top {
+      every i in 0..j { outranks(top[i], later.value, later.count) }
+    })
+    and every value in values { is_placed(value, top, values, size) }
+}
+
+spec fn is_placed<Value: Key + Ordered>(
+  value: Value,
+  top: [Common<Value>],
+  values: [Value],
+  size: Int,
+) -> Bool {
+  (any entry in top { entry.value == value })
+    or (top.size == size and every entry in top { outranks(entry, value, values.count_of(value)) })
+}
+
+spec fn outranks<Value: Ordered>(entry: Common<Value>, value: Value, count: Int) -> Bool {
+  entry.count > count or (entry.count == count and entry.value < value)
 }
 
 // A report was asked for with a `top_size` below 0, or a `min_dates` below 1.
@@ -42,70 +84,180 @@ pub fn Options.new(top_size: Int, min_dates: Int) -> Options fails BadReportOpti
   Options { top_size, min_dates }
 }
 
-// `dates` has each value's date, in order. A span has all of a date's values or none.
+// `dates` has each value's date.
 internal fn reports<Value: Key + Ordered + Copy, Date: Ordered>(
   values: [Value],
   dates: [Date],
   spans: [Span],
   options: Options,
 ) -> List<Report<Value>> {
+  from values
+  proved require dates.size == values.size and dates.sorted((a, b) => a < b)
+  proved require every span in spans { has_whole_dates(dates, span) }
+  claim never panics except ["deep recursion"]
+  claim result.size == spans.size
+  claim every i, span in spans {
+    result[i].is_for(
+      values[span.start..span.end],
+      dates[span.start..span.end],
+      options.top_size,
+      options.min_dates,
+    )
+  }
+
   var numbering = Numbering.of(values)
   positions = numbering.sort(values)
-  readings = read_tallies(numbering, OnceADate.of(numbering, dates), spans, options)
+  prove are_ranks_of(numbering.ids, values, positions) and numbering.matches(values)
+  tallied = read_tallies(numbering, dates, spans, options)
+  ids: ProofOnly<List<u32>> = proof_only(numbering.ids)
   distinct_counts = distinct_ids(numbering, spans)
+  prove are_distinct_counts(distinct_counts, values, spans)
+  prove every span in spans {
+    regular_count(ids[span.start..span.end], dates[span.start..span.end], options.min_dates)
+      == regular_count(values[span.start..span.end], dates[span.start..span.end], options.min_dates)
+  } by {
+    regulars.ids_have_the_same_regulars(
+      ids[span.start..span.end],
+      values[span.start..span.end],
+      dates[span.start..span.end],
+      options.min_dates,
+    )
+  }
+
   List.filled_by(spans.size, i => Report {
     row_count: spans[i].size(),
     distinct_count: distinct_counts[i],
-    regular_count: readings[i].regular_count,
-    top: readings[i].top.map(leader => {
-      Common { value: values[positions[leader.index]], count: leader.count }
-    }),
+    regular_count: tallied[i].regular_count,
+    top: top_values(tallied[i].top, values, positions, ids, spans[i], options.top_size),
   })
+}
+
+// `positions` has a position of each id's value.
+fn top_values<Value: Key + Ordered + Copy>(
+  top: [Leader],
+  values: [Value],
+  positions: [Size],
+  ids: ProofOnly<List<u32>>,
+  span: Span,
+  top_size: Int,
+) -> List<Common<Value>> {
+  from values
+  proved require are_ranks_of(ids, values, positions) and span.end <= values.size
+  proved require are_top_ids(top, ids[span.start..span.end], top_size)
+  claim never panics
+  claim is_top_of(result, values[span.start..span.end], top_size)
+
+  prove every leader in top {
+    leader.index < positions.size
+      and leader.count == values[span.start..span.end].count_of(values[positions[leader.index]])
+  } by {
+    prove ids[span.start..span.end].has(u32(leader.index))
+    id_counts_its_value(ids, values, positions, span.start, span.end, u32(leader.index))
+  }
+
+  found = top.map(leader => Common { value: values[positions[leader.index]], count: leader.count })
+  prove every at in span.start..span.end {
+    is_placed(values[at], found, values[span.start..span.end], top_size)
+  } by {
+    id_counts_its_value(ids, values, positions, span.start, span.end, ids[at])
+  }
+
+  found
 }
 
 // What the two tallies show of a span. The top is by id.
 data Tallied { regular_count: Int, top: List<Leader> }
 
+spec fn Tallied.is_for<Date: Equal>(
+  self,
+  ids: [u32],
+  dates: [Date],
+  span: Span,
+  options: Options,
+) -> Bool {
+  span.end <= ids.size == dates.size
+    and are_top_ids(@top, ids[span.start..span.end], options.top_size)
+    and @regular_count
+      == regular_count(ids[span.start..span.end], dates[span.start..span.end], options.min_dates)
+}
+
+spec fn are_tallied<Date: Equal>(
+  found: [Tallied],
+  ids: [u32],
+  dates: [Date],
+  spans: [Span],
+  options: Options,
+) -> Bool {
+  found.size == spans.size and every i, span in spans { found[i].is_for(ids, dates, span, options) }
+}
+
 // Cuts a route into legs, and slides the tallies along them on all cores.
-fn read_tallies(
+fn read_tallies<Date: Ordered>(
   numbering: Numbering,
-  once: OnceADate,
+  dates: [Date],
   spans: [Span],
   options: Options,
 ) -> List<Tallied> {
+  proved require numbering.is_in_range() and dates.size == numbering.ids.size
+  proved require dates.sorted((a, b) => a < b)
+    and every span in spans { has_whole_dates(dates, span) }
+  claim never panics except ["deep recursion"]
+  claim result.size == spans.size
+  claim are_tallied(result, numbering.ids, dates, spans, options)
+
   ids = numbering.ids
   order = short_order(spans)
 
   // Finding a top takes about as long as eight moves for each group of ids.
   work = moves_along(spans, order) + i128(spans.size) * 8 * numbering.id_count.isqrt()
   route = Route(ids.size, spans, order)
-  legs = route.stops.chunks(spans.size / leg_count_for(work, ids.size) + 1).list()
-  empty = Grouped(numbering)
+  leg_size = spans.size / leg_count_for(work, ids.size) + 1
+  legs = route.stops.chunks(leg_size).list()
+  proof chunks_are_full(route.stops, leg_size)
+  (empty, once) = (Grouped(numbering), OnceADate.of(numbering, dates))
   by_leg = parallel.filled_by(legs.size, number => {
-    along_leg(numbering, once, legs[number], empty, options)
+    tally_leg(numbering, dates, once, legs[number], empty, options)
   })
 
   var found = List<Tallied>()
-  for leg in take by_leg { found.append(leg) }
+  for number, leg in take by_leg {
+    invariant found.size == min(number * leg_size, spans.size)
+    invariant are_tallied(found, ids, dates, route.stops[..found.size], options)
+
+    found.append(leg)
+  }
+
   route.in_asked_order(found)
 }
 
-fn along_leg(
+fn tally_leg<Date: Equal>(
   numbering: Numbering,
+  dates: [Date],
   once: OnceADate,
   stops: [Span],
   empty: Grouped,
   options: Options,
 ) -> List<Tallied> {
+  proved require once.describes(numbering, dates) and is_tally_of(empty, numbering.ids, 0, 0)
+  proved require every stop in stops { has_whole_dates(dates, stop) }
+  claim never panics
+  claim are_tallied(result, numbering.ids, dates, stops, options)
+
   ids = numbering.ids
-  var rows = copy empty, regulars = Regulars(numbering.id_count, options.min_dates)
+  var rows = copy empty, by_date = Regulars(numbering.id_count, options.min_dates)
   var from = Span.empty_at(0), found = List<Tallied>()
-  for stop in stops {
+  for step, stop in stops {
+    invariant is_tally_of(rows, ids, from.start, from.end)
+      and by_date.min_dates == options.min_dates
+    invariant is_tally_of(by_date, once.ids, once.narrowed(from).start, once.narrowed(from).end)
+    invariant are_tallied(found, ids, dates, stops[..step], options)
+
     rows.slide(ids, from, stop)
-    regulars.slide(once.ids, once.narrowed(from), once.narrowed(stop))
+    by_date.slide(once.ids, once.narrowed(from), once.narrowed(stop))
     from = stop
+    proof regulars.total_counts_regulars(by_date, once, numbering, dates, stop)
     top = rows.top(ids[stop.start..stop.end], options.top_size)
-    found.push(Tallied { regular_count: regulars.total, top })
+    found.push(Tallied { regular_count: by_date.total, top })
   }
 
   found

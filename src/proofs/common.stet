@@ -41,13 +41,17 @@ spec fn is_an_end(position: Int, spans: [Span]) -> Bool {
 }
 
 // `positions` has a position of each id's value, and a smaller id has a smaller value.
-spec fn are_ranks_of<Item: Key + Ordered>(ids: [u32], items: [Item], positions: [Size]) -> Bool {
+internal spec fn are_ranks_of<Item: Key + Ordered>(
+  ids: [u32],
+  items: [Item],
+  positions: [Size],
+) -> Bool {
   ids.size == items.size
     and is_ascending(items, positions)
     and every at, id in ids { id < positions.size and items[positions[id]] == items[at] }
 }
 
-proof fn id_counts_its_value<Item: Key + Ordered>(
+internal proof fn id_counts_its_value<Item: Key + Ordered>(
   ids: [u32],
   items: [Item],
   positions: [Size],
