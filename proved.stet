@@ -57,13 +57,14 @@ pub fn ready_made_answers(numbers: [Int], names: [Text], ranges: [Range]) fails 
   _ = (mo.distinct_counts(names, ranges), mo.most_common(names, ranges))
 }
 
-// A log is proved for numbers and for text as its dates.
+// A log is proved for integers, text and floats as its dates.
 pub fn logs_with_any_dates<E>(
   rows: List<Int>,
   day: fn(Int) -> Int fails E,
   text: fn(Int) -> Text fails E,
+  time: fn(Int) -> F64 fails E,
 ) fails E {
-  _ = (DatedLog(rows, day), DatedLog(rows, text))
+  _ = (DatedLog(rows, day), DatedLog(rows, text), DatedLog(rows, time))
 }
 
 pub fn periods_with_any_functions<E>(
@@ -105,5 +106,15 @@ pub fn reports_by_text<E>(
   top_size: Int,
   min_dates: Int,
 ) fails BadPeriod<Text> | BadReportOption | E {
+  _ = log.report(periods, number, top_size, min_dates)
+}
+
+pub fn reports_by_time<E>(
+  log: DatedLog<Int, F64>,
+  periods: [Period<F64>],
+  number: fn(Int) -> Int fails E,
+  top_size: Int,
+  min_dates: Int,
+) fails BadPeriod<F64> | BadReportOption | E {
   _ = log.report(periods, number, top_size, min_dates)
 }

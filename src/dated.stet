@@ -7,6 +7,7 @@ import ./growing
 import ./period { BadPeriod, Period, all_run_forward, check_periods }
 import ./period_plans { GrowingPeriodPlan, PeriodPlan }
 import ./range { Span, total_size }
+import ./regulars { are_in_order, has_whole_dates }
 import ./report { BadReportOption, Options, Report, reports }
 import ./route { are_readings_of, too_many_moves }
 import ./sliding
@@ -20,7 +21,11 @@ pub type DatedLog<Row, Date: Ordered + Owned + Copy> {
   // Where each row was among those that were given.
   sources: ProofOnly<List<Int>>,
 }
-  claim @dates.size == @rows.size and @dates.sorted((a, b) => a < b)
+  claim @dates.size == @rows.size
+  // A date with a NaN in it isn't equal to itself. It's sorted last, and is in no period.
+  claim every j, later in @dates {
+    later != later or every earlier in @dates[..j] { earlier == earlier and earlier <= later }
+  }
 
 // The rows may be in any order. `date` is called once for each, in the order given.
 pub fn DatedLog.new<Row, Date, E>(
@@ -30,13 +35,13 @@ pub fn DatedLog.new<Row, Date, E>(
   // Every row is kept once, with its own date, and rows of one date stay in the order given.
   claim if succeeds { is_gathered(result.rows, old rows, result.sources) }
   claim if succeeds {
-    every at, row in result.rows { result.dates[at] == date(row) }
+    every at, row in result.rows { identical(result.dates[at], date(row)) }
   }
 
   claim if succeeds {
     every j in 0..result.rows.size {
       every i in 0..j {
-        result.dates[i] < result.dates[j] or result.sources[i] < result.sources[j]
+        result.dates[i] != result.dates[j] or result.sources[i] < result.sources[j]
       }
     }
   }
@@ -46,7 +51,7 @@ pub fn DatedLog.new<Row, Date, E>(
     invariant entries.size == at and every done, entry in entries {
       entry.source == done
         and identical(entry.row, (old rows)[done])
-        and entry.date == date(entry.row)
+        and identical(entry.date, date(entry.row))
     }
 
     entries.push(Entry { date: date(row), row, source: proof_only(at) })
@@ -58,7 +63,7 @@ pub fn DatedLog.new<Row, Date, E>(
   var sorted_rows = List<Row>(), dates = List<Date>()
   for at, entry in take entries {
     invariant identical(sorted_rows, by_date[..at].map(done => done.row))
-    invariant dates == by_date[..at].map(done => done.date)
+    invariant identical(dates, by_date[..at].map(done => done.date))
 
     dates.push(take entry.date)
     sorted_rows.push(take entry.row)
@@ -76,7 +81,7 @@ data Entry<Row, Date> { date: Date, row: Row, source: ProofOnly<Int> }
 // The span has each row that's dated within the period, and no other.
 spec fn DatedLog.is_span_of(self, span: Span, period: Period<Date>) -> Bool {
   span.end <= @rows.size and every at, date in @dates {
-    (span.start <= at < span.end) == (period.first <= date <= period.last)
+    (span.start <= at < span.end) == (date == date and period.first <= date <= period.last)
   }
 }
 
@@ -94,7 +99,6 @@ fn DatedLog.spans_of(self, periods: [Period<Date>]) -> List<Span> fails BadPerio
 
   check_periods(periods)
 
-  // A date with a NaN in it isn't equal to itself. It's sorted last, and is in no period.
   dates = @dates[..@dates.partition_point(date => date == date)]
   periods.map(period => Span {
     start: dates.partition_point(date => date < period.first),
@@ -108,7 +112,7 @@ pub fn DatedLog.plan(self, periods: [Period<Date>]) -> PeriodPlan<Row> fails Bad
   claim never panics except [too_many_moves, "deep recursion"]
   claim succeeds == all_run_forward(periods)
   claim if fails bad { bad.is_first_in(periods) }
-  claim if succeeds { result.spans().size == periods.size }
+  claim if succeeds { result.period_count() == periods.size }
   claim if succeeds {
     identical(result.rows, @rows) and @are_spans_of(result.spans(), periods)
   }
@@ -126,7 +130,7 @@ pub fn DatedLog.growing_plan(self, periods: [Period<Date>]) -> GrowingPeriodPlan
   claim never panics except [too_many_moves]
   claim succeeds == all_run_forward(periods)
   claim if fails bad { bad.is_first_in(periods) }
-  claim if succeeds { result.spans().size == periods.size }
+  claim if succeeds { result.period_count() == periods.size }
   claim if succeeds {
     identical(result.rows, @rows) and @are_spans_of(result.spans(), periods)
   }
@@ -309,5 +313,12 @@ pub fn DatedLog.report<Row, Date, Value: Key + Ordered + Copy, E>(
   options = Options(top_size, min_dates)
   values = covered.values(@rows, value)
   dates = covered.values(@dates, date => date)
+
+  // These steps only make the proof quicker.
+  prove are_in_order(dates) and every span in covered.spans { has_whole_dates(dates, span) }
+  prove every i, span in covered.asked {
+    identical(dates[covered.spans[i].start..covered.spans[i].end], @dates[span.start..span.end])
+  }
+
   reports(values, dates, covered.spans, options)
 }

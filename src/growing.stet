@@ -23,6 +23,8 @@ pub type GrowingPlan {
 // The size of the lists that it can be run on.
 pub fn GrowingPlan.item_count(self) -> Size { @route.item_count }
 
+internal fn GrowingPlan.range_count(self) -> Size { @route.stops.size }
+
 internal spec fn GrowingPlan.spans(self) -> [Span] { @route.asked }
 
 // Plans a batch of ranges in a list of `item_count` items.

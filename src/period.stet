@@ -20,7 +20,8 @@ pub spec fn all_run_forward<Date: Ordered>(periods: [Period<Date>]) -> Bool {
 
 // It names the batch's first period that runs backward.
 pub spec fn BadPeriod.is_first_in<Date: Ordered>(self, periods: [Period<Date>]) -> Bool {
-  periods.get(@index) == @period
+  @index < periods.size
+    and identical(periods[@index], @period)
     and all_run_forward(periods[..@index])
     and not (@period.first <= @period.last)
 }

@@ -21,6 +21,9 @@ pub type PeriodPlan<Row> {
   claim @plan.item_count() == @rows.size
   claim @additions == @plan.additions and @removals == @plan.removals
 
+// The number of answers that it gives.
+pub fn PeriodPlan.period_count(self) -> Size { @plan.range_count() }
+
 // Where its periods' rows are, in the order asked.
 internal spec fn PeriodPlan.spans(self) -> [Span] { @plan.spans() }
 
@@ -28,6 +31,7 @@ internal fn PeriodPlan.new(rows: [Row], spans: [Span]) -> PeriodPlan<Row> {
   from rows
   proved require every span in spans { span.end <= rows.size }
   claim never panics except [too_many_moves, "deep recursion"]
+  claim result.period_count() == spans.size
   claim identical(result.rows, rows) and result.spans() == spans
   claim result.additions <= total_size(spans)
 
@@ -45,7 +49,7 @@ pub fn PeriodPlan.answer<Row, Summary: Owned, Answer: Owned, E>(
   remove: fn(edit Summary, Row, Side) fails E,
   read: fn(Summary) -> Answer fails E,
 ) -> List<Answer> fails E {
-  claim if succeeds { result.size == @spans().size }
+  claim if succeeds { result.size == @period_count() }
 
   // Answers are in the order asked, and each was read once, from just its own rows.
   claim if succeeds {
@@ -76,12 +80,15 @@ pub type GrowingPeriodPlan<Row> {
 }
   claim @plan.item_count() == @rows.size and @additions == @plan.additions
 
+pub fn GrowingPeriodPlan.period_count(self) -> Size { @plan.range_count() }
+
 internal spec fn GrowingPeriodPlan.spans(self) -> [Span] { @plan.spans() }
 
 internal fn GrowingPeriodPlan.new(rows: [Row], spans: [Span]) -> GrowingPeriodPlan<Row> {
   from rows
   proved require every span in spans { span.end <= rows.size }
   claim never panics except [too_many_moves]
+  claim result.period_count() == spans.size
   claim identical(result.rows, rows) and result.spans() == spans
   claim result.additions <= total_size(spans)
 
@@ -97,7 +104,7 @@ pub fn GrowingPeriodPlan.answer<Row, Summary: Owned + Copy, Answer: Owned, E>(
   add: fn(edit Summary, Row, Side) fails E,
   read: fn(Summary) -> Answer fails E,
 ) -> List<Answer> fails E {
-  claim if succeeds { result.size == @spans().size }
+  claim if succeeds { result.size == @period_count() }
 
   // Answers are in the order asked, and each was read once, from just its own rows.
   claim if succeeds {

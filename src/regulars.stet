@@ -44,6 +44,13 @@ pub spec fn regular_count<Value: Equal, Date: Equal>(
   })
 }
 
+// Unlike `sorted`, this rules out a NaN.
+pub spec fn are_in_order<Date: Ordered>(dates: [Date]) -> Bool {
+  every j, later in dates {
+    later == later and every i in 0..j { dates[i] <= later }
+  }
+}
+
 // None of the span's dates is also before it.
 pub spec fn has_whole_dates<Date: Equal>(dates: [Date], span: Span) -> Bool {
   span.end <= dates.size and every at in span.start..span.end {
@@ -67,7 +74,7 @@ pub spec fn OnceADate.describes<Date: Equal>(self, numbering: Numbering, dates: 
 // `dates` has the date of each id.
 internal fn OnceADate.of<Date: Ordered>(numbering: Numbering, dates: [Date]) -> OnceADate {
   proved require numbering.is_in_range() and dates.size == numbering.ids.size
-  proved require dates.sorted((a, b) => a < b)
+  proved require are_in_order(dates)
   claim never panics
   claim result.describes(numbering, dates)
 

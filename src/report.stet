@@ -10,7 +10,7 @@ import ./ids { Numbering }
 import ./leaders { Leader }
 import ./order { leg_count_for, moves_along, short_order }
 import ./range { Span }
-import ./regulars { DateCount, OnceADate, Regulars, has_whole_dates, regular_count }
+import ./regulars { DateCount, OnceADate, Regulars, are_in_order, has_whole_dates, regular_count }
 import ./route { Route }
 import ./shortlist { TopSize }
 import ./tally { Tally, is_tally_of }
@@ -92,7 +92,7 @@ internal fn reports<Value: Key + Ordered + Copy, Date: Ordered>(
   options: Options,
 ) -> List<Report<Value>> {
   from values
-  proved require dates.size == values.size and dates.sorted((a, b) => a < b)
+  proved require dates.size == values.size and are_in_order(dates)
   proved require every span in spans { has_whole_dates(dates, span) }
   claim never panics except ["deep recursion"]
   claim result.size == spans.size
@@ -199,8 +199,7 @@ fn read_tallies<Date: Ordered>(
   options: Options,
 ) -> List<Tallied> {
   proved require numbering.is_in_range() and dates.size == numbering.ids.size
-  proved require dates.sorted((a, b) => a < b)
-    and every span in spans { has_whole_dates(dates, span) }
+  proved require are_in_order(dates) and every span in spans { has_whole_dates(dates, span) }
   claim never panics except ["deep recursion"]
   claim result.size == spans.size
   claim are_tallied(result, numbering.ids, dates, spans, options)

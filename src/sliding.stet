@@ -15,6 +15,8 @@ pub type Plan { route: Route, pub readonly additions: Int, pub readonly removals
 // The size of the lists that it can be run on.
 pub fn Plan.item_count(self) -> Size { @route.item_count }
 
+internal fn Plan.range_count(self) -> Size { @route.stops.size }
+
 internal spec fn Plan.spans(self) -> [Span] { @route.asked }
 
 // Plans a batch of ranges in a list of `item_count` items.
