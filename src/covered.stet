@@ -41,7 +41,6 @@ pub fn Covered.by(spans: [Span]) -> Covered {
 
     invariant is_rising(positions)
       and every position in positions { position < end and is_in_some(position, spans) }
-    invariant narrowed.size == spans.size
     invariant every earlier in by_start[..done] {
       is_found_at(spans[earlier], positions, narrowed[earlier])
     }

@@ -63,7 +63,6 @@ pub fn DatedLog.new<Row, Date, E>(
   var sorted_rows = List<Row>(), dates = List<Date>()
   for at, entry in take entries {
     invariant identical(sorted_rows, by_date[..at].map(done => done.row))
-    invariant identical(dates, by_date[..at].map(done => done.date))
 
     dates.push(take entry.date)
     sorted_rows.push(take entry.row)

@@ -194,7 +194,6 @@ internal fn Grouped.top(self, window: [u32], top_size: TopSize) -> List<Leader> 
     @offer_by_groups(edit shortlist)
   }
 
-  prove every id in window { id < @cursors.size and shortlist.has_seen(@standing(id)) }
   shortlist.finish()
 }
 
@@ -204,10 +203,7 @@ fn Grouped.offer_among(self, edit shortlist: Shortlist, window: [u32]) {
   claim shortlist.top_size == old shortlist.top_size and @are_true(shortlist.candidates)
   claim every id in window { shortlist.has_seen(@standing(id)) }
 
-  for done, id in window {
-    invariant shortlist.top_size == old shortlist.top_size and @are_true(shortlist.candidates)
-    invariant every seen in window[..done] { shortlist.has_seen(@standing(seen)) }
-
+  for id in window {
     shortlist.offer(Leader { index: id, count: @cursors[id] - @run_starts[id / @group_size] })
   }
 }
@@ -244,7 +240,6 @@ fn Grouped.highest_count(self, group: Size) -> Size {
   claim never panics
   claim not @has_more(group, result)
 
-  prove group * @group_size / @group_size == group and @cursors[group * @group_size] >= 0
   run = @levels[@run_starts[group]..@run_starts[group + 1]]
   prove every offset, level in run { (level > 0) == @has_more(group, offset) } by {
     level_shows_counts(self, group, offset)
@@ -266,17 +261,8 @@ fn Grouped.offer_group(self, edit shortlist: Shortlist, group: Size) {
   }
 
   first_id = group * @group_size
-  prove first_id / @group_size == group and @cursors[first_id] >= 0
   run_start = @run_starts[group]
   for id in first_id..min(first_id + @group_size, @cursors.size) {
-    invariant shortlist.top_size == old shortlist.top_size and @are_true(shortlist.candidates)
-    invariant every other: Leader {
-      if (old shortlist).has_seen(other) { shortlist.has_seen(other) }
-    }
-
-    invariant every seen in first_id..id { shortlist.has_seen(@standing(seen)) }
-
-    prove id / @group_size == group
     shortlist.offer(Leader { index: id, count: @cursors[id] - run_start })
   }
 }

@@ -86,11 +86,7 @@ internal fn OnceADate.of<Date: Ordered>(numbering: Numbering, dates: [Date]) -> 
     invariant kept_before.size == at + 1
       and kept_before[at] == ids.size
       and latest.size == numbering.id_count
-    invariant every j, kept in kept_before {
-      kept <= ids.size and every i in 0..j { kept_before[i] <= kept }
-    }
 
-    invariant every kept in ids { kept < numbering.id_count }
     invariant are_kept(ids, kept_before, numbering.ids, dates)
     invariant 0 <= date_start <= max(0, at - 1) and every earlier in 0..at {
       (dates[earlier] == dates[date_start]) == (earlier >= date_start)
@@ -103,6 +99,8 @@ internal fn OnceADate.of<Date: Ordered>(numbering: Numbering, dates: [Date]) -> 
     invariant every earlier in 0..at { latest[numbering.ids[earlier]] > earlier }
 
     if dates[at] != dates[date_start] { date_start = at }
+
+    // An id is new on this date just if its last one came before the date's first row.
     prove (latest[id] <= date_start) == is_new_date(numbering.ids, dates, at)
     if latest[id] <= date_start { ids.push(id) }
     latest[id] = at + 1

@@ -151,7 +151,6 @@ fn top_values<Value: Key + Ordered + Copy>(
     leader.index < positions.size
       and leader.count == values[span.start..span.end].count_of(values[positions[leader.index]])
   } by {
-    prove ids[span.start..span.end].has(u32(leader.index))
     id_counts_its_value(ids, values, positions, span.start, span.end, u32(leader.index))
   }
 
@@ -245,11 +244,10 @@ fn tally_leg<Date: Equal>(
   ids = numbering.ids
   var rows = copy empty, by_date = Regulars(numbering.id_count, options.min_dates)
   var from = Span.empty_at(0), found = List<Tallied>()
-  for step, stop in stops {
+  for stop in stops {
+    // Both tallies hold the last stop, and one has each id just once a date.
     invariant is_tally_of(rows, ids, from.start, from.end)
-      and by_date.min_dates == options.min_dates
-    invariant is_tally_of(by_date, once.ids, once.narrowed(from).start, once.narrowed(from).end)
-    invariant are_tallied(found, ids, dates, stops[..step], options)
+      and is_tally_of(by_date, once.ids, once.narrowed(from).start, once.narrowed(from).end)
 
     rows.slide(ids, from, stop)
     by_date.slide(once.ids, once.narrowed(from), once.narrowed(stop))

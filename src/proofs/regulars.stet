@@ -31,8 +31,6 @@ proof fn kept_ids_count_dates<Date: Equal>(
 
   if done > 0 {
     kept_ids_count_dates(once, numbering, dates, span, done - 1, id)
-    prove is_new_date(ids, within, done - 1)
-      == is_new_date(numbering.ids, dates, span.start + done - 1)
   }
 }
 
@@ -72,14 +70,7 @@ proof fn counts_give_regulars<Date: Equal>(ids: [u32], dates: [Date], counts: [S
   firsts_count_ids(ids, counts, least, ids.size)
   prove regular_count(ids, dates, least)
     == range_list(0, ids.size).count(at => is_first_regular(ids, counts, least, at))
-  prove every id, count in counts {
-    (count >= least) == is_seen_regular(ids, counts, least, id)
-  } by {
-    prove count == date_count(u32(id), ids, dates)
-  }
-
-  prove counts.count(count => count >= least)
-    == range_list(0, counts.size).count(id => (counts.get(id) else 0) >= least)
+  prove every id, count in counts { (count >= least) == is_seen_regular(ids, counts, least, id) }
 }
 
 internal proof fn total_counts_regulars<Date: Equal>(
@@ -120,10 +111,6 @@ internal proof fn ids_have_the_same_regulars<Value: Key, Date: Equal>(
 
   prove every at in 0..ids.size {
     is_new_date(ids, dates, at) == is_new_date(values, dates, at)
-  }
-
-  prove every at in 0..ids.size {
-    date_count(ids[at], ids, dates) == date_count(values[at], values, dates)
   }
 
   prove every at in 0..ids.size { ids[..at].has(ids[at]) == values[..at].has(values[at]) }
