@@ -118,3 +118,17 @@ pub fn reports_by_time<E>(
 ) fails BadPeriod<F64> | BadReportOption | E {
   _ = log.report(periods, number, top_size, min_dates)
 }
+
+// With functions that can't panic, nor can making a log or asking it for ready-made answers.
+pub fn periods_without_a_panic(
+  rows: List<(Int, Int)>,
+  periods: [Period<Int>],
+  top_size: Int,
+  min_dates: Int,
+) fails BadPeriod<Int> | BadReportOption {
+  claim never panics except ["deep recursion"]
+
+  log = DatedLog(rows, row => row.0)
+  _ = (log.distinct_counts(periods, row => row.1), log.most_common(periods, row => row.1))
+  _ = log.report(periods, row => row.1, top_size, min_dates)
+}

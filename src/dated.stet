@@ -232,6 +232,12 @@ pub fn DatedLog.answer_growing<Row, Date, Summary: Owned + Copy, Answer: Owned, 
       and any span in spans { stays_within(grown, row, @rows, span.start, span.end) }
   }
 
+  // It makes at most q copies, and keeps at most log2(q) of them waiting.
+  claim if succeeds { growing.copies_made() <= periods.size }
+  claim before growing.Branch<Row, Summary>.save(_, waiting) {
+    1 << (waiting.size + 1) <= periods.size
+  }
+
   @growing_plan(periods).answer(empty, (edit summary, row, _) => add(edit summary, row), read)
 }
 
