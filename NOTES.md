@@ -18,9 +18,6 @@ None.
 - A caller's summary only ever holds part of one range that was asked, so an item that's in no range is never added.
 - The last window isn't emptied, so a plan has that many fewer removals than additions.
 - `read` is called once for each range, even an empty or repeated one, in the order visited and not the order asked.
-- A dated log keeps every row, in order of date, and rows of one date stay in the order given.
-- A period includes both its dates. One whose first date is after its last fails the batch, even if no row is near it, and the first such is named.
-- A report's regulars are the values on at least D different dates of the period. Its top K has most rows first, and ties go smallest value first, also at the cut.
-- K below 0, or D below 1, is refused, even for a batch of no periods. If a period is bad too, that's the failure that's given.
-- The function that gets a row's value is called once for each row that's in some period, in the log's order, and for no other row.
+- A report's `top_size` and `min_dates` are checked even for a batch of no periods. If a period is bad too, that's the failure that's given.
+- The function that gets a row's value is called in the log's order, and never for a row that's in no period, so such a row can't fail a batch.
 - A row whose date is a float's NaN, or has one in it, is kept last and is in no period. A period is refused unless its first date is at or before its last, so a NaN for either is refused.

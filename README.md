@@ -107,6 +107,8 @@ test "the cost is known first" {
 - `most_common` needs items that have an order, to settle ties. For a variant, pass each case's `name`.
 
 ## Speed
+Making a log of five million rows with a million names, and reporting on fifty thousand periods with a top ten, takes 1 to 5 s on four cores, whether or not some names stand out. Long text for both dates and names takes it to 6 s. To time 26 such logs and batches, use `stet build test/full_log.stet && tmp/full_log timed`.
+
 slow/site_log.stet asks about five million visits by a million visitors, of whom a few come very often. These are its times on four cores, for a batch of 200,000 ranges.
 
 | Question | Whole days | Ends anywhere |
@@ -139,7 +141,16 @@ The calls need up to 100 MB beside the log. To run it, use `stet build slow/site
 - `distinct_counts` gives the number of different values in the slice.
 - `most_common` gives none just for an empty range. Otherwise it gives a value with its true count, and no other value is there more often, or as often and smaller. That covers the rare values that it leaves out, and its clusters and legs.
 
+**A dated log:**
+- It has each row that you gave exactly once, in order of date, and rows of one date are in the order given.
+- The slice that's found for a period has every row that's dated within it, and no other.
+- A batch is refused just when a period runs backward, or a report's `top_size` is below 0 or its `min_dates` below 1. Then no window is moved and no value is asked for. The first backward period is the one that's named.
+- What's said above of your own summary's answers, moves and copies, and of the ready-made answers, holds for those slices.
+- There's one report for each period, in the order asked, with its true numbers of rows, different values and regulars. Its top has true counts in the right order, and a value is only left out if the top is full of ones that have more rows, or as many and are smaller.
+
 ### Where the proofs stop
+- Those about a log are checked for Int rows. Making one and reporting on it are checked with Ints, Texts and floats as dates, and its other calls with Ints. They take your `date` and `value` to give the same result for the same row.
+- That making a log, a report and the ready-made answers by period can't panic, unless the stack runs out, is proved for rows that are pairs of Ints.
 - Those about your summary are checked for any functions on Ints, and those of the ready-made calls for Ints and Texts. They take Stet's own library to be right.
 - They're about a record of what your functions are told, which the short src/tracked.stet keeps. That it makes each call that it records is only tested, and so is the way `answer` and `answer_growing` hand your functions to a plan. Whether your `remove` undoes your `add` is up to you.
 - The copies that are counted are those that src/tracked.stet makes and src/growing.stet saves. test/waiting_summaries.stet also measures how many are alive, by the memory in use.
@@ -150,9 +161,11 @@ The calls need up to 100 MB beside the log. To run it, use `stet build slow/site
 - The route is short: under n√q moves for each shape of batch in tests/routes.tests. Nothing is proved about time or memory.
 - On short ranges, `most_common` takes at most a few times as long as numbering the list and counting each slice from scratch (test/short_ranges.stet).
 - A failure in one of your functions ends the batch, and is passed on.
+- `date` is called once for each row, and `value` once for each row that's in some period.
+- A `top_size` as large as an Int can be doesn't run out of memory.
 - A program can import the package, use it on types of its own, rest its own claims and indexes on the package's claims, and be released (test/*importer.sh).
 
-The tests also compare each call with answers from scratch, on generated batches and on a sample of fifty thousand ranges of a million items (test/full_size.stet).
+The tests also compare each call with answers from scratch, on generated batches and on a sample of fifty thousand ranges of a million items (test/full_size.stet). They do the same for reports on five million rows (test/full_log.stet).
 
 ## What's checked at run time
 Running a plan on a list of another size panics, and so does planning a batch whose moves are too many to count in 64 bits.
