@@ -1,7 +1,7 @@
 # Notes
 
 ## Open questions
-None.
+- **Where does a late row go?** The ticket says that added rows "go at the end of the log", and in all its cases they're dated after the old ones. If one is dated before an old row, putting it at the end would take the log out of date order, which is how periods find their rows (rule 7). Refusing it would lose the night's rows. So a late row goes in at its date, after the old rows of that date, and all others go at the end. Is that what's wanted?
 
 ## Rules that must always hold
 1. Each answer is the one that I'd get by summarizing that slice from scratch, whatever else I asked.
@@ -13,6 +13,8 @@ None.
 7. A period's answer comes from exactly the rows dated within it, each once, whatever order I gave them in.
 8. Each report is the one that I'd get by counting that period's rows from scratch, in the order that I asked, whatever else I asked.
 9. Every rule for ranges holds for periods too.
+10. Adding never loses or repeats a row, old or new.
+11. If adding fails, my log is as it was.
 
 ## Other rules
 - A caller's summary only ever holds part of one range that was asked, so an item that's in no range is never added.
@@ -20,4 +22,4 @@ None.
 - `read` is called once for each range, even an empty or repeated one, in the order visited and not the order asked.
 - A report's `top_size` and `min_dates` are checked even for a batch of no periods. If a period is bad too, that's the failure that's given.
 - The function that gets a row's value is called in the log's order, and never for a row that's in no period, so such a row can't fail a batch.
-- A row whose date is a float's NaN, or has one in it, is kept last and is in no period. A period is refused unless its first date is at or before its last, so a NaN for either is refused.
+- A row whose date is a float's NaN, or has one in it, is kept last, even when more rows are added, and is in no period. A period is refused unless its first date is at or before its last, so a NaN for either is refused.
