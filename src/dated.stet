@@ -18,7 +18,8 @@ import ./window { stays_within }
 pub type DatedLog<Row, Date: Ordered + Owned + Copy> {
   pub readonly rows: List<Row>,
   dates: List<Date>,
-  // Where each row was among those that were given.
+  // Where each row was among those that were given. After `add`, those are the rows that the log
+  // had, and then the new ones.
   sources: ProofOnly<List<Int>>,
 }
   claim @dates.size == @rows.size
@@ -76,6 +77,41 @@ pub fn DatedLog.new<Row, Date, E>(
 
 // A row with its date, and its place among those that were given.
 data Entry<Row, Date> { date: Date, row: Row, source: ProofOnly<Int> }
+
+// Adds rows, which may be in any order. Each goes after all the old rows that aren't dated later,
+// so they're at the end unless they came late. `date` is called once for each new row, in the order
+// given, and if it fails, none is added.
+//
+// It only moves the old rows that are dated after a new one.
+pub fn DatedLog.add<Row, Date, E>(edit self, take rows: List<Row>, date: fn(Row) -> Date fails E)
+    fails E {
+  // All that can fail comes before the log is touched.
+  @merge(DatedLog(rows, date))
+}
+
+fn DatedLog.merge(edit self, take added: DatedLog<Row, Date>) {
+  // The log's new end, from its last row back to the earliest that's added.
+  var tail = List<(Date, Row)>()
+  while added.dates.last() is some(newest) {
+    is_late = @dates.last() is some(last) and not may_precede(last, newest)
+    tail.push(if is_late { @remove_last() } else { added.remove_last() })
+  }
+
+  while tail.pop() is some((date, row)) {
+    @dates.push(date)
+    @rows.push(row)
+  }
+}
+
+fn DatedLog.remove_last(edit self) -> (Date, Row) {
+  last = @rows.size - 1
+  (@dates.remove(last), @rows.remove(last))
+}
+
+// The order that sorting gives, in which a date with a NaN in it is last.
+fn may_precede<Date: Ordered>(earlier: Date, later: Date) -> Bool {
+  later != later or (earlier == earlier and earlier <= later)
+}
 
 // The span has each row that's dated within the period, and no other.
 spec fn DatedLog.is_span_of(self, span: Span, period: Period<Date>) -> Bool {

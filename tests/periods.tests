@@ -1,8 +1,8 @@
 // A caller's own summaries, by period.
 
 import mo { BadPeriod, DatedLog, Period }
-import /src/helpers { Recorder, positions }
-import ./visits { Day, Visit, periods_from, sample_log }
+import /src/helpers { positions }
+import ./visits { Day, Visit, periods_from, rows_by_plans, sample_log }
 
 const batch: List<Period<Int>> = [Period(1, 2), Period(3, 3), Period(8, 9)]
 
@@ -27,44 +27,6 @@ test "a maximum grows" {
   )
 
   expect longest == [12, 40, 0]
-}
-
-// Runs both kinds of plan, and expects the same rows of each, in just the moves that it told of.
-fn rows_by_plans<Row>(
-  log: DatedLog<Row, Int>,
-  periods: [Period<Int>],
-  number: pure fn(Row) -> Int,
-) -> List<List<Int>> {
-  sliding = log.plan(periods)
-  var additions = 0, removals = 0
-  slid = sliding.answer(
-    Recorder {},
-    (edit recorder, row, side) => {
-      additions += 1
-      recorder.add(number(row), side)
-    },
-    (edit recorder, row, side) => {
-      removals += 1
-      recorder.remove(number(row), side)
-    },
-    recorder => recorder.contents(),
-  )
-
-  expect (additions, removals) == (sliding.additions, sliding.removals)
-
-  growing = log.growing_plan(periods)
-  additions = 0
-  grown = growing.answer(
-    Recorder {},
-    (edit recorder, row, side) => {
-      additions += 1
-      recorder.add(number(row), side)
-    },
-    recorder => recorder.contents(),
-  )
-
-  expect additions == growing.additions and grown == slid
-  slid
 }
 
 test "a plan's summary sees the log's order" {

@@ -1,16 +1,6 @@
-import mo { BadPeriod, BadReportOption, Common, DatedLog, Period, Report }
+import mo { BadPeriod, BadReportOption, DatedLog, Period, Report }
 import random
-import ./visits { Day, Visit, periods_from, sample_log }
-
-fn report_of<Value: Copy>(
-  row_count: Int,
-  distinct_count: Int,
-  regular_count: Int,
-  top: [(Value, Size)],
-) -> Report<Value> {
-  counted = top.map(((value, count)) => Common { value, count })
-  Report { row_count, distinct_count, regular_count, top: counted }
-}
+import ./visits { Day, Visit, periods_from, report_of, sample_log }
 
 fn visitors(periods: [Period<Int>], top_size: Int, min_dates: Int) -> List<Report<Text>> {
   sample_log().report(periods, visit => visit.visitor, top_size, min_dates)

@@ -1,8 +1,13 @@
-// The logs and periods that the tests of a dated log share.
+// The logs, periods and checks that the tests of a dated log share.
 
-import mo { DatedLog, Period }
+import mo { Common, DatedLog, Period, Report }
+import /src/helpers { Recorder }
 
 pub data Visit { day: Int, visitor: Text, minutes: Int }
+
+pub fn visits_of(given: [(Int, Str, Int)]) -> List<Visit> {
+  given.map(((day, visitor, minutes)) => Visit { day, visitor, minutes })
+}
 
 pub fn sample_log() -> DatedLog<Visit, Int> {
   given = [
@@ -17,8 +22,7 @@ pub fn sample_log() -> DatedLog<Visit, Int> {
     (1, "Bo", 1),
   ]
 
-  visits = given.map(((day, visitor, minutes)) => Visit { day, visitor, minutes })
-  DatedLog(visits, visit => visit.day)
+  DatedLog(visits_of(given), visit => visit.day)
 }
 
 // With so few days, most have several rows, and some have none.
@@ -26,4 +30,52 @@ pub type Day = Int where -2 <= it <= 6
 
 pub fn periods_from(picks: [(Day, Day)]) -> List<Period<Int>> {
   picks.map(((a, b)) => Period<Int>(min(a, b), max(a, b)))
+}
+
+pub fn report_of<Value: Copy>(
+  row_count: Int,
+  distinct_count: Int,
+  regular_count: Int,
+  top: [(Value, Size)],
+) -> Report<Value> {
+  counted = top.map(((value, count)) => Common { value, count })
+  Report { row_count, distinct_count, regular_count, top: counted }
+}
+
+// Runs both kinds of plan, and expects the same rows of each, in just the moves that it told of.
+pub fn rows_by_plans<Row>(
+  log: DatedLog<Row, Int>,
+  periods: [Period<Int>],
+  number: pure fn(Row) -> Int,
+) -> List<List<Int>> {
+  sliding = log.plan(periods)
+  var additions = 0, removals = 0
+  slid = sliding.answer(
+    Recorder {},
+    (edit recorder, row, side) => {
+      additions += 1
+      recorder.add(number(row), side)
+    },
+    (edit recorder, row, side) => {
+      removals += 1
+      recorder.remove(number(row), side)
+    },
+    recorder => recorder.contents(),
+  )
+
+  expect (additions, removals) == (sliding.additions, sliding.removals)
+
+  growing = log.growing_plan(periods)
+  additions = 0
+  grown = growing.answer(
+    Recorder {},
+    (edit recorder, row, side) => {
+      additions += 1
+      recorder.add(number(row), side)
+    },
+    recorder => recorder.contents(),
+  )
+
+  expect additions == growing.additions and grown == slid
+  slid
 }
