@@ -67,6 +67,18 @@ pub fn logs_with_any_dates<E>(
   _ = (DatedLog(rows, day), DatedLog(rows, text), DatedLog(rows, time))
 }
 
+pub fn adding_with_any_dates<E>(
+  edit logs: (DatedLog<Int, Int>, DatedLog<Int, Text>, DatedLog<Int, F64>),
+  rows: List<Int>,
+  day: fn(Int) -> Int fails E,
+  text: fn(Int) -> Text fails E,
+  time: fn(Int) -> F64 fails E,
+) fails E {
+  logs.0.add(rows, day)
+  logs.1.add(rows, text)
+  logs.2.add(rows, time)
+}
+
 pub fn periods_with_any_functions<E>(
   log: DatedLog<Int, Int>,
   periods: [Period<Int>],
@@ -119,16 +131,18 @@ pub fn reports_by_time<E>(
   _ = log.report(periods, number, top_size, min_dates)
 }
 
-// With functions that can't panic, nor can making a log or asking it for ready-made answers.
+// With functions that can't panic, nor can making a log, adding to it or its ready-made answers.
 pub fn periods_without_a_panic(
   rows: List<(Int, Int)>,
+  new_rows: List<(Int, Int)>,
   periods: [Period<Int>],
   top_size: Int,
   min_dates: Int,
 ) fails BadPeriod<Int> | BadReportOption {
   claim never panics except ["deep recursion"]
 
-  log = DatedLog(rows, row => row.0)
+  var log = DatedLog(rows, row => row.0)
+  log.add(new_rows, row => row.0)
   _ = (log.distinct_counts(periods, row => row.1), log.most_common(periods, row => row.1))
   _ = log.report(periods, row => row.1, top_size, min_dates)
 }

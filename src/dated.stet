@@ -1,5 +1,7 @@
 // Keeps a caller's rows in order of date, so that each period's rows are a slice.
 
+part proofs/dated
+
 import ./common { Common }
 import ./covered { Covered }
 import ./distinct
@@ -36,16 +38,10 @@ pub fn DatedLog.new<Row, Date, E>(
   // Every row is kept once, with its own date, and rows of one date stay in the order given.
   claim if succeeds { is_gathered(result.rows, old rows, result.sources) }
   claim if succeeds {
-    every at, row in result.rows { identical(result.dates[at], date(row)) }
+    every at, row in result.rows { date(row) returns own and identical(result.dates[at], own) }
   }
 
-  claim if succeeds {
-    every j in 0..result.rows.size {
-      every i in 0..j {
-        result.dates[i] != result.dates[j] or result.sources[i] < result.sources[j]
-      }
-    }
-  }
+  claim if succeeds { result.keeps_ties() }
 
   var entries = List<Entry<Row, Date>>()
   for at, row in take rows {
@@ -78,6 +74,13 @@ pub fn DatedLog.new<Row, Date, E>(
 // A row with its date, and its place among those that were given.
 data Entry<Row, Date> { date: Date, row: Row, source: ProofOnly<Int> }
 
+// Rows of one date are in the order given.
+spec fn DatedLog.keeps_ties(self) -> Bool {
+  @sources.size == @rows.size and every j in 0..@rows.size {
+    every i in 0..j { @dates[i] != @dates[j] or @sources[i] < @sources[j] }
+  }
+}
+
 // Adds rows, which may be in any order. Each goes after all the old rows that aren't dated later,
 // so they're at the end unless they came late. `date` is called once for each new row, in the order
 // given, and if it fails, none is added.
@@ -85,27 +88,129 @@ data Entry<Row, Date> { date: Date, row: Row, source: ProofOnly<Int> }
 // It only moves the old rows that are dated after a new one.
 pub fn DatedLog.add<Row, Date, E>(edit self, take rows: List<Row>, date: fn(Row) -> Date fails E)
     fails E {
+  claim if E is nothing { succeeds }
+  claim if fails { identical(self, old self) }
+
+  // Every row, old or new, is kept once with its own date. Rows of one date are the old ones in
+  // their order, and then the new ones in the order given.
+  claim if succeeds { @rows.size == old @rows.size + old rows.size }
+  claim if succeeds {
+    is_gathered(@rows, old @rows + old rows, @sources) and @keeps_ties()
+  }
+
+  claim if succeeds {
+    every at, source in @sources {
+      if source < old @rows.size { identical(@dates[at], (old @dates)[source]) }
+    }
+  }
+
+  claim if succeeds {
+    every at, row in @rows {
+      if @sources[at] >= old @rows.size { date(row) returns own and identical(@dates[at], own) }
+    }
+  }
+
   // All that can fail comes before the log is touched.
-  @merge(DatedLog(rows, date))
+  added = DatedLog(rows, date)
+  spec sorted = added
+  spec places = sources_after(@rows.size, added.sources)
+  proof gathered_after(@rows, added.rows, old rows, added.sources)
+  @merge(added)
+  prove every at, source in @sources {
+    if source < old @rows.size {
+      places[source] == source and identical(@dates[at], (old @dates)[source])
+    } else {
+      places[source] >= old @rows.size
+        and identical(@rows[at], sorted.rows[source - old @rows.size])
+        and identical(@dates[at], sorted.dates[source - old @rows.size])
+    }
+  }
+
+  proof gathered_twice(@rows, old @rows + sorted.rows, old @rows + old rows, @sources, places)
+  @sources = proof_only(@sources.map(source => places[source]))
 }
 
 fn DatedLog.merge(edit self, take added: DatedLog<Row, Date>) {
+  spec rows = old @rows + old added.rows
+  spec dates = old @dates + old added.dates
+  spec old_count = old @rows.size
+
+  claim never panics
+  claim @rows.size == old @rows.size + old added.rows.size
+  claim is_gathered(@rows, rows, @sources) and is_gathered(@dates, dates, @sources)
+  claim @keeps_ties()
+
   // The log's new end, from its last row back to the earliest that's added.
   var tail = List<(Date, Row)>()
+  spec var moved = List<Int>()
   while added.dates.last() is some(newest) {
+    invariant @rows.size <= old_count and @dates.size == @rows.size
+    invariant added.rows.size <= old added.rows.size and added.dates.size == added.rows.size
+    invariant @rows.size + added.rows.size + tail.size == rows.size
+    invariant identical(@dates, (old @dates)[..@rows.size])
+    invariant identical(added.dates, (old added.dates)[..added.rows.size])
+    invariant every j, entry in tail {
+      (every date in @dates { may_precede(date, entry.0) })
+        and (every date in added.dates { may_precede(date, entry.0) })
+        and every i in 0..j { may_precede(entry.0, tail[i].0) }
+    }
+
+    invariant identical(@rows, (old @rows)[..@rows.size])
+    invariant identical(added.rows, (old added.rows)[..added.rows.size])
+    invariant moved.size == tail.size and every j, source in moved {
+      (@rows.size <= source < old_count or old_count + added.rows.size <= source < rows.size)
+        and identical(tail[j].0, dates[source])
+        and identical(tail[j].1, rows[source])
+    }
+
+    invariant every source in 0..rows.size {
+      moved.count_of(source)
+        == Int(@rows.size <= source < old_count or old_count + added.rows.size <= source)
+    }
+
+    invariant every j, source in moved {
+      source >= old_count or every date in added.dates { date != tail[j].0 }
+    }
+
+    invariant every j, source in moved {
+      every i in 0..j { tail[i].0 != tail[j].0 or source < moved[i] }
+    }
+
     is_late = @dates.last() is some(last) and not may_precede(last, newest)
     tail.push(if is_late { @remove_last() } else { added.remove_last() })
+    spec moved = moved + [if is_late { @rows.size } else { old_count + added.rows.size }]
   }
 
-  while tail.pop() is some((date, row)) {
-    @dates.push(date)
-    @rows.push(row)
-  }
+  @sources = proof_only(range_list(0, @rows.size) + moved.reversed())
+  @append_reversed(tail)
 }
 
 fn DatedLog.remove_last(edit self) -> (Date, Row) {
   last = @rows.size - 1
   (@dates.remove(last), @rows.remove(last))
+}
+
+fn DatedLog.append_reversed(edit self, take tail: List<(Date, Row)>) {
+  proved require every j, entry in tail {
+    (every date in @dates { may_precede(date, entry.0) })
+      and every i in 0..j { may_precede(entry.0, tail[i].0) }
+  }
+
+  claim identical(@dates, old @dates + (old tail).reversed().map(entry => entry.0))
+  claim identical(@rows, old @rows + (old tail).reversed().map(entry => entry.1))
+  claim @sources == old @sources
+
+  while tail.pop() is some((date, row)) {
+    invariant tail.size <= old tail.size and identical(tail, (old tail)[..tail.size])
+    invariant identical(
+      @dates,
+      old @dates + (old tail)[tail.size..].reversed().map(entry => entry.0),
+    )
+    invariant identical(@rows, old @rows + (old tail)[tail.size..].reversed().map(entry => entry.1))
+
+    @dates.push(date)
+    @rows.push(row)
+  }
 }
 
 // The order that sorting gives, in which a date with a NaN in it is last.
