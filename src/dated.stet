@@ -130,6 +130,7 @@ pub fn DatedLog.add<Row, Date, E>(edit self, take rows: List<Row>, date: fn(Row)
   @sources = proof_only(@sources.map(source => places[source]))
 }
 
+// It works back from the ends of the two logs, so it never visits the old rows that stay put.
 fn DatedLog.merge(edit self, take added: DatedLog<Row, Date>) {
   spec rows = old @rows + old added.rows
   spec dates = old @dates + old added.dates
@@ -144,19 +145,12 @@ fn DatedLog.merge(edit self, take added: DatedLog<Row, Date>) {
   var tail = List<(Date, Row)>()
   spec var moved = List<Int>()
   while added.dates.last() is some(newest) {
-    invariant @rows.size <= old_count and @dates.size == @rows.size
-    invariant added.rows.size <= old added.rows.size and added.dates.size == added.rows.size
+    // Each log has only lost rows from its end, and what's left of it can go before the tail.
+    invariant @is_start_of(old self) and added.is_start_of(old added)
     invariant @rows.size + added.rows.size + tail.size == rows.size
-    invariant identical(@dates, (old @dates)[..@rows.size])
-    invariant identical(added.dates, (old added.dates)[..added.rows.size])
-    invariant every j, entry in tail {
-      (every date in @dates { may_precede(date, entry.0) })
-        and (every date in added.dates { may_precede(date, entry.0) })
-        and every i in 0..j { may_precede(entry.0, tail[i].0) }
-    }
+    invariant @may_end_with(tail) and added.may_end_with(tail)
 
-    invariant identical(@rows, (old @rows)[..@rows.size])
-    invariant identical(added.rows, (old added.rows)[..added.rows.size])
+    // The tail has each of those rows once.
     invariant moved.size == tail.size and every j, source in moved {
       (@rows.size <= source < old_count or old_count + added.rows.size <= source < rows.size)
         and identical(tail[j].0, dates[source])
@@ -168,12 +162,10 @@ fn DatedLog.merge(edit self, take added: DatedLog<Row, Date>) {
         == Int(@rows.size <= source < old_count or old_count + added.rows.size <= source)
     }
 
+    // Of one date's rows, the new ones are all moved before any old one.
     invariant every j, source in moved {
-      source >= old_count or every date in added.dates { date != tail[j].0 }
-    }
-
-    invariant every j, source in moved {
-      every i in 0..j { tail[i].0 != tail[j].0 or source < moved[i] }
+      (source >= old_count or every date in added.dates { date != tail[j].0 })
+        and every i in 0..j { tail[i].0 != tail[j].0 or source < moved[i] }
     }
 
     is_late = @dates.last() is some(last) and not may_precede(last, newest)
@@ -191,22 +183,18 @@ fn DatedLog.remove_last(edit self) -> (Date, Row) {
 }
 
 fn DatedLog.append_reversed(edit self, take tail: List<(Date, Row)>) {
-  proved require every j, entry in tail {
-    (every date in @dates { may_precede(date, entry.0) })
-      and every i in 0..j { may_precede(entry.0, tail[i].0) }
-  }
+  spec dates = (old tail).reversed().map(entry => entry.0)
+  spec rows = (old tail).reversed().map(entry => entry.1)
 
-  claim identical(@dates, old @dates + (old tail).reversed().map(entry => entry.0))
-  claim identical(@rows, old @rows + (old tail).reversed().map(entry => entry.1))
+  proved require @may_end_with(tail)
+  claim identical(@dates, old @dates + dates)
+  claim identical(@rows, old @rows + rows)
   claim @sources == old @sources
 
   while tail.pop() is some((date, row)) {
     invariant tail.size <= old tail.size and identical(tail, (old tail)[..tail.size])
-    invariant identical(
-      @dates,
-      old @dates + (old tail)[tail.size..].reversed().map(entry => entry.0),
-    )
-    invariant identical(@rows, old @rows + (old tail)[tail.size..].reversed().map(entry => entry.1))
+    invariant identical(@dates, old @dates + dates[..dates.size - tail.size])
+    invariant identical(@rows, old @rows + rows[..rows.size - tail.size])
 
     @dates.push(date)
     @rows.push(row)

@@ -2,6 +2,20 @@
 
 part of dated
 
+spec fn DatedLog.is_start_of(self, whole: DatedLog<Row, Date>) -> Bool {
+  @rows.size <= min(whole.rows.size, whole.dates.size)
+    and identical(@rows, whole.rows[..@rows.size])
+    and identical(@dates, whole.dates[..@rows.size])
+}
+
+// The log would still be in order with these rows after it, last first.
+spec fn DatedLog.may_end_with(self, tail: [(Date, Row)]) -> Bool {
+  every j, entry in tail {
+    (every date in @dates { may_precede(date, entry.0) })
+      and every i in 0..j { may_precede(entry.0, tail[i].0) }
+  }
+}
+
 // The sources of a list, once `count` items that don't move are put before it.
 spec fn sources_after(count: Int, sources: [Int]) -> [Int] {
   range_list(0, count) + sources.map(source => count + source)
@@ -14,8 +28,6 @@ proof fn gathered_after<T: Exact>(front: [T], items: [T], given: [T], sources: [
   prove every place in 0..front.size + items.size {
     sources.map(source => front.size + source).count_of(place)
       == sources.count_of(place - front.size)
-  } by {
-    count_of_shifted(sources, front.size, place)
   }
 
   prove every place in 0..front.size + items.size {
@@ -23,17 +35,11 @@ proof fn gathered_after<T: Exact>(front: [T], items: [T], given: [T], sources: [
   }
 }
 
-proof fn count_of_shifted(sources: [Int], count: Int, place: Int) {
-  claim sources.map(source => count + source).count_of(place) == sources.count_of(place - count)
-}
-
 proof fn gathered_twice<T: Exact>(last: [T], middle: [T], first: [T], outer: [Int], inner: [Int]) {
   require is_gathered(last, middle, outer), is_gathered(middle, first, inner)
   claim is_gathered(last, first, outer.map(source => inner[source]))
 
   prove every source in 0..inner.size { range_list(0, inner.size).count_of(source) == 1 }
-  prove every source in outer + range_list(0, inner.size) { 0 <= source < inner.size }
   prove is_permutation(outer, range_list(0, inner.size))
   prove range_list(0, inner.size).map(source => inner[source]) == inner
-  prove is_permutation(outer.map(source => inner[source]), inner)
 }
