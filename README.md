@@ -37,6 +37,7 @@ demo/main.stet is a whole program.
 | Call | What it does |
 |-|-|
 | `DatedLog(rows, date)` | Keeps the rows in order of date, as `log.rows`. Those of one date stay in the order given. A log serves any number of batches. |
+| `log.add(rows, date)` | Adds more rows, as shown below. |
 | `log.report(periods, value, top_size, min_dates)` | Gives each period's `row_count`, `distinct_count`, `regular_count` and `top`. |
 | `log.distinct_counts(periods, value)`, `log.most_common(periods, value)` | The ready-made answers below, for a value that's taken from each row. |
 | `log.answer(periods, empty, add, remove, read)`, `log.answer_growing(periods, empty, add, read)` | The two modes below, on whole rows. |
@@ -47,6 +48,27 @@ demo/main.stet is a whole program.
 - A regular is a value that's on at least `min_dates` different dates of the period.
 - `top` has up to `top_size` values, each with its `count` of rows. Most rows come first, and ties go smallest value first. A huge `top_size` lists them all, and costs no more than that.
 - A `top_size` below 0, or a `min_dates` below 1, fails with `BadReportOption`.
+
+### Adding each night's rows
+```stet
+import local/mo { DatedLog, Period }
+
+data Visit { day: Int, visitor: Text }
+
+test "a log grows" {
+  var log = DatedLog([Visit { day: 1, visitor: "Ann" }], visit => visit.day)
+  log.add([Visit { day: 3, visitor: "Cy" }, Visit { day: 2, visitor: "Bo" }], visit => visit.day)
+  expect log.distinct_counts([Period(1, 3)], visit => visit.visitor) == [3]
+
+  log.add([Visit { day: 1, visitor: "Di" }], visit => visit.day)  // This one came late.
+  expect log.rows.map(visit => visit.visitor) == ["Ann", "Di", "Bo", "Cy"]
+}
+```
+
+- The new rows may be in any order, and there may be none. They go at the end, in order of date, with those of one date in the order given.
+- **A late row goes in at its date,** after the old rows of that date. So the log is the one that you'd get by giving all its rows at once.
+- Pass the same `date` that made the log. It's called once for each new row, in the order given, and not for the old ones. If it fails, the failure is passed on and none of the list is added.
+- Later batches and plans see the new rows, and the answers that you already have don't change. A plan borrows its log, so the compiler won't let you run one that was made before an `add`. Make a new one.
 
 ## By position
 ```stet
@@ -109,6 +131,8 @@ test "the cost is known first" {
 ## Speed
 Making a log of five million rows with a million names, and reporting on fifty thousand periods with a top ten, takes 1 to 5 s on four cores, whether or not some names stand out. Long text for both dates and names takes it to 6 s. To time 26 such logs and batches, use `stet build test/full_log.stet && tmp/full_log timed`.
 
+Adding five million rows a day at a time, over a thousand days, takes 0.3 s, about the same as making that log in one go (test/nightly_log.stet). With late rows, an `add` also moves each old row that's dated after the earliest of them, which takes 0.15 s for all five million. If every night has a row that's a week late, the thousand days take 0.7 s, and if it's a month late, 3.5 s. So add a backlog of old days as one list.
+
 slow/site_log.stet asks about five million visits by a million visitors, of whom a few come very often. These are its times on four cores, for a batch of 200,000 ranges.
 
 | Question | Whole days | Ends anywhere |
@@ -143,14 +167,16 @@ The calls need up to 100 MB beside the log. To run it, use `stet build slow/site
 
 **A dated log:**
 - It has each row that you gave exactly once, in order of date, and rows of one date are in the order given.
+- After `add`, it has each old and new row exactly once, with its own date, in order of date. Rows of one date are the old ones in their order, and then the new ones in the order given.
+- If `add` fails, the log is as it was. It can't fail unless your `date` can.
 - The slice that's found for a period has every row that's dated within it, and no other.
 - A batch is refused just when a period runs backward, or a report's `top_size` is below 0 or its `min_dates` below 1. Then no window is moved and no value is asked for. The first backward period is the one that's named.
 - What's said above of your own summary's answers, moves and copies, and of the ready-made answers, holds for those slices.
 - There's one report for each period, in the order asked, with its true numbers of rows, different values and regulars. Its top has true counts in the right order, and a value is only left out if the top is full of ones that have more rows, or as many and are smaller.
 
 ### Where the proofs stop
-- Those about a log are checked for Int rows. Making one and reporting on it are checked with Ints, Texts and floats as dates, and its other calls with Ints. They take your `date` and `value` to give the same result for the same row.
-- That making a log, a report and the ready-made answers by period can't panic, unless the stack runs out, is proved for rows that are pairs of Ints.
+- Those about a log are checked for Int rows. Making one, adding to it and reporting on it are checked with Ints, Texts and floats as dates, and its other calls with Ints. They take your `date` and `value` to give the same result for the same row.
+- That making a log, adding to it, a report and the ready-made answers by period can't panic, unless the stack runs out, is proved for rows that are pairs of Ints.
 - Those about your summary are checked for any functions on Ints, and those of the ready-made calls for Ints and Texts. They take Stet's own library to be right.
 - They're about a record of what your functions are told, which the short src/tracked.stet keeps. That it makes each call that it records is only tested, and so is the way `answer` and `answer_growing` hand your functions to a plan. Whether your `remove` undoes your `add` is up to you.
 - The copies that are counted are those that src/tracked.stet makes and src/growing.stet saves. test/waiting_summaries.stet also measures how many are alive, by the memory in use.
@@ -161,7 +187,8 @@ The calls need up to 100 MB beside the log. To run it, use `stet build slow/site
 - The route is short: under n√q moves for each shape of batch in tests/routes.tests. Nothing is proved about time or memory.
 - On short ranges, `most_common` takes at most a few times as long as numbering the list and counting each slice from scratch (test/short_ranges.stet).
 - A failure in one of your functions ends the batch, and is passed on.
-- `date` is called once for each row, and `value` once for each row that's in some period.
+- Adding a thousand days one at a time takes at most a few times as long as making that log in one go (test/nightly_log.stet).
+- `date` is called once for each row, in the order given, and `value` once for each row that's in some period.
 - A `top_size` as large as an Int can be doesn't run out of memory.
 - A program can import the package, use it on types of its own, rest its own claims and indexes on the package's claims, and be released (test/*importer.sh).
 
