@@ -23,8 +23,8 @@ fn take_in(edit log: DatedLog<Visit, time.Date>, visits: List<Visit>) {
 }
 
 fn print<Date: Ordered + Owned + Copy>(log: DatedLog<Visit, Date>, period: Period<Date>) {
-  reports = log.report([period], visit => visit.visitor, 1, 1) catch _ { panic("refused") }
-  Console.print("{log.rows.map(visit => visit.day)} {reports[0].row_count}")
+  counts = log.distinct_counts([period], visit => visit.visitor) catch _ { panic("refused") }
+  Console.print("{log.rows.map(visit => visit.day)} {counts[0]}")
 }
 
 fn main() {
