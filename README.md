@@ -151,43 +151,46 @@ The calls need up to 100 MB beside the log. To run it, use `stet build slow/site
 - `most_common` first slides over just the values that come often. If none stands out, the batches above take 2.3 s.
 
 ## What's proved
-**Your own summary,** by `answer`, `answer_growing` or either kind of plan:
-- A batch is refused exactly when one of its ranges isn't a slice of the list, and then no window is moved. The first such range is the one that's named.
-- There's one answer for each range, in the order asked. Each was read once, when the items added and not removed were exactly that slice, in its order.
+**Your own summary,** by `answer`, `answer_growing` or either kind of plan. These rules are proved of the package's record of each addition, removal and read. That your functions are called just as the record says is only tested.
+- A batch is refused exactly when one of its ranges isn't a slice of the list, and before anything is added. The failure names the first such range.
+- There's one answer for each range, in the order asked. Each is read once, when the window holds exactly that slice, in the list's order.
 - An item is only removed when it's in the window, at the end that's named.
 - A summary only ever holds items of one range, so an item that's in no range is never added.
 - A batch that finishes makes exactly the additions and removals that its plan gave.
 - A plan never adds more items than summarizing each slice from scratch would.
-- A growing batch that finishes has made at most q copies, and none ever has more than log₂ q waiting.
+- A growing batch of q ranges that finishes has copied your summary at most q times. No more than log₂ q copies are ever kept waiting.
 - Planning always ends, with a route that has each range once. It can't panic, unless its moves are too many to count in 64 bits or the stack runs out.
 
 **The ready-made calls** can't panic. They refuse just the bad batches, naming the first bad range, and otherwise answer each range in the order asked:
 - `distinct_counts` gives the number of different values in the slice.
-- `most_common` gives none just for an empty range. Otherwise it gives a value with its true count, and no other value is there more often, or as often and smaller. That covers the rare values that it leaves out, and its clusters and legs.
+- `most_common` gives none just for an empty range. Otherwise it gives a value with its true count, and no other value is there more often, or as often and smaller.
 
 **A dated log:**
 - It has each row that you gave exactly once, in order of date, and rows of one date are in the order given.
 - After `add`, it has each old and new row exactly once, with its own date, in order of date. Rows of one date are the old ones in their order, and then the new ones in the order given.
 - If `add` fails, the log is as it was. It can't fail unless your `date` can.
-- The slice that's found for a period has every row that's dated within it, and no other.
-- A batch is refused just when a period runs backward, or a report's `top_size` is below 0 or its `min_dates` below 1. Then no window is moved and no value is asked for. The first backward period is the one that's named.
-- What's said above of your own summary's answers, moves and copies, and of the ready-made answers, holds for those slices.
-- There's one report for each period, in the order asked, with its true numbers of rows, different values and regulars. Its top has true counts in the right order, and a value is only left out if the top is full of ones that have more rows, or as many and are smaller.
+- A period gets every row that's dated within it, and no other.
+- A batch is refused exactly when a period runs backward, or a report's `top_size` is below 0 or its `min_dates` below 1. That's before any row is added to a summary or asked for its value. The failure names the first backward period.
+- The rules above on answers, additions, removals and copies hold for periods as they do for ranges.
+- There's one report for each period, in the order asked, with its true numbers of rows, different values and regulars. Its top has the `top_size` values with the most rows, or all of them if there are fewer. Their counts are true, most rows come first, and ties go smallest value first.
 
 ### Where the proofs stop
-- Those about a log are checked for Int rows. Making one, adding to it and reporting on it are checked with Ints, Texts and floats as dates, and its other calls with Ints. They take your `date` and `value` to give the same result for the same row.
-- That making a log, adding to it, a report and the ready-made answers by period can't panic, unless the stack runs out, is proved for rows that are pairs of Ints.
-- Those about your summary are checked for any functions on Ints, and those of the ready-made calls for Ints and Texts. They take Stet's own library to be right.
-- They're about a record of what your functions are told, which the short src/tracked.stet keeps. That it makes each call that it records is only tested, and so is the way `answer` and `answer_growing` hand your functions to a plan. Whether your `remove` undoes your `add` is up to you.
-- The copies that are counted are those that src/tracked.stet makes and src/growing.stet saves. test/waiting_summaries.stet also measures how many are alive, by the memory in use.
-- That running a plan can't panic is proved for a sum and a maximum, in proved.stet. Your own functions still can.
-- Your release proves again what it relies on, and may not get as far. It can show `claim never panics` of `distinct_counts`, but not of `most_common`. A program that says `must not panic` can't use the package, though one that says `must only panic explicitly` can.
+- **They trust your functions.** `date` and `value` have to give the same result for the same row, `log.add` has to get the `date` that made the log, and your `remove` has to undo your `add`. Nothing checks these, and breaking one gives wrong answers with no warning.
+- **They're for a few types.** Other types run the same code, but aren't proved.
+  - Your own summary is proved for any functions on Ints, and the ready-made calls for Ints and Texts.
+  - A log is proved for rows that are Ints. Making it, adding to it and reporting on it are proved for Int, Text and float dates, and its other calls for Int dates.
+- **They only rule out some panics.** Your own functions can still panic.
+  - Running a plan for ranges can't panic, for a sum and a maximum (proved.stet).
+  - Making a log, adding to it, its reports and its ready-made answers can't panic unless the stack runs out, for rows that are pairs of Ints.
+- They count the copies that the package asks for. How many are really in memory is only tested (test/waiting_summaries.stet).
+- They take Stet's own library to be right.
+- If your program's claims rest on these, its release proves them again, and may not get as far. It can show `claim never panics` of `distinct_counts`, but not of `most_common`. A program that says `must not panic` can't use the package, though one that says `must only panic explicitly` can.
 
 ## What's only tested
 - The route is short: under n√q moves for each shape of batch in tests/routes.tests. Nothing is proved about time or memory.
 - On short ranges, `most_common` takes at most a few times as long as numbering the list and counting each slice from scratch (test/short_ranges.stet).
 - A failure in one of your functions ends the batch, and is passed on.
-- Adding a thousand days one at a time takes at most a few times as long as making that log in one go (test/nightly_log.stet).
+- Adding a thousand days one at a time, oldest first and with no row over a day late, takes at most a few times as long as making that log in one go (test/nightly_log.stet). Newest first, or with a very old row each night, it takes about a minute for five million rows.
 - `date` is called once for each row, in the order given, and `value` once for each row that's in some period.
 - A `top_size` as large as an Int can be doesn't run out of memory.
 - A program can import the package, use it on types of its own, rest its own claims and indexes on the package's claims, and be released (test/*importer.sh).
