@@ -30,3 +30,33 @@ README.md or NOTES.md names each of these, so I don't count them as bugs.
 3. **A late row goes in at its date,** where the ticket says "at the end of the log". This is NOTES.md's open question. Periods got the right rows in every case that I tried.
 
 A sliding sum of floats can still be wrong: of 1e18, 1, 2, the ranges 0..3 and 1..3 gave 0 for the second, and not 3. The owner has settled that a removal has to undo an addition exactly, and README.md warns of it.
+
+## 2027-01-08, a second look
+**One small bug found.** It needs a date of several parts, one of which is a float.
+
+### The bug: a period with a NaN inside a date isn't refused, and gets rows that aren't within it
+```stet
+nan = 0.0 / 0.0
+log = DatedLog([(1, 5.0), (2, 0.0)], row => row)  // Each date is a day and an hour.
+log.distinct_counts([Period((1, nan), (2, 9.0))], row => row.0)
+```
+- **The right answer** is `BadPeriod`, with index 0. NOTES.md says that a NaN for either date is refused, and for a row it counts a date that "has one in it" as a NaN. If that isn't meant for periods, the answer is `[1]`, by rule 7: `(1, nan) <= (1, 5.0)` is false, so only day 2's row is within the period.
+- **The program gave `[2]`,** with no warning. It did the same with a record that `is Ordered` as the date.
+- Other calls do it too. With a third row (2, 7.0), `answer_growing` for `(1, nan)` to `(2, nan)` was given the row (1, 5.0), where filtering by `first <= date <= last` gives none. Of 20,000 drawn reports, 2,432 had such a period and were accepted, and 1,210 of those had another `row_count` than that filter.
+- `(1, nan)` to `(1, 9.0)` is refused, as it should be. Every period with no NaN was right, and so was every log's order.
+
+### What I tried
+All but the last was from separate projects that added the package. Nothing else gave a wrong answer.
+- Six programs made by `stet release`, each with its own types of date and value, such as Timestamp, Moment, F32, Decimal, bytes, tuples and records. Each compared every call by period with answers from scratch, on 120 logs of up to 70,000 rows. That included optional answers, and a Deque that checks each removal and its end.
+- Four releases under `must only panic explicitly`, which index the answers of every call by period.
+- Twelve callers of one log on several threads, eight tasks whose functions wait, calls from a canceled task, a batch inside another's `read`, and a failure at each of a growing batch's first 2,999 additions.
+- Both plans for 432 shapes of batch on five million items, with 5 to 400,000 ranges. From 60 ranges up, no route was over 0.79 n√q moves. With 5, one was 1.22 n√q. Planning took at most 0.6 s.
+- Reports and `most_common` on moving windows of 100 to 500,000 rows, for seven crowds of five million rows. With a top ten, none took over 2 s.
+- Five million adds of one row each took 0.4 s. A thousand nights with one date in ten a NaN took 3 s, against 0.5 s in one go.
+- The timings in README.md. Its 26 logs and batches took 1.7 to 7.4 s here, so all were within the ten seconds that were asked for. Its table's four quick rows took about twice as long as it says, which may just be this machine.
+
+### For the owner to decide
+The first review's three questions still stand. These two gave the right answers, slowly.
+
+1. **A large summary makes `answer_growing` take minutes.** I counted the distinct values in 50,000 drawn ranges of five million items, with a million values. Growing a Set took 227 s, and growing a List of counts 50 s. Sliding that List by `answer` took 5 s. README.md says how many copies are made, but only the comments in the code say that the mode is for a summary that's cheap to copy. Should README.md warn of it?
+2. **A long top on short periods is slower than counting from scratch.** With five million rows, a million values and 50,000 moving periods of 1,500 rows, a top 1,000 took 18 s on four cores. Counting and sorting each period on one core took 5 s, though that found just the top. Listing all the values, for 20,000 periods, took 8 s against 2 s. README.md says that a huge `top_size` "costs no more than" listing them all. Is that meant of time, or only of memory?
