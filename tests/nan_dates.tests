@@ -1,0 +1,85 @@
+// Dates of several parts, any of which may be a NaN.
+
+import mo { DatedLog, Period }
+
+const nan = 0.0 / 0.0
+
+type DayAndHour = (Int, F64)
+
+data Time { day: Int, hour: F64 }
+Time is Ordered
+
+const times: List<DayAndHour> = [(1, 5.0), (2, 0.0), (2, 7.0)]
+
+fn time_of(row: DayAndHour) -> Time { Time { day: row.0, hour: row.1 } }
+fn never_read<Given>(_given: Given) -> Int { panic("a refused batch read something") }
+fn never_moved<Row>(edit _summary: Int, _row: Row) { panic("a refused batch moved a row") }
+
+fn each_call<Row, Date: Ordered + Owned + Copy>(log: DatedLog<Row, Date>, periods: [Period<Date>]) {
+  match each(0..7) {
+    0 => _ = log.report(periods, never_read, top_size: each(2, -1), min_dates: 2)
+    1 => _ = log.distinct_counts(periods, never_read)
+    2 => _ = log.most_common(periods, never_read)
+    3 => _ = log.answer(periods, 0, never_moved, never_moved, never_read)
+    4 => _ = log.answer_growing(periods, 0, never_moved, never_read)
+    5 => _ = log.plan(periods)
+    else => _ = log.growing_plan(periods)
+  }
+}
+
+// Returns the text of each call's failure.
+fn refusal<Row, Date: Ordered + Owned + Copy + Shown>(
+  log: DatedLog<Row, Date>,
+  periods: [Period<Date>],
+) -> Text {
+  each_call(log, periods) catch bad { return "{bad}" }
+  panic("the batch wasn't refused")
+}
+
+test "every call refuses a period with a NaN inside a date, even if the log has no rows" {
+  (first, last) =
+    each(((1, nan), (2, 9.0)), ((1, 0.0), (2, nan)), ((1, nan), (2, nan)), ((1, nan), (1, 9.0)))
+
+  rows = copy times[..each(3, 0)]
+  if each(false, true) {
+    expect refusal(DatedLog(rows, time_of), [Period(time_of(first), time_of(last))])
+      == "period 0 is {time_of(first)} to {time_of(last)}, which has a NaN"
+  } else {
+    expect refusal(DatedLog(rows, row => row), [Period(first, last)])
+      == "period 0 is {first} to {last}, which has a NaN"
+  }
+}
+
+test "the first bad period of either sort is named, and only a backward one is called that" {
+  log = DatedLog(times, row => row)
+  (good, with_nan) = (Period((1, 0.0), (2, 9.0)), Period((1, nan), (2, 9.0)))
+  backward = Period((2, 0.0), (1, 0.0))
+  expect refusal(log, [good, with_nan, backward])
+    == "period 1 is (1, NaN) to (2, 9), which has a NaN"
+  expect refusal(log, [good, backward, with_nan])
+    == "period 1 is (2, 0) to (1, 0), which runs backward"
+}
+
+test "a NaN is the reason given, even if it's the whole date or the days run backward" {
+  expect refusal(DatedLog(times, row => row.1), [Period(1.0, nan)])
+    == "period 0 is 1 to NaN, which has a NaN"
+  expect refusal(DatedLog(times, row => row), [Period((2, 0.0), (1, nan))])
+    == "period 0 is (2, 0) to (1, NaN), which has a NaN"
+}
+
+test "a period may reach infinity, and a row with a NaN is still kept last and in no period" {
+  var log = DatedLog(times, row => row)
+  periods = [Period((1, -F64.infinity()), (2, F64.infinity())), Period((1, 6.0), (2, 0.0))]
+  expect rows_and_days(log, periods) == [(3, 2), (1, 1)]
+
+  log.add([(1, nan), (1, 6.0)], row => row)
+  expect "{log.rows}" == "[(1, 5), (1, 6), (2, 0), (2, 7), (1, NaN)]"
+  expect rows_and_days(log, periods) == [(4, 2), (2, 2)]
+}
+
+fn rows_and_days(
+  log: DatedLog<DayAndHour, DayAndHour>,
+  periods: [Period<DayAndHour>],
+) -> List<(Int, Int)> {
+  log.report(periods, row => row.0, 0, 1).map(report => (report.row_count, report.distinct_count))
+}
