@@ -57,14 +57,17 @@ pub fn ready_made_answers(numbers: [Int], names: [Text], ranges: [Range]) fails 
   _ = (mo.distinct_counts(names, ranges), mo.most_common(names, ranges))
 }
 
-// A log is proved for integers, text and floats as its dates.
+// A log is proved for integers, text and floats as its dates, and for a date of two parts. A NaN in
+// the second part can go unseen by `<`, which stops at the first part that differs.
 pub fn logs_with_any_dates<E>(
   rows: List<Int>,
   day: fn(Int) -> Int fails E,
   text: fn(Int) -> Text fails E,
   time: fn(Int) -> F64 fails E,
+  day_and_hour: fn(Int) -> (Int, F64) fails E,
 ) fails E {
   _ = (DatedLog(rows, day), DatedLog(rows, text), DatedLog(rows, time))
+  _ = DatedLog(rows, day_and_hour)
 }
 
 pub fn adding_with_any_dates<E>(
@@ -128,6 +131,16 @@ pub fn reports_by_time<E>(
   top_size: Int,
   min_dates: Int,
 ) fails BadPeriod<F64> | BadReportOption | E {
+  _ = log.report(periods, number, top_size, min_dates)
+}
+
+pub fn reports_by_day_and_hour<E>(
+  log: DatedLog<Int, (Int, F64)>,
+  periods: [Period<(Int, F64)>],
+  number: fn(Int) -> Int fails E,
+  top_size: Int,
+  min_dates: Int,
+) fails BadPeriod<(Int, F64)> | BadReportOption | E {
   _ = log.report(periods, number, top_size, min_dates)
 }
 

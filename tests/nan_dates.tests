@@ -83,3 +83,63 @@ fn rows_and_days(
 ) -> List<(Int, Int)> {
   log.report(periods, row => row.0, 0, 1).map(report => (report.row_count, report.distinct_count))
 }
+
+// With so few numbers, dates often tie in their first part, or in both.
+table Part     | number: F64 {
+  lowest       | -F64.infinity()
+  minus_zero   | -0.0
+  zero         | 0.0
+  one          | 1.0
+  not_a_number | nan
+}
+
+data Parts { high: Part, low: Part }
+
+fn Parts.has_nan(self) -> Bool { @high == :not_a_number or @low == :not_a_number }
+fn Parts.pair(self) -> (F64, F64) { (@high.number, @low.number) }
+
+data Nested { era: Text, high: F32, low: (Bool, F64) }
+Nested is Ordered
+
+// Every type of date here is ordered by its high part, and then by its low one.
+fn check_period<Date: Ordered + Owned + Copy>(
+  rows: [Parts],
+  first: Parts,
+  last: Parts,
+  date: fn(F64, F64) -> Date,
+) {
+  places = List.filled_by(rows.size, at => at)
+  log = DatedLog(places, at => date(rows[at].high.number, rows[at].low.number))
+  period =
+    Period(date(first.high.number, first.low.number), date(last.high.number, last.low.number))
+  is_good = not first.has_nan() and not last.has_nan() and first.pair() <= last.pair()
+  answers = log.answer_growing(
+    [period],
+    empty: List<Int>(),
+    add: (edit seen, at) => seen.push(at),
+    read: seen => seen.sorted(),
+  ) catch _ {
+    expect not is_good
+    return
+  }
+
+  within =
+    places.filter(at => not rows[at].has_nan() and first.pair() <= rows[at].pair() <= last.pair())
+  expect answers == [within] and is_good
+}
+
+test "a period is refused or gets just the rows within it, whatever its dates are made of" (
+  rows: List<Parts>,
+  first: Parts,
+  last: Parts,
+) {
+  check_period(rows, first, last, (high, low) => (high, low))
+  check_period(rows, first, last, (high, low) => [high, low])
+  check_period(rows, first, last, (high, low) => [high, low].list())
+  check_period(rows, first, last, (high, low) => (Box.of(high), Frozen.of(low)))
+  check_period(rows, first, last, (high, low) => Nested {
+    era: "AD",
+    high: F32(high),
+    low: (true, low),
+  })
+}
