@@ -15,6 +15,7 @@
 9. Every rule for ranges holds for periods too.
 10. Adding never loses or repeats a row, old or new.
 11. If adding fails, my log is as it was.
+12. Every period is either refused, or answered from exactly the rows dated within it, whatever my dates are made of.
 
 ## Other rules
 - A caller's summary only ever holds part of one range that was asked, so an item that's in no range is never added.
@@ -22,4 +23,5 @@
 - `read` is called once for each range, even an empty or repeated one, in the order visited and not the order asked.
 - A report's `top_size` and `min_dates` are checked even for a batch of no periods. If a period is bad too, that's the failure that's given.
 - The function that gets a row's value is called in the log's order, and never for a row that's in no period, so such a row can't fail a batch.
-- A row whose date is a float's NaN, or has one in it, is kept last, even when more rows are added, and is in no period. A period is refused unless its first date is at or before its last, so a NaN for either is refused.
+- A row whose date is a float's NaN, or has one in it, is kept last, even when more rows are added, and is in no period.
+- The text of a bad period's failure ends "which has a NaN" if it has one, even if it also runs backward, and otherwise "which runs backward".

@@ -44,7 +44,7 @@ demo/main.stet is a whole program.
 | `log.plan(periods)`, `log.growing_plan(periods)` | The two kinds of plan below, with their exact counts. Each is tied to its log, so its `answer` takes no list. A summary that depends on order sees the log's. |
 
 - A date is anything with an order, such as a number, a `time.Date` or a Text. For text, write `Period<Text>("2026-02-01", "2026-03-01")`.
-- A period includes its `first` and `last` dates, which needn't be in the log. One that runs backward fails the batch with `BadPeriod`, which has its `index` and the `period`.
+- A period includes its `first` and `last` dates, which needn't be in the log. One that runs backward, or has a NaN anywhere in either date, fails the batch with `BadPeriod`, which has the `index` and `period` of the first bad one.
 - A regular is a value that's on at least `min_dates` different dates of the period.
 - `top` has up to `top_size` values, each with its `count` of rows. Most rows come first, and ties go smallest value first. A huge `top_size` lists them all, and costs no more than that.
 - A `top_size` below 0, or a `min_dates` below 1, fails with `BadReportOption`.
@@ -170,7 +170,7 @@ The calls need up to 100 MB beside the log. To run it, use `stet build slow/site
 - After `add`, it has each old and new row exactly once, with its own date, in order of date. Rows of one date are the old ones in their order, and then the new ones in the order given.
 - If `add` fails, the log is as it was. It can't fail unless your `date` can.
 - A period gets every row that's dated within it, and no other.
-- A batch is refused exactly when a period runs backward, or a report's `top_size` is below 0 or its `min_dates` below 1. That's before any row is added to a summary or asked for its value. The failure names the first backward period.
+- A batch is refused exactly when a period runs backward or has a NaN in a date, or a report's `top_size` is below 0 or its `min_dates` below 1. That's before any row is added to a summary or asked for its value. The failure names the first bad period.
 - The rules above on answers, additions, removals and copies hold for periods as they do for ranges.
 - There's one report for each period, in the order asked, with its true numbers of rows, different values and regulars. Its top has the `top_size` values with the most rows, or all of them if there are fewer. Their counts are true, most rows come first, and ties go smallest value first.
 
@@ -178,7 +178,7 @@ The calls need up to 100 MB beside the log. To run it, use `stet build slow/site
 - **They trust your functions.** `date` and `value` have to give the same result for the same row, `log.add` has to get the `date` that made the log, and your `remove` has to undo your `add`. Nothing checks these, and breaking one gives wrong answers with no warning.
 - **They're for a few types.** Other types run the same code, but aren't proved.
   - Your own summary is proved for any functions on Ints, and the ready-made calls for Ints and Texts.
-  - A log is proved for rows that are Ints. Making it, adding to it and reporting on it are proved for Int, Text and float dates, and its other calls for Int dates.
+  - A log is proved for rows that are Ints. Making it, adding to it and reporting on it are proved for Int, Text and float dates, and its other calls for Int dates. Making it and reporting on it are also proved for a date that's a pair of an Int and a float.
 - **They only rule out some panics.** Your own functions can still panic.
   - Running a plan for ranges can't panic, for a sum and a maximum (proved.stet).
   - Making a log, adding to it, its reports and its ready-made answers can't panic unless the stack runs out, for rows that are pairs of Ints.

@@ -39,7 +39,7 @@ pub type DatedLog<Row, Date: Ordered + Owned + Copy> = dated.DatedLog<Row, Date>
 // `Period(first, last)` asks about the rows with those dates, and all between.
 pub type Period<Date> = period.Period<Date>
 
-// The failure for a period whose first date is after its last.
+// The failure for a period that has a NaN in a date, or whose first date is after its last.
 pub type BadPeriod<Date> = period.BadPeriod<Date>
 
 // A period's `row_count`, `distinct_count`, `regular_count` and `top` values.

@@ -6,7 +6,7 @@ import ./common { Common }
 import ./covered { Covered }
 import ./distinct
 import ./growing
-import ./period { BadPeriod, Period, all_run_forward, check_periods }
+import ./period { BadPeriod, Period, all_are_good, check_periods }
 import ./period_plans { GrowingPeriodPlan, PeriodPlan }
 import ./range { Span, total_size }
 import ./regulars { are_in_order, has_whole_dates }
@@ -220,7 +220,7 @@ spec fn DatedLog.are_spans_of(self, spans: [Span], periods: [Period<Date>]) -> B
 // Returns where each period's rows are.
 fn DatedLog.spans_of(self, periods: [Period<Date>]) -> List<Span> fails BadPeriod<Date> {
   claim never panics
-  claim succeeds == all_run_forward(periods)
+  claim succeeds == all_are_good(periods)
   claim if fails bad { bad.is_first_in(periods) }
   claim if succeeds { result.size == periods.size }
   claim if succeeds { @are_spans_of(result, periods) }
@@ -238,7 +238,7 @@ fn DatedLog.spans_of(self, periods: [Period<Date>]) -> List<Span> fails BadPerio
 pub fn DatedLog.plan(self, periods: [Period<Date>]) -> PeriodPlan<Row> fails BadPeriod<Date> {
   from self
   claim never panics except [too_many_moves, "deep recursion"]
-  claim succeeds == all_run_forward(periods)
+  claim succeeds == all_are_good(periods)
   claim if fails bad { bad.is_first_in(periods) }
   claim if succeeds { result.period_count() == periods.size }
   claim if succeeds {
@@ -256,7 +256,7 @@ pub fn DatedLog.growing_plan(self, periods: [Period<Date>]) -> GrowingPeriodPlan
     fails BadPeriod<Date> {
   from self
   claim never panics except [too_many_moves]
-  claim succeeds == all_run_forward(periods)
+  claim succeeds == all_are_good(periods)
   claim if fails bad { bad.is_first_in(periods) }
   claim if succeeds { result.period_count() == periods.size }
   claim if succeeds {
@@ -282,11 +282,11 @@ pub fn DatedLog.answer<Row, Date, Summary: Owned, Answer: Owned, E>(
   remove: fn(edit Summary, Row) fails E,
   read: fn(Summary) -> Answer fails E,
 ) -> List<Answer> fails BadPeriod<Date> | E {
-  claim if E is nothing { succeeds == all_run_forward(periods) }
+  claim if E is nothing { succeeds == all_are_good(periods) }
   claim if succeeds { result.size == periods.size }
 
   // The first bad period is refused before any of the caller's functions is called.
-  claim if not all_run_forward(periods) {
+  claim if not all_are_good(periods) {
     fails BadPeriod(bad) and bad.is_first_in(periods) and PeriodPlan.answer never called
   }
 
@@ -332,11 +332,11 @@ pub fn DatedLog.answer_growing<Row, Date, Summary: Owned + Copy, Answer: Owned, 
   add: fn(edit Summary, Row) fails E,
   read: fn(Summary) -> Answer fails E,
 ) -> List<Answer> fails BadPeriod<Date> | E {
-  claim if E is nothing { succeeds == all_run_forward(periods) }
+  claim if E is nothing { succeeds == all_are_good(periods) }
   claim if succeeds { result.size == periods.size }
 
   // The first bad period is refused before any of the caller's functions is called.
-  claim if not all_run_forward(periods) {
+  claim if not all_are_good(periods) {
     fails BadPeriod(bad) and bad.is_first_in(periods) and GrowingPeriodPlan.answer never called
   }
 
@@ -377,9 +377,9 @@ pub fn DatedLog.distinct_counts<Row, Date, Value: Key + Copy, E>(
   periods: [Period<Date>],
   value: fn(Row) -> Value fails E,
 ) -> List<Int> fails BadPeriod<Date> | E {
-  claim if E is nothing { succeeds == all_run_forward(periods) }
+  claim if E is nothing { succeeds == all_are_good(periods) }
   claim if succeeds { result.size == periods.size }
-  claim if not all_run_forward(periods) {
+  claim if not all_are_good(periods) {
     fails BadPeriod(bad) and bad.is_first_in(periods) and Covered.values never called
   }
 
@@ -400,9 +400,9 @@ pub fn DatedLog.most_common<Row, Date, Value: Key + Ordered + Copy, E>(
   periods: [Period<Date>],
   value: fn(Row) -> Value fails E,
 ) -> List<Common<Value>?> fails BadPeriod<Date> | E {
-  claim if E is nothing { succeeds == all_run_forward(periods) }
+  claim if E is nothing { succeeds == all_are_good(periods) }
   claim if succeeds { result.size == periods.size }
-  claim if not all_run_forward(periods) {
+  claim if not all_are_good(periods) {
     fails BadPeriod(bad) and bad.is_first_in(periods) and Covered.values never called
   }
 
@@ -425,13 +425,13 @@ pub fn DatedLog.report<Row, Date, Value: Key + Ordered + Copy, E>(
   top_size: Int,
   min_dates: Int,
 ) -> List<Report<Value>> fails BadPeriod<Date> | BadReportOption | E {
-  spec is_valid = all_run_forward(periods) and top_size >= 0 and min_dates >= 1
+  spec is_valid = all_are_good(periods) and top_size >= 0 and min_dates >= 1
 
   claim if E is nothing { succeeds == is_valid }
   claim if succeeds { result.size == periods.size }
   claim if not is_valid { fails and Covered.values never called }
-  claim if not all_run_forward(periods) { fails BadPeriod(bad) and bad.is_first_in(periods) }
-  claim if all_run_forward(periods) and not is_valid { fails BadReportOption(_) }
+  claim if not all_are_good(periods) { fails BadPeriod(bad) and bad.is_first_in(periods) }
+  claim if all_are_good(periods) and not is_valid { fails BadReportOption(_) }
   claim if succeeds {
     @spans_of(periods) returns spans and every i, span in spans {
       result[i].is_for(

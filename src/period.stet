@@ -5,34 +5,45 @@ pub data Period<Date> { first: Date, last: Date }
 
 pub fn Period.new(take first: Date, take last: Date) -> Period<Date> { Period { first, last } }
 
-// The period at `index` in a batch has its first date after its last.
+// The period at `index` in a batch has a NaN in a date, or its first date after its last.
 pub data BadPeriod<Date> { index: Size, period: Period<Date> }
 
-pub BadPeriod<Date: Shown> is Shown {
+pub BadPeriod<Date: Shown + Equal> is Shown {
   fn text(self) -> Text {
-    "period {@index} is {@period.first} to {@period.last}, which runs backward"
+    fault = if has_nan(@period) { "has a NaN" } else { "runs backward" }
+    "period {@index} is {@period.first} to {@period.last}, which {fault}"
   }
 }
 
-pub spec fn all_run_forward<Date: Ordered>(periods: [Period<Date>]) -> Bool {
-  every period in periods { period.first <= period.last }
+// A date with a NaN anywhere in it isn't equal to itself. `<=` wouldn't do, since it stops at the
+// first parts that differ.
+fn has_nan<Date: Equal>(period: Period<Date>) -> Bool {
+  period.first != period.first or period.last != period.last
 }
 
-// It names the batch's first period that runs backward.
+// Neither date has a NaN in it, and it runs forward.
+spec fn is_good<Date: Ordered>(period: Period<Date>) -> Bool {
+  period.first == period.first and period.last == period.last and period.first <= period.last
+}
+
+pub spec fn all_are_good<Date: Ordered>(periods: [Period<Date>]) -> Bool {
+  every period in periods { is_good(period) }
+}
+
+// It names the batch's first bad period.
 pub spec fn BadPeriod.is_first_in<Date: Ordered>(self, periods: [Period<Date>]) -> Bool {
   @index < periods.size
     and identical(periods[@index], @period)
-    and all_run_forward(periods[..@index])
-    and not (@period.first <= @period.last)
+    and all_are_good(periods[..@index])
+    and not is_good(@period)
 }
 
-// Fails at the first period that runs backward.
+// Fails at the first period that has a NaN or runs backward.
 pub fn check_periods<Date: Ordered + Owned + Copy>(periods: [Period<Date>]) fails BadPeriod<Date> {
-  claim succeeds == all_run_forward(periods)
+  claim succeeds == all_are_good(periods)
   claim if fails bad { bad.is_first_in(periods) }
 
   for index, period in periods {
-    // Unlike `first > last`, this also refuses a float that's NaN.
-    if not (period.first <= period.last) { fail BadPeriod { index, period } }
+    if has_nan(period) or period.first > period.last { fail BadPeriod { index, period } }
   }
 }
