@@ -9,10 +9,15 @@ import unix
 
 const rows_a_night = 5000
 const name_count = 1_000_000
-const most_times_slower = 2
 
-// One row a night is dated day 0, or the newest day comes first.
-type Arrival = broken_clock | newest_first
+table Arrival        | most_times_slower: Int {
+  broken_clock       | 2  // One row a night is dated day 0.
+  broken_clocks      | 2  // Five are, each with its own day from 0 to 4.
+  newest_first       | 2
+  newest_first_split | 2  // Each day's rows come on two nights.
+  shuffled_days      | 2
+  scattered          | 4  // One row in ten has any earlier day, so the old rows shift by many amounts.
+}
 
 data Visit { day: Int, visitor: Text }
 data Wrong { what: Text }
@@ -23,7 +28,11 @@ fn day_of(row: Int, arrival: Arrival) -> Int {
   night = row / rows_a_night
   match arrival {
     :broken_clock => if row % rows_a_night == 0 { 0 } else { night }
+    :broken_clocks => if row % rows_a_night < 5 { row % rows_a_night } else { night }
     :newest_first => 999 - night
+    :newest_first_split => 999 - (row + rows_a_night / 2) / rows_a_night
+    :shuffled_days => night * 377 % 1000
+    :scattered => if row % 10 == 0 { row * 7919 % 10_007 % (night + 1) } else { night }
   }
 }
 
@@ -54,7 +63,7 @@ fn checked_log(arrival: Arrival, night_count: Size) -> DatedLog<Visit, Int> {
     fail Wrong { what: "the rows for {arrival}" }
   }
 
-  if adding > shifting * most_times_slower { fail Wrong { what: "the time for {arrival}" } }
+  if adding > shifting * arrival.most_times_slower { fail Wrong { what: "the time for {arrival}" } }
   log
 }
 

@@ -1,6 +1,7 @@
 // Adding rows to a log.
 
 import mo { Common, DatedLog, Period, Report }
+import random
 import ./visits { Day, Visit, periods_from, report_of, rows_by_plans, visits_of }
 
 const night: List<Visit> = visits_of([(5, "Bo", 6), (4, "Di", 7), (4, "Bo", 20)])
@@ -158,6 +159,28 @@ test "rows dated NaN stay last in the order given, and in no period" {
   log.add(copy rows[old_count..], at => dates[at])
   expect log.rows == [5, 1, 3, 0, 2, 4]
   expect log.distinct_counts([Period((0.0, 0.0), (9.0, 0.0))], at => at) == [3]
+}
+
+test "however late its rows come, a log is the one that they'd make at once" (seed: u8) {
+  var rng = random.new(seed)
+  (day_count, most_a_night) = (1 + rng.below(40), 1 + rng.below(60))
+  hours = [-0.0, 0.0, 1.0, 0.0 / 0.0]
+  var log = DatedLog(List<Int>(), _ => (0, 0.0)), dates = List<(Int, F64)>()
+  for _ in 0..8 {
+    // A night's rows are on a few days, so they go in at a few places, near together or far apart.
+    days = List.filled_by(1 + rng.below(5), _ => rng.below(day_count))
+    rows = List.filled_by(rng.below(most_a_night + 1), offset => dates.size + offset)
+    for _ in rows {
+      dates.push((days[rng.below(days.size)], hours[rng.below(hours.size)]))
+    }
+
+    log.add(rows, at => dates[at])
+  }
+
+  whole = DatedLog(List.filled_by(dates.size, at => at), at => dates[at])
+  periods = List.filled_by(day_count, day => Period((day, 0.0), (day, 0.5)))
+  expect log.rows == whole.rows
+  expect log.report(periods, at => at, 2, 1) == whole.report(periods, at => at, 2, 1)
 }
 
 test "a new row may be borrowed" {
