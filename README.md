@@ -131,7 +131,7 @@ test "the cost is known first" {
 ## Speed
 Making a log of five million rows with a million names, and reporting on fifty thousand periods with a top ten, takes 1 to 5 s on four cores, whether or not some names stand out. Long text for both dates and names takes it to 6 s. To time 26 such logs and batches, use `stet build test/full_log.stet && tmp/full_log timed`.
 
-Adding five million rows a day at a time, over a thousand days, takes 0.3 s, about the same as making that log in one go (test/nightly_log.stet). With late rows, an `add` also moves each old row that's dated after the earliest of them, which takes 0.15 s for all five million. If every night has a row that's a week late, the thousand days take 0.7 s, and if it's a month late, 3.5 s. So add a backlog of old days as one list.
+Adding five million rows a day at a time, over a thousand days, takes 0.3 s, about the same as making that log in one go (test/nightly_log.stet). With late rows, an `add` also shifts the old rows that are dated after the earliest of them. If every night has a row that's a week late, the thousand days take 0.4 s, and if it's a month late, 0.7 s. With a row dated day 0 each night, or the newest day first, they take 16 s, as does shifting two plain lists. With hundreds of old dates each night, they take 32 s. So add a backlog of old days as one list. To time those, use `stet build test/old_dates.stet && tmp/old_dates full`.
 
 slow/site_log.stet asks about five million visits by a million visitors, of whom a few come very often. These are its times on four cores, for a batch of 200,000 ranges.
 
@@ -190,7 +190,8 @@ The calls need up to 100 MB beside the log. To run it, use `stet build slow/site
 - The route is short: under n√q moves for each shape of batch in tests/routes.tests. Nothing is proved about time or memory.
 - On short ranges, `most_common` takes at most a few times as long as numbering the list and counting each slice from scratch (test/short_ranges.stet).
 - A failure in one of your functions ends the batch, and is passed on.
-- Adding a thousand days one at a time, oldest first and with no row over a day late, takes at most a few times as long as making that log in one go (test/nightly_log.stet). Newest first, or with a very old row each night, it takes about a minute for five million rows.
+- Adding a thousand days one at a time, oldest first and with no row over a day late, takes at most a few times as long as making that log in one go (test/nightly_log.stet).
+- Newest first, or with a very old row each night, it takes at most twice as long as inserting each night's rows and dates at the front of two plain lists. With old dates scattered all through the log, it takes at most four times as long (test/old_dates.stet).
 - `date` is called once for each row, in the order given, and `value` once for each row that's in some period.
 - A `top_size` as large as an Int can be doesn't run out of memory.
 - A program can import the package, use it on types of its own, rest its own claims and indexes on the package's claims, and be released (test/*importer.sh).

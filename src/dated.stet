@@ -6,6 +6,7 @@ import ./common { Common }
 import ./covered { Covered }
 import ./distinct
 import ./growing
+import ./insertion { are_places, insert_all }
 import ./period { BadPeriod, Period, all_are_good, check_periods }
 import ./period_plans { GrowingPeriodPlan, PeriodPlan }
 import ./range { Span, total_size }
@@ -130,75 +131,60 @@ pub fn DatedLog.add<Row, Date, E>(edit self, take rows: List<Row>, date: fn(Row)
   @sources = proof_only(@sources.map(source => places[source]))
 }
 
-// It works back from the ends of the two logs, so it never visits the old rows that stay put.
 fn DatedLog.merge(edit self, take added: DatedLog<Row, Date>) {
   spec rows = old @rows + old added.rows
   spec dates = old @dates + old added.dates
-  spec old_count = old @rows.size
 
   claim never panics
   claim @rows.size == old @rows.size + old added.rows.size
   claim is_gathered(@rows, rows, @sources) and is_gathered(@dates, dates, @sources)
   claim @keeps_ties()
 
-  // The log's new end, from its last row back to the earliest that's added.
-  var tail = List<(Date, Row)>()
-  spec var moved = List<Int>()
-  while added.dates.last() is some(newest) {
-    // Each log has only lost rows from its end, and what's left of it can go before the tail.
-    invariant @is_start_of(old self) and added.is_start_of(old added)
-    invariant @rows.size + added.rows.size + tail.size == rows.size
-    invariant @may_end_with(tail) and added.may_end_with(tail)
-
-    // The tail has each of those rows once.
-    invariant moved.size == tail.size and every j, source in moved {
-      (@rows.size <= source < old_count or old_count + added.rows.size <= source < rows.size)
-        and identical(tail[j].0, dates[source])
-        and identical(tail[j].1, rows[source])
-    }
-
-    invariant every source in 0..rows.size {
-      moved.count_of(source)
-        == Int(@rows.size <= source < old_count or old_count + added.rows.size <= source)
-    }
-
-    // Of one date's rows, the new ones are all moved before any old one.
-    invariant every j, source in moved {
-      (source >= old_count or every date in added.dates { date != tail[j].0 })
-        and every i in 0..j { tail[i].0 != tail[j].0 or source < moved[i] }
-    }
-
-    is_late = @dates.last() is some(last) and not may_precede(last, newest)
-    tail.push(if is_late { @remove_last() } else { added.remove_last() })
-    spec moved = moved + [if is_late { @rows.size } else { old_count + added.rows.size }]
-  }
-
-  @sources = proof_only(range_list(0, @rows.size) + moved.reversed())
-  @append_reversed(tail)
+  places = late_places(@dates, added.dates)
+  proof insertion.each_goes_in_once(@rows.size, added.rows.size, places)
+  @sources = proof_only(insertion.sources_for(@rows.size, added.rows.size, places))
+  insert_all(edit @dates, take added.dates, places)
+  insert_all(edit @rows, take added.rows, places)
 }
 
-fn DatedLog.remove_last(edit self) -> (Date, Row) {
-  last = @rows.size - 1
-  (@dates.remove(last), @rows.remove(last))
+// Returns how many old dates go before each added one, leaving out those that go after them all.
+fn late_places<Date: Ordered>(dates: [Date], added: [Date]) -> List<Size> {
+  proved require are_sorted(dates) and are_sorted(added)
+  claim never panics
+  claim result.size <= added.size and are_places(result, dates.size)
+  claim every number, date in added { is_place_of(result.get(number) else dates.size, date, dates) }
+
+  last = dates.last() else return []
+  late = added[..added.partition_point(date => not may_precede(last, date))]
+  var places = List<Size>.filled(late.size, 0), end = dates.size
+  for number, date in reverse late {
+    invariant places.size == late.size and end == (places.get(number) else dates.size)
+    invariant are_places(places[number..], dates.size)
+    invariant every done in number..late.size { is_place_of(places[done], late[done], dates) }
+
+    end = place_of(date, dates[..end])
+    places[number] = end
+  }
+
+  places
 }
 
-fn DatedLog.append_reversed(edit self, take tail: List<(Date, Row)>) {
-  spec dates = (old tail).reversed().map(entry => entry.0)
-  spec rows = (old tail).reversed().map(entry => entry.1)
+// Most places are near the end, so it looks back from there in steps that double.
+inline fn place_of<Date: Ordered>(date: Date, dates: [Date]) -> Size {
+  proved require are_sorted(dates)
+  claim never panics
+  claim is_place_of(result, date, dates)
 
-  proved require @may_end_with(tail)
-  claim identical(@dates, old @dates + dates)
-  claim identical(@rows, old @rows + rows)
-  claim @sources == old @sources
+  var start = dates.size, end = dates.size
+  while start > 0 and not may_precede(dates[start - 1], date) {
+    invariant 0 <= start <= end <= dates.size
+    invariant every later in dates[end..] { not may_precede(later, date) }
 
-  while tail.pop() is some((date, row)) {
-    invariant tail.size <= old tail.size and identical(tail, (old tail)[..tail.size])
-    invariant identical(@dates, old @dates + dates[..dates.size - tail.size])
-    invariant identical(@rows, old @rows + rows[..rows.size - tail.size])
-
-    @dates.push(date)
-    @rows.push(row)
+    end = start - 1
+    start = max(0, end - (dates.size - start))
   }
+
+  start + dates[start..end].partition_point(earlier => may_precede(earlier, date))
 }
 
 // The order that sorting gives, in which a date with a NaN in it is last.

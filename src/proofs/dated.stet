@@ -2,18 +2,15 @@
 
 part of dated
 
-spec fn DatedLog.is_start_of(self, whole: DatedLog<Row, Date>) -> Bool {
-  @rows.size <= min(whole.rows.size, whole.dates.size)
-    and identical(@rows, whole.rows[..@rows.size])
-    and identical(@dates, whole.dates[..@rows.size])
+spec fn are_sorted<Date: Ordered>(dates: [Date]) -> Bool {
+  every j, later in dates {
+    every i in 0..j { may_precede(dates[i], later) }
+  }
 }
 
-// The log would still be in order with these rows after it, last first.
-spec fn DatedLog.may_end_with(self, tail: [(Date, Row)]) -> Bool {
-  every j, entry in tail {
-    (every date in @dates { may_precede(date, entry.0) })
-      and every i in 0..j { may_precede(entry.0, tail[i].0) }
-  }
+// The dates before the place may precede this one, and no others may.
+spec fn is_place_of<Date: Ordered>(place: Int, date: Date, dates: [Date]) -> Bool {
+  0 <= place <= dates.size and every at, other in dates { may_precede(other, date) == (at < place) }
 }
 
 // The sources of a list, once `count` items that don't move are put before it.
