@@ -1,8 +1,5 @@
 # Notes
 
-## Open questions
-- **Where does a late row go?** The ticket says that added rows "go at the end of the log", and in all its cases they're dated after the old ones. If one is dated before an old row, putting it at the end would take the log out of date order, which is how periods find their rows (rule 7). Refusing it would lose the night's rows. So a late row goes in at its date, after the old rows of that date, and all others go at the end. Is that what's wanted?
-
 ## Rules that must always hold
 1. Each answer is the one that I'd get by summarizing that slice from scratch, whatever else I asked.
 2. I get one answer for each range, in the order that I asked.
@@ -16,6 +13,8 @@
 10. Adding never loses or repeats a row, old or new.
 11. If adding fails, my log is as it was.
 12. Every period is either refused, or answered from exactly the rows dated within it, whatever my dates are made of.
+13. A late row goes in at its date, after the old rows of that date.
+14. However late my rows come, my log is the one that I'd get by giving them all at once.
 
 ## Other rules
 - A caller's summary only ever holds part of one range that was asked, so an item that's in no range is never added.
@@ -23,5 +22,5 @@
 - `read` is called once for each range, even an empty or repeated one, in the order visited and not the order asked.
 - A report's `top_size` and `min_dates` are checked even for a batch of no periods. If a period is bad too, that's the failure that's given.
 - The function that gets a row's value is called in the log's order, and never for a row that's in no period, so such a row can't fail a batch.
-- A row whose date is a float's NaN, or has one in it, is kept last, even when more rows are added, and is in no period.
+- A row whose date is a float's NaN, or has one in it, is in no period. Such rows are kept last, in the order given, even when more rows are added.
 - The text of a bad period's failure ends "which has a NaN" if it has one, even if it also runs backward, and otherwise "which runs backward".

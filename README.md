@@ -168,6 +168,7 @@ The calls need up to 100 MB beside the log. To run it, use `stet build slow/site
 **A dated log:**
 - It has each row that you gave exactly once, in order of date, and rows of one date are in the order given.
 - After `add`, it has each old and new row exactly once, with its own date, in order of date. Rows of one date are the old ones in their order, and then the new ones in the order given.
+- Rows with a NaN in their date come after all the others, and keep their order as if they had one date.
 - If `add` fails, the log is as it was. It can't fail unless your `date` can.
 - A period gets every row that's dated within it, and no other.
 - A batch is refused exactly when a period runs backward or has a NaN in a date, or a report's `top_size` is below 0 or its `min_dates` below 1. That's before any row is added to a summary or asked for its value. The failure names the first bad period.
@@ -178,7 +179,7 @@ The calls need up to 100 MB beside the log. To run it, use `stet build slow/site
 - **They trust your functions.** `date` and `value` have to give the same result for the same row, `log.add` has to get the `date` that made the log, and your `remove` has to undo your `add`. Nothing checks these, and breaking one gives wrong answers with no warning.
 - **They're for a few types.** Other types run the same code, but aren't proved.
   - Your own summary is proved for any functions on Ints, and the ready-made calls for Ints and Texts.
-  - A log is proved for rows that are Ints. Making it, adding to it and reporting on it are proved for Int, Text and float dates, and its other calls for Int dates. Making it and reporting on it are also proved for a date that's a pair of an Int and a float.
+  - A log is proved for rows that are Ints. Making it, adding to it and reporting on it are proved for dates that are an Int, a Text, a float, or a pair of an Int and a float. Its other calls are proved for Int dates.
 - **They only rule out some panics.** Your own functions can still panic.
   - Running a plan for ranges can't panic, for a sum and a maximum (proved.stet).
   - Making a log, adding to it, its reports and its ready-made answers can't panic unless the stack runs out, for rows that are pairs of Ints.
@@ -192,6 +193,7 @@ The calls need up to 100 MB beside the log. To run it, use `stet build slow/site
 - A failure in one of your functions ends the batch, and is passed on.
 - Adding a thousand days one at a time, oldest first and with no row over a day late, takes at most a few times as long as making that log in one go (test/nightly_log.stet).
 - Newest first, or with a very old row each night, it takes at most twice as long as inserting each night's rows and dates at the front of two plain lists. With old dates scattered all through the log, it takes at most four times as long (test/old_dates.stet).
+- A log that was added to equals the one made at once. That follows from the order that's proved of each, but the two are only compared in tests.
 - `date` is called once for each row, in the order given, and `value` once for each row that's in some period.
 - A `top_size` as large as an Int can be doesn't run out of memory.
 - A program can import the package, use it on types of its own, rest its own claims and indexes on the package's claims, and be released (test/*importer.sh).

@@ -71,15 +71,22 @@ pub fn logs_with_any_dates<E>(
 }
 
 pub fn adding_with_any_dates<E>(
-  edit logs: (DatedLog<Int, Int>, DatedLog<Int, Text>, DatedLog<Int, F64>),
+  edit logs: (
+    DatedLog<Int, Int>,
+    DatedLog<Int, Text>,
+    DatedLog<Int, F64>,
+    DatedLog<Int, (Int, F64)>,
+  ),
   rows: List<Int>,
   day: fn(Int) -> Int fails E,
   text: fn(Int) -> Text fails E,
   time: fn(Int) -> F64 fails E,
+  day_and_hour: fn(Int) -> (Int, F64) fails E,
 ) fails E {
   logs.0.add(rows, day)
   logs.1.add(rows, text)
   logs.2.add(rows, time)
+  logs.3.add(rows, day_and_hour)
 }
 
 pub fn periods_with_any_functions<E>(

@@ -75,10 +75,12 @@ pub fn DatedLog.new<Row, Date, E>(
 // A row with its date, and its place among those that were given.
 data Entry<Row, Date> { date: Date, row: Row, source: ProofOnly<Int> }
 
-// Rows of one date are in the order given.
+// Rows of one date are in the order given, and so are all those whose dates have a NaN.
 spec fn DatedLog.keeps_ties(self) -> Bool {
   @sources.size == @rows.size and every j in 0..@rows.size {
-    every i in 0..j { @dates[i] != @dates[j] or @sources[i] < @sources[j] }
+    every i in 0..j {
+      if @dates[i] == @dates[j] or @dates[i] != @dates[i] { @sources[i] < @sources[j] }
+    }
   }
 }
 
