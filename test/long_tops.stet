@@ -1,0 +1,90 @@
+// Times reports with a long top on short moving periods, against counting and sorting each period
+// from scratch, and compares every report.
+//
+// It compares CPU times on one core, so that other work on the machine doesn't count. It has a
+// fifth of the rows and periods, or with the argument `full`, five million rows on all cores.
+
+import cores
+import mo { Common, DatedLog, Period, Report }
+import random
+import unix
+
+const value_count = 999_983
+const period_length = 1500
+const period_step = 99
+
+// Row i has the value i × i, or any at all.
+type Values = squares | scattered
+
+data Shape { values: Values, top_size: Int, period_count: Size }
+data Wrong { what: Text }
+
+fn is_full() -> Bool { Env.args().any(word => word == "full") }
+
+fn timed<Result: Owned, E>(work: fn() -> Result fails E) -> (Result, Duration) fails E {
+  (start, cpu_start) = (Clock.monotonic(), unix.Process.read_clock(:thread))
+  outcome = work()
+  cpu_time = 1us * ((unix.Process.read_clock(:thread) - cpu_start) / 1000)
+  (outcome, if is_full() { Clock.monotonic() - start } else { cpu_time })
+}
+
+// Each row has a day of its own, so a regular is a value with two rows.
+fn from_scratch(rows: [(Int, Int)], top_size: Int) -> Report<Int> {
+  var counts = Map<Int, Int>()
+  for (_, value) in rows { counts.increment(value) }
+  var top = counts.map((value, count) => Common { value, count })
+  top.sort_by(entry => (-entry.count, entry.value))
+  top.truncate(top_size)
+  regular_count = counts.count((_, count) => count >= 2)
+  Report { row_count: rows.size, distinct_count: counts.size, regular_count, top }
+}
+
+fn checked_reports(shape: Shape) -> List<Report<Int>> {
+  share = if is_full() { 1 } else { 5 }
+  var rng = random.new(1)
+  rows = List.filled_by(5_000_000 / share, day => match shape.values {
+    :squares => (Int(day), day * day % value_count)
+    :scattered => (Int(day), Int(rng.below(value_count)))
+  })
+
+  log = DatedLog(rows, row => row.0)
+  periods = List.filled_by(shape.period_count / share, number => {
+    Period(number * period_step, number * period_step + period_length - 1)
+  })
+
+  (expected, counting) = timed(() => {
+    periods.map(period => from_scratch(log.rows[period.first..period.last + 1], shape.top_size))
+  })
+
+  (reports, batched) = timed(() => log.report(periods, row => row.1, shape.top_size, min_dates: 2))
+  Console.print("{shape}: {batched.ms()} ms, against {counting.ms()} ms from scratch")
+  if reports != expected { fail Wrong { what: "the reports for {shape}" } }
+  if batched * 2 > counting * 3 { fail Wrong { what: "the time for {shape}" } }
+  reports
+}
+
+// `first` has the first values of the top, which each have `count` rows.
+fn expect_report(
+  report: Report<Int>,
+  counts: (Int, Int, Int),
+  first: [Int],
+  count: Size,
+  last: Int,
+) {
+  if (report.distinct_count, report.regular_count, report.top.size) != counts
+      or report.row_count != period_length
+      or not report.top.starts_with(first.map(value => Common { value, count }))
+      or report.top.last() != Common { value: last, count: 1 } {
+    fail Wrong { what: "the report with the counts {counts}" }
+  }
+}
+
+fn main() {
+  if not is_full() { cores.at_most(1) }
+  reports = checked_reports(Shape { values: :squares, top_size: 1000, period_count: 50_000 })
+  expect_report(reports[0], (1500, 0, 1000), [0, 1, 4], 1, 483_541)
+  expect_report(reports[5045], (963, 537, 963), [249_996, 249_998], 2, 999_086)
+
+  _ = checked_reports(Shape { values: :scattered, top_size: 1000, period_count: 50_000 })
+  _ = checked_reports(Shape { values: :scattered, top_size: Int.max_value(), period_count: 20_000 })
+}
