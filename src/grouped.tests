@@ -11,7 +11,7 @@ fn top_from_scratch(window: [u32], top_size: Int) -> List<Leader> {
 }
 
 test "the top is the one from scratch, in short windows and long" {
-  id_count = each(1, 7, 100)
+  id_count = each(1, 7, 100, 3000)
   var rng = random.new(each(1, 2))
 
   // Some ids come far more often than others, and they may be the small ones or the large.

@@ -10,13 +10,11 @@ import random
 import unix
 
 const value_count = 999_983
-const period_length = 1500
-const period_step = 99
 
-// Row i has the value i × i, or any at all.
-type Values = squares | scattered
+// Row i has the value i × i, or any at all. Or nine rows in ten have one of a few hundred.
+type Values = squares | scattered | regulars
 
-data Shape { values: Values, top_size: Int, period_count: Size }
+data Shape { values: Values, top_size: Int, period_count: Size, period_length: Int = 1500 }
 data Wrong { what: Text }
 
 fn is_full() -> Bool { Env.args().any(word => word == "full") }
@@ -45,11 +43,14 @@ fn checked_reports(shape: Shape) -> List<Report<Int>> {
   rows = List.filled_by(5_000_000 / share, day => match shape.values {
     :squares => (Int(day), day * day % value_count)
     :scattered => (Int(day), Int(rng.below(value_count)))
+    :regulars =>
+      (Int(day), if day % 10 == 0 { rng.below(value_count) } else { rng.below(300) * 3331 })
   })
 
   log = DatedLog(rows, row => row.0)
+  step = 99 * shape.period_length / 1500
   periods = List.filled_by(shape.period_count / share, number => {
-    Period(number * period_step, number * period_step + period_length - 1)
+    Period(number * step, number * step + shape.period_length - 1)
   })
 
   (expected, counting) = timed(() => {
@@ -72,7 +73,7 @@ fn expect_report(
   last: Int,
 ) {
   if (report.distinct_count, report.regular_count, report.top.size) != counts
-      or report.row_count != period_length
+      or report.row_count != 1500
       or not report.top.starts_with(first.map(value => Common { value, count }))
       or report.top.last() != Common { value: last, count: 1 } {
     fail Wrong { what: "the report with the counts {counts}" }
@@ -87,4 +88,12 @@ fn main() {
 
   _ = checked_reports(Shape { values: :scattered, top_size: 1000, period_count: 50_000 })
   _ = checked_reports(Shape { values: :scattered, top_size: Int.max_value(), period_count: 20_000 })
+  _ = checked_reports(Shape { values: :scattered, top_size: 100, period_count: 50_000 })
+  _ = checked_reports(Shape { values: :regulars, top_size: 1000, period_count: 50_000 })
+  _ = checked_reports(Shape {
+    values: :scattered,
+    top_size: 3000,
+    period_count: 10_000,
+    period_length: 6000,
+  })
 }
