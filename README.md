@@ -46,7 +46,7 @@ demo/main.stet is a whole program.
 - A date is anything with an order, such as a number, a `time.Date` or a Text. For text, write `Period<Text>("2026-02-01", "2026-03-01")`.
 - A period includes its `first` and `last` dates, which needn't be in the log. One that runs backward, or has a NaN anywhere in either date, fails the batch with `BadPeriod`, which has the `index` and `period` of the first bad one.
 - A regular is a value that's on at least `min_dates` different dates of the period.
-- `top` has up to `top_size` values, each with its `count` of rows. Most rows come first, and ties go smallest value first. A huge `top_size` lists them all, and costs no more than that.
+- `top` has up to `top_size` values, each with its `count` of rows. Most rows come first, and ties go smallest value first. A huge `top_size` lists them all, and takes no more time or memory than one that's just large enough.
 - A `top_size` below 0, or a `min_dates` below 1, fails with `BadReportOption`.
 
 ### Adding each night's rows
@@ -131,6 +131,8 @@ test "the cost is known first" {
 ## Speed
 Making a log of five million rows with a million names, and reporting on fifty thousand periods with a top ten, takes 1 to 5 s on four cores, whether or not some names stand out. Long text for both dates and names takes it to 6 s. To time 26 such logs and batches, use `stet build test/full_log.stet && tmp/full_log timed`.
 
+A top 1,000 for each of fifty thousand moving periods of 1,500 rows takes 1.8 s, where counting and sorting each period from scratch takes 6 s on one core. To time that and other long tops, use `stet build test/long_tops.stet && tmp/long_tops full`.
+
 Adding five million rows a day at a time, over a thousand days, takes 0.3 s, about the same as making that log in one go (test/nightly_log.stet). With late rows, an `add` also shifts the old rows that are dated after the earliest of them. If every night has a row that's a week late, the thousand days take 0.4 s, and if it's a month late, 0.7 s. With a row dated day 0 each night, or the newest day first, they take 16 s, as does shifting two plain lists. With hundreds of old dates each night, they take 32 s. So add a backlog of old days as one list. To time those, use `stet build test/old_dates.stet && tmp/old_dates full`.
 
 slow/site_log.stet asks about five million visits by a million visitors, of whom a few come very often. These are its times on four cores, for a batch of 200,000 ranges.
@@ -190,6 +192,7 @@ The calls need up to 100 MB beside the log. To run it, use `stet build slow/site
 ## What's only tested
 - The route is short: under n√q moves for each shape of batch in tests/routes.tests. Nothing is proved about time or memory.
 - On short ranges, `most_common` takes at most a few times as long as numbering the list and counting each slice from scratch (test/short_ranges.stet).
+- A long top on many short periods that overlap takes at most one and a half times as long as counting and sorting each from scratch (test/long_tops.stet).
 - A failure in one of your functions ends the batch, and is passed on.
 - Adding a thousand days one at a time, oldest first and with no row over a day late, takes at most a few times as long as making that log in one go (test/nightly_log.stet).
 - Newest first, or with a very old row each night, it takes at most twice as long as inserting each night's rows and dates at the front of two plain lists. With old dates scattered all through the log, it takes at most four times as long (test/old_dates.stet).

@@ -9,6 +9,12 @@ import ./leaders { Leader, Leading, nobody }
 import ./shortlist { Shortlist, TopSize, are_ranked }
 import ./tally { Tally, is_tally_of }
 
+// Sorting a window takes about as long, for each of its ids, as looking at this many counts.
+const looks_per_sorted_id = 32
+
+// For a top that's no longer than this, a shortlist is quicker than sorting any window.
+const longest_short_top = 10
+
 // Consecutive ids form groups, and each group has a run of `levels`. The level at offset c in a run
 // is the number of that group's ids that are in the window more than c times. So a run never rises,
 // and the number of its levels that aren't 0 is the group's highest count.
@@ -187,6 +193,12 @@ internal fn Grouped.top(self, window: [u32], top_size: TopSize) -> List<Leader> 
   claim never panics
   claim are_top_ids(result, window, top_size)
 
+  // Each id of a top may take a look at every count in its group.
+  looks = min(i128(top_size) * @group_size, @cursors.size)
+  if top_size > longest_short_top and window.size < looks / looks_per_sorted_id {
+    return @top_by_sorting(window, top_size)
+  }
+
   var shortlist = Shortlist(top_size)
   if window.size < @group_size {
     @offer_among(edit shortlist, window)
@@ -195,6 +207,28 @@ internal fn Grouped.top(self, window: [u32], top_size: TopSize) -> List<Leader> 
   }
 
   shortlist.finish()
+}
+
+fn Grouped.top_by_sorting(self, window: [u32], top_size: TopSize) -> List<Leader> {
+  proved require every id: u32 { @count(id) == window.count_of(id) }
+  claim never panics
+  claim are_top_ids(result, window, top_size)
+
+  var ids = window.sorted()
+  ids.dedup()
+  var ranked =
+    ids.map(id => Leader { index: id, count: @cursors[id] - @run_starts[id / @group_size] })
+  spec by_id = ranked
+  prove every j, later in by_id {
+    every i in 0..j { by_id[i].index < later.index }
+  }
+
+  prove every id in window { by_id.has(@standing(id)) }
+  ranked.sort_by_int(leader => -leader.count)
+  prove are_ranked(ranked)
+  prove every id in window { ranked.has(@standing(id)) }
+  prove every leader in ranked { leader.count > 0 and @are_true([leader]) }
+  copy ranked.first_items(top_size)
 }
 
 fn Grouped.offer_among(self, edit shortlist: Shortlist, window: [u32]) {

@@ -124,7 +124,7 @@ internal fn reports<Value: Key + Ordered + Copy, Date: Ordered>(
     )
   }
 
-  List.filled_by(spans.size, i => Report {
+  parallel.filled_by(spans.size, i => Report {
     row_count: spans[i].size(),
     distinct_count: distinct_counts[i],
     regular_count: tallied[i].regular_count,
@@ -206,8 +206,16 @@ fn read_tallies<Date: Ordered>(
   ids = numbering.ids
   order = short_order(spans)
 
-  // Finding a top takes about as long as eight moves for each group of ids.
-  work = moves_along(spans, order) + i128(spans.size) * 8 * numbering.id_count.isqrt()
+  // Finding a top takes about as long as eight moves for each group of ids, and each id that it
+  // lists.
+  var listed: i128 = 0
+  for done, span in spans {
+    invariant 0 <= listed <= done << 56
+
+    listed += min(span.size(), options.top_size)
+  }
+
+  work = moves_along(spans, order) + 8 * (i128(spans.size) * numbering.id_count.isqrt() + listed)
   route = Route(ids.size, spans, order)
   leg_size = spans.size / leg_count_for(work, ids.size) + 1
   legs = route.stops.chunks(leg_size).list()
