@@ -40,7 +40,7 @@ demo/main.stet is a whole program.
 | `log.add(rows, date)` | Adds more rows, as shown below. |
 | `log.report(periods, value, top_size, min_dates)` | Gives each period's `row_count`, `distinct_count`, `regular_count` and `top`. |
 | `log.distinct_counts(periods, value)`, `log.most_common(periods, value)` | The ready-made answers below, for a value that's taken from each row. |
-| `log.answer(periods, empty, add, remove, read)`, `log.answer_growing(periods, empty, add, read)` | The two modes below, on whole rows. |
+| `log.answer(periods, empty, add, remove, read)`, `log.answer_growing(periods, empty, add, read)` | The two modes below, on whole rows. `answer_growing` is for a summary that's cheap to copy. |
 | `log.plan(periods)`, `log.growing_plan(periods)` | The two kinds of plan below, with their exact counts. Each is tied to its log, so its `answer` takes no list. A summary that depends on order sees the log's. |
 
 - A date is anything with an order, such as a number, a `time.Date` or a Text. For text, write `Period<Text>("2026-02-01", "2026-03-01")`.
@@ -117,7 +117,7 @@ test "the cost is known first" {
 | `distinct_counts(items, ranges)` | Counts the different values in each range. |
 | `most_common(items, ranges)` | Gives each range's most common `value` and its `count`, or none for an empty range. A tie goes to the smallest value. |
 | `answer(items, ranges, empty, add, remove, read)` | Slides your summary from range to range. `remove` has to undo `add`. |
-| `answer_growing(items, ranges, empty, add, read)` | Never removes. It copies a summary instead, at most q times in all, and keeps at most log₂ q copies waiting. |
+| `answer_growing(items, ranges, empty, add, read)` | For a summary that's cheap to copy. It never removes, but copies the summary instead, at most q times in all, and keeps at most log₂ q copies waiting. |
 | `Plan(items.size, ranges)` | Has the exact `additions` and `removals` that `answer` would make. |
 | `GrowingPlan(items.size, ranges)` | Has the exact `additions` that `answer_growing` would make. |
 | `plan.answer(items, empty, add, remove, read)` | Runs a plan, on any list of the size that it was made for. A GrowingPlan's takes no `remove`. |
@@ -125,32 +125,35 @@ test "the cost is known first" {
 
 - A range may be empty or repeated. One that runs backward or leaves the list fails the batch with `BadRange`, which says which it was. A failure in one of your functions ends the batch, and is passed on.
 - **Items come and go at both ends of the window,** so `answer` and `answer_growing` are for summaries that ignore order. If yours doesn't, as with a count of inversions, use `plan.answer`. Its `add` and `remove` get a third argument, `:front` or `:back`.
+- **Only grow a summary that's cheap to copy,** such as a maximum. `answer_growing` and a growing plan may copy it once for each range, so a large one takes minutes. For fifty thousand ranges of five million items with a million values, growing a Set of visitors takes 240 s, where `distinct_counts` gives the same answers in 0.3 to 0.5 s. So use a ready-made call or a `report` if one fits. Otherwise slide your summary with `answer`, which never copies it, and takes 5 to 8 s there with a List of counts.
 - **Don't slide a sum of floats,** since subtracting a float doesn't exactly undo adding it. One huge value, infinity or NaN can spoil the answers of ranges that don't have it. Keep totals as integers or Decimals, or use `answer_growing`, which only adds a range's own items, though in another order.
 - `most_common` needs items that have an order, to settle ties. For a variant, pass each case's `name`.
 
 ## Speed
-Making a log of five million rows with a million names, and reporting on fifty thousand periods with a top ten, takes 1 to 5 s on four cores, whether or not some names stand out. Long text for both dates and names takes it to 6 s. To time 26 such logs and batches, use `stet build test/full_log.stet && tmp/full_log timed`.
+These times are from a shared machine with four cores, where one run can be a third slower than the next.
+
+Making a log of five million rows with a million names, and reporting on fifty thousand periods with a top ten, takes 1.5 to 9 s, whether or not some names stand out. Long text for both dates and names takes the slowest to between 10 and 13 s. To time 26 such logs and batches, use `stet build test/full_log.stet && tmp/full_log timed`.
 
 A top 1,000 for each of fifty thousand moving periods of 1,500 rows takes 1.8 s, where counting and sorting each period from scratch takes 6 s on one core. To time that and other long tops, use `stet build test/long_tops.stet && tmp/long_tops full`.
 
 Adding five million rows a day at a time, over a thousand days, takes 0.3 s, about the same as making that log in one go (test/nightly_log.stet). With late rows, an `add` also shifts the old rows that are dated after the earliest of them. If every night has a row that's a week late, the thousand days take 0.4 s, and if it's a month late, 0.7 s. With a row dated day 0 each night, or the newest day first, they take 16 s, as does shifting two plain lists. With hundreds of old dates each night, they take 32 s. So add a backlog of old days as one list. To time those, use `stet build test/old_dates.stet && tmp/old_dates full`.
 
-slow/site_log.stet asks about five million visits by a million visitors, of whom a few come very often. These are its times on four cores, for a batch of 200,000 ranges.
+slow/site_log.stet asks about five million visits by a million visitors, of whom a few come very often. These are its times for a batch of 200,000 ranges.
 
 | Question | Whole days | Ends anywhere |
 |-|-|-|
-| Distinct visitors, by name | 0.25 s | 0.25 s |
-| The most common visitor, by name | 0.13 s | 0.14 s |
-| The longest visit, by `answer_growing` | 0.22 s | 0.25 s |
-| Who came twice, by `answer` with a List of counts | 2.0 s | 2.4 s |
-| The same, with a Map of names | 72 s | 77 s |
+| Distinct visitors, by name | 0.6 s | 0.6 s |
+| The most common visitor, by name | 0.3 s | 0.3 s |
+| The longest visit, by `answer_growing` | 0.5 s | 0.6 s |
+| Who came twice, by `answer` with a List of counts | 5 to 7 s | 7 to 8 s |
+| The same, with a Map of names | 160 s | 170 s |
 
 The calls need up to 100 MB beside the log. To run it, use `stet build slow/site_log.stet && tmp/site_log distinct common returning longest`.
 
 - **Number your values before you call `answer`,** and count them in a List. Your functions run on one core, about 1.4 billion times in each batch above, so they're nearly all of its time.
 - A plan searches for a short route for up to 2 µs of CPU a range, which saves a quarter of the moves. To ask several things about the same ranges, make one plan and run it for each.
 - The ready-made calls skip that search, and slide along several parts of the route at once, on all cores.
-- `most_common` first slides over just the values that come often. If none stands out, the batches above take 2.3 s.
+- `most_common` first slides over just the values that come often. If none stands out, the batches above take 5 s.
 
 ## What's proved
 **Your own summary,** by `answer`, `answer_growing` or either kind of plan. These rules are proved of the package's record of each addition, removal and read. That your functions are called just as the record says is only tested.
