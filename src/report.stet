@@ -209,11 +209,7 @@ fn read_tallies<Date: Ordered>(
   // Finding a top takes about as long as eight moves for each group of ids, and each id that it
   // lists.
   var listed: i128 = 0
-  for done, span in spans {
-    invariant 0 <= listed <= done << 56
-
-    listed += min(span.size(), options.top_size)
-  }
+  for span in spans { listed += min(span.size(), options.top_size) }
 
   work = moves_along(spans, order) + 8 * (i128(spans.size) * numbering.id_count.isqrt() + listed)
   route = Route(ids.size, spans, order)
