@@ -1,5 +1,8 @@
 # Notes
 
+## Open questions
+- **May printing a `BadPeriod` need dates that are `Equal`?** Its text has to tell a NaN from a backward period, which takes comparing a date with itself. Every log's dates can be compared. But a user's generic function that prints a `BadPeriod<Date>`, and says only `Date: Shown`, has to add `+ Equal`, though programs should need no change. A new field would instead break every pattern that lists `index` and `period`, so this seemed the lesser harm.
+
 ## Rules that must always hold
 1. Each answer is the one that I'd get by summarizing that slice from scratch, whatever else I asked.
 2. I get one answer for each range, in the order that I asked.
