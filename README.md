@@ -45,6 +45,8 @@ demo/main.stet is a whole program.
 
 - A date is anything with an order, such as a number, a `time.Date` or a Text. For text, write `Period<Text>("2026-02-01", "2026-03-01")`.
 - A period includes its `first` and `last` dates, which needn't be in the log. One that runs backward, or has a NaN anywhere in either date, fails the batch with `BadPeriod`, which has the `index` and `period` of the first bad one.
+- Printing a `BadPeriod` needs dates that are `Equal`, as every log's are. So a generic function that prints one has to say `Date: Shown + Equal`.
+- A row whose date is a NaN, or has one in it, is in no period. Such rows are kept last, in the order given, even when more rows are added.
 - A regular is a value that's on at least `min_dates` different dates of the period.
 - `top` has up to `top_size` values, each with its `count` of rows. Most rows come first, and ties go smallest value first. A huge `top_size` lists them all, and takes about the time and memory of one that's just large enough.
 - A `top_size` below 0, or a `min_dates` below 1, fails with `BadReportOption`.
