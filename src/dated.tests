@@ -1,6 +1,5 @@
 import time
-
-type Day = Int where -2 <= it <= 6
+import ./helpers { Day }
 
 fn rows_in<Row: Copy, Date: Ordered + Owned + Copy>(
   log: DatedLog<Row, Date>,

@@ -44,3 +44,6 @@ pub fn slices_of(items: [Int], ranges: [Range]) -> List<List<Int>> {
 pub fn additions_from_scratch(ranges: [Range]) -> Int {
   ranges.sum(range => range.end - range.start)
 }
+
+// With so few days, most have several rows, and some have none.
+pub type Day = Int where -2 <= it <= 6

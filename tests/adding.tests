@@ -2,7 +2,8 @@
 
 import mo { Common, DatedLog, Period, Report }
 import random
-import ./visits { Day, Visit, periods_from, report_of, rows_by_plans, visits_of }
+import /src/helpers { Day }
+import ./log_helpers { Visit, periods_from, report_of, rows_by_plans, visits_of }
 
 const night: List<Visit> = visits_of([(5, "Bo", 6), (4, "Di", 7), (4, "Bo", 20)])
 

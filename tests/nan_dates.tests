@@ -1,6 +1,7 @@
 // Dates of several parts, any of which may be a NaN.
 
 import mo { DatedLog, Period }
+import ./log_helpers { each_call }
 
 const nan = 0.0 / 0.0
 
@@ -12,20 +13,6 @@ Time is Ordered
 const times: List<DayAndHour> = [(1, 5.0), (2, 0.0), (2, 7.0)]
 
 fn time_of(row: DayAndHour) -> Time { Time { day: row.0, hour: row.1 } }
-fn never_read<Given>(_given: Given) -> Int { panic("a refused batch read something") }
-fn never_moved<Row>(edit _summary: Int, _row: Row) { panic("a refused batch moved a row") }
-
-fn each_call<Row, Date: Ordered + Owned + Copy>(log: DatedLog<Row, Date>, periods: [Period<Date>]) {
-  match each(0..7) {
-    0 => _ = log.report(periods, never_read, top_size: each(2, -1), min_dates: 2)
-    1 => _ = log.distinct_counts(periods, never_read)
-    2 => _ = log.most_common(periods, never_read)
-    3 => _ = log.answer(periods, 0, never_moved, never_moved, never_read)
-    4 => _ = log.answer_growing(periods, 0, never_moved, never_read)
-    5 => _ = log.plan(periods)
-    else => _ = log.growing_plan(periods)
-  }
-}
 
 // Returns the text of each call's failure.
 fn refusal<Row, Date: Ordered + Owned + Copy + Shown>(

@@ -1,8 +1,8 @@
 // A caller's own summaries, by period.
 
 import mo { BadPeriod, DatedLog, Period }
-import /src/helpers { positions }
-import ./visits { Day, Visit, periods_from, rows_by_plans, sample_log }
+import /src/helpers { Day, positions }
+import ./log_helpers { Visit, each_call, periods_from, rows_by_plans, sample_log }
 
 const batch: List<Period<Int>> = [Period(1, 2), Period(3, 3), Period(8, 9)]
 
@@ -44,25 +44,14 @@ test "each answer is from just its period's rows" (days: List<Day>, picks: List<
   expect rows_by_plans(DatedLog(rows, at => Int(days[at])), periods, at => at) == expected
 }
 
-fn never_read(_summary: Int) -> Int { panic("read") }
+type Backward = BadPeriod<Int>
 
-test "a backward period is refused before any function is called" {
-  log = sample_log()
-  periods = [Period(1, 2), Period(5, 4), Period(9, 8)]
-  expect log.answer(
-    periods,
-    0,
-    (edit _, _) => panic("added"),
-    (edit _, _) => panic("removed"),
-    never_read,
-  ) fails BadPeriod { index: 1, period: Period { first: 5, last: 4 } }
-  expect log.answer_growing(periods, 0, (edit _, _) => panic("added"), never_read) fails BadPeriod {
+test "every call refuses the first backward period, before any function is called" {
+  periods = [each(Period(1, 2), Period(3, 3)), Period(5, 4), Period(9, 8)]
+  expect each_call(sample_log(), periods) fails Backward {
     index: 1,
     period: Period { first: 5, last: 4 },
   }
-
-  expect log.plan(periods) fails BadPeriod { index: 1, .. }
-  expect log.growing_plan(periods) fails BadPeriod { index: 1, .. }
 }
 
 data TooLong { minutes: Int }

@@ -1,5 +1,6 @@
-import mo { BadPeriod, Common, DatedLog, Period }
-import ./visits { Day, Visit, periods_from, sample_log }
+import mo { Common, DatedLog, Period }
+import /src/helpers { Day }
+import ./log_helpers { Visit, periods_from, sample_log }
 
 test "distinct and most common visitors" {
   log = sample_log()
@@ -33,8 +34,6 @@ test "a value is asked for once from each row that's in a period, and from no ot
   expect asked == [3, 40, 8, 9]
 }
 
-type Backward = BadPeriod<Int>
-
 data Unknown {}
 
 fn known_visitor(visit: Visit) -> Text {
@@ -42,14 +41,10 @@ fn known_visitor(visit: Visit) -> Text {
   visit.visitor
 }
 
-test "a failure to get a value is passed on, but a backward period is refused first" {
+test "a failure to get a value is passed on" {
   log = sample_log()
   expect log.distinct_counts([Period(3, 3)], known_visitor) fails Unknown {}
   expect log.most_common([Period(3, 3)], known_visitor) fails Unknown {}
-
-  periods = [Period(3, 3), Period(5, 4)]
-  expect log.distinct_counts(periods, known_visitor) fails Backward { index: 1, .. }
-  expect log.most_common(periods, known_visitor) fails Backward { index: 1, .. }
 }
 
 test "rows and values may be borrowed text" {

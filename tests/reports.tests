@@ -1,6 +1,7 @@
-import mo { BadPeriod, BadReportOption, DatedLog, Period, Report }
+import mo { BadReportOption, DatedLog, Period, Report }
 import random
-import ./visits { Day, Visit, periods_from, report_of, sample_log }
+import /src/helpers { Day }
+import ./log_helpers { Visit, periods_from, report_of, sample_log }
 
 fn visitors(periods: [Period<Int>], top_size: Int, min_dates: Int) -> List<Report<Text>> {
   sample_log().report(periods, visit => visit.visitor, top_size, min_dates)
@@ -41,21 +42,12 @@ test "dates may be text, and a log or a batch may be empty" {
     == [report_of<Text>(0, 0, 0, [])]
 }
 
-type Backward = BadPeriod<Int>
-
 data Unknown {}
 
 fn no_value(_visit: Visit) -> Int { fail Unknown {} }
 
-test "a bad period or option is refused before any value is asked for" {
+test "a bad option is refused before any value is asked for" {
   log = sample_log()
-  expect log.report(
-    [Period(1, 2), Period(5, 4), Period(9, 8)],
-    no_value,
-    each(2, -1),
-    2,
-  ) fails Backward { index: 1, period: Period { first: 5, last: 4 } }
-
   periods = List.filled(each(0, 1), Period(1, 7))
   expect log.report(periods, no_value, -1, 1) fails BadReportOption.top_size(-1)
   expect log.report(periods, no_value, 0, 0) fails BadReportOption.min_dates(0)

@@ -1,7 +1,7 @@
 // The logs, periods and checks that the tests of a dated log share.
 
 import mo { Common, DatedLog, Period, Report }
-import /src/helpers { Recorder }
+import /src/helpers { Day, Recorder }
 
 pub data Visit { day: Int, visitor: Text, minutes: Int }
 
@@ -24,9 +24,6 @@ pub fn sample_log() -> DatedLog<Visit, Int> {
 
   DatedLog(visits_of(given), visit => visit.day)
 }
-
-// With so few days, most have several rows, and some have none.
-pub type Day = Int where -2 <= it <= 6
 
 pub fn periods_from(picks: [(Day, Day)]) -> List<Period<Int>> {
   picks.map(((a, b)) => Period<Int>(min(a, b), max(a, b)))
@@ -78,4 +75,24 @@ pub fn rows_by_plans<Row>(
 
   expect additions == growing.additions and grown == slid
   slid
+}
+
+fn never_read<Given>(_given: Given) -> Int { panic("a refused batch read something") }
+fn never_moved<Row>(edit _summary: Int, _row: Row) { panic("a refused batch moved a row") }
+
+// Tries each of the calls by period on a batch that should be refused, with functions that panic if
+// they're called. A report is also tried with a bad `top_size`, since a bad period comes first.
+pub fn each_call<Row, Date: Ordered + Owned + Copy>(
+  log: DatedLog<Row, Date>,
+  periods: [Period<Date>],
+) {
+  match each(0..7) {
+    0 => _ = log.report(periods, never_read, top_size: each(2, -1), min_dates: 2)
+    1 => _ = log.distinct_counts(periods, never_read)
+    2 => _ = log.most_common(periods, never_read)
+    3 => _ = log.answer(periods, 0, never_moved, never_moved, never_read)
+    4 => _ = log.answer_growing(periods, 0, never_moved, never_read)
+    5 => _ = log.plan(periods)
+    else => _ = log.growing_plan(periods)
+  }
 }
