@@ -3,7 +3,7 @@
 import mo { Common, DatedLog, Period, Report }
 import random
 import /src/helpers { Day }
-import ./log_helpers { Visit, periods_from, report_of, rows_by_plans, visits_of }
+import ./log_helpers { Visit, periods_from, report_of, rows_by_plans, short_log, visits_of }
 
 const night: List<Visit> = visits_of([(5, "Bo", 6), (4, "Di", 7), (4, "Bo", 20)])
 
@@ -124,6 +124,16 @@ test "a late row goes in at its date, after the old rows of that date" {
     report_of<Text>(6, 3, 3, [("Ann", 2), ("Bo", 2)]),
     report_of<Text>(1, 1, 0, [("Di", 1)]),
   ]
+}
+
+test "a copy may be given the log's own rows, and the log doesn't change" {
+  log = short_log()
+  var doubled = copy log
+  doubled.add(log.rows, day_of)
+  expect minutes(doubled) == [12, 5, 12, 5, 3, 3, 40, 40, 2, 2]
+  expect visitors(doubled, [Period(1, 6)]) == [report_of<Text>(10, 4, 1, [("Ann", 4), ("Bo", 2)])]
+  expect minutes(log) == [12, 5, 3, 40, 2]
+  expect visitors(log, [Period(1, 6)]) == [report_of<Text>(5, 4, 1, [("Ann", 2), ("Bo", 1)])]
 }
 
 test "a date whose rows come on two nights is still one date" {

@@ -1,4 +1,4 @@
-import mo { BadRange, Plan, Range }
+import mo { BadRange, GrowingPlan, Plan, Range }
 import sim
 import tasks
 
@@ -77,6 +77,14 @@ test "a plan can't be used with a list of another size" {
   sim.allow_panics(1)
   expect tasks.isolated(
     () => plan.answer([1, 2], 0, (edit _, _, _) => {}, (edit _, _, _) => {}, sum => sum)
+  ) fails tasks.StopReport { .. }
+}
+
+test "nor can a growing plan" {
+  plan = GrowingPlan(3, [Range(0, 1)])
+  sim.allow_panics(1)
+  expect tasks.isolated(
+    () => plan.answer([1, 2], 0, (edit _, _, _) => {}, top => top)
   ) fails tasks.StopReport { .. }
 }
 

@@ -25,6 +25,11 @@ pub fn sample_log() -> DatedLog<Visit, Int> {
   DatedLog(visits_of(given), visit => visit.day)
 }
 
+pub fn short_log() -> DatedLog<Visit, Int> {
+  given = [(3, "Cy", 40), (1, "Bo", 12), (1, "Ann", 5), (2, "Ann", 3), (6, "Di", 2)]
+  DatedLog(visits_of(given), visit => visit.day)
+}
+
 pub fn periods_from(picks: [(Day, Day)]) -> List<Period<Int>> {
   picks.map(((a, b)) => Period<Int>(min(a, b), max(a, b)))
 }

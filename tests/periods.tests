@@ -2,7 +2,7 @@
 
 import mo { BadPeriod, DatedLog, Period }
 import /src/helpers { Day, positions }
-import ./log_helpers { Visit, each_call, periods_from, rows_by_plans, sample_log }
+import ./log_helpers { Visit, each_call, periods_from, rows_by_plans, sample_log, short_log }
 
 const batch: List<Period<Int>> = [Period(1, 2), Period(3, 3), Period(8, 9)]
 
@@ -44,6 +44,37 @@ test "each answer is from just its period's rows" (days: List<Day>, picks: List<
   expect rows_by_plans(DatedLog(rows, at => Int(days[at])), periods, at => at) == expected
 }
 
+test "a plan tells its size and cost, and can be run again for another summary" {
+  log = short_log()
+  periods = [Period(1, 3), Period(1, 2), Period(1, 3)]
+  (sliding, growing) = (log.plan(periods), log.growing_plan(periods))
+  expect (sliding.period_count(), sliding.additions, sliding.removals) == (3, 4, 0)
+  expect (growing.period_count(), growing.additions) == (3, 4)
+
+  totals = sliding.answer(
+    0,
+    (edit total, visit, _) => { total += visit.minutes },
+    (edit total, visit, _) => { total -= visit.minutes },
+    total => total,
+  )
+
+  counts = sliding.answer(
+    0,
+    (edit count, _, _) => { count += 1 },
+    (edit count, _, _) => { count -= 1 },
+    count => count,
+  )
+
+  expect totals == [60, 20, 60] and counts == [4, 3, 4]
+}
+
+test "a plan for no periods adds nothing" {
+  log = short_log()
+  (sliding, growing) = (log.plan([]), log.growing_plan([]))
+  expect (sliding.period_count(), sliding.additions) == (0, 0)
+  expect (growing.period_count(), growing.additions) == (0, 0)
+}
+
 type Backward = BadPeriod<Int>
 
 test "every call refuses the first backward period, before any function is called" {
@@ -76,4 +107,18 @@ test "a failure in a caller's function is passed on" {
     _ => (),
   ) fails TooLong { minutes: 40 }
   expect DatedLog(log.rows, visit => check_length(visit)) fails TooLong { minutes: 40 }
+}
+
+data CannotRemove {}
+
+test "a failure to remove ends the batch, and is passed on" {
+  var reads = 0
+  expect short_log().answer(
+    [Period(1, 1), Period(6, 6)],
+    (),
+    (edit _, _) => {},
+    (edit _, _) => fail CannotRemove {},
+    _ => { reads += 1 },
+  ) fails CannotRemove {}
+  expect reads == 1
 }

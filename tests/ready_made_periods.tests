@@ -1,6 +1,6 @@
 import mo { Common, DatedLog, Period }
 import /src/helpers { Day }
-import ./log_helpers { Visit, periods_from, sample_log }
+import ./log_helpers { Visit, periods_from, sample_log, short_log }
 
 test "distinct and most common visitors" {
   log = sample_log()
@@ -32,6 +32,19 @@ test "a value is asked for once from each row that's in a period, and from no ot
   })
 
   expect asked == [3, 40, 8, 9]
+}
+
+fn noted_visitor(edit asked: List<Int>, visit: Visit) -> Text {
+  asked.push(visit.minutes)
+  visit.visitor
+}
+
+test "a report and most_common ask for values in the log's order too" {
+  (log, periods) = (short_log(), [Period(6, 9), Period(1, 2), Period(1, 1)])
+  var by_report = List<Int>(), by_most_common = List<Int>()
+  _ = log.report(periods, visit => noted_visitor(edit by_report, visit), 2, 2)
+  _ = log.most_common(periods, visit => noted_visitor(edit by_most_common, visit))
+  expect by_report == [12, 5, 3, 2] and by_most_common == [12, 5, 3, 2]
 }
 
 data Unknown {}

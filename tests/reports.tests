@@ -1,7 +1,7 @@
 import mo { BadReportOption, DatedLog, Period, Report }
 import random
 import /src/helpers { Day }
-import ./log_helpers { Visit, periods_from, report_of, sample_log }
+import ./log_helpers { Visit, periods_from, report_of, sample_log, short_log }
 
 fn visitors(periods: [Period<Int>], top_size: Int, min_dates: Int) -> List<Report<Text>> {
   sample_log().report(periods, visit => visit.visitor, top_size, min_dates)
@@ -52,6 +52,44 @@ test "a bad option is refused before any value is asked for" {
   expect log.report(periods, no_value, -1, 1) fails BadReportOption.top_size(-1)
   expect log.report(periods, no_value, 0, 0) fails BadReportOption.min_dates(0)
   expect log.report([Period(1, 7)], no_value, 0, 1) fails Unknown {}
+}
+
+fn refusal(top_size: Int, min_dates: Int) -> Text {
+  _ = short_log().report([Period(1, 6)], visit => visit.visitor, top_size, min_dates) catch bad {
+    return "{bad}"
+  }
+
+  panic("the options weren't refused")
+}
+
+test "a bad option's text names it, and top_size comes first" {
+  expect refusal(-1, 0) == "top_size is -1, but has to be at least 0"
+  expect refusal(2, 0) == "min_dates is 0, but has to be at least 1"
+}
+
+test "zero and minus zero are one date" {
+  rows: List<(F64, Text)> = [(0.0, "Ann"), (-0.0, "Ann"), (1.0, "Bo"), (-0.0, "Bo")]
+  periods = [Period(0.0, -0.0), Period(0.0, 1.0)]
+  expect DatedLog(rows, row => row.0).report(periods, row => row.1, 2, 2) == [
+    report_of<Text>(3, 2, 0, [("Ann", 2), ("Bo", 1)]),
+    report_of<Text>(4, 2, 1, [("Ann", 2), ("Bo", 2)]),
+  ]
+}
+
+// One value with two rows, and then a run of values with one each.
+fn pair_then_run(pair: Int, first: Int, top_size: Size) -> List<(Int, Size)> {
+  List.filled_by(top_size, place => if place == 0 { (pair, 2) } else { (first + place - 1, 1) })
+}
+
+// These sizes reach both the sorting of a short period and the shortlist.
+test "a top of ten or eleven is right for a short period and a long one" {
+  top_size = each(10, 11)
+  rows = List.filled_by(10_000, day => (Int(day), if day == 19 { 9999 } else { 9999 - day }))
+  periods = [Period(0, 19), Period(0, 9999)]
+  expect DatedLog(rows, row => row.0).report(periods, row => row.1, top_size, 2) == [
+    report_of(20, 19, 1, pair_then_run(9999, 9981, top_size)),
+    report_of(10_000, 9999, 1, pair_then_run(9999, 0, top_size)),
+  ]
 }
 
 // Counts a period's rows, which are each a day and a value, with no help from the package.
