@@ -134,7 +134,7 @@ test "the cost is known first" {
 ## Speed
 These times are from a shared machine with four cores, where one run can be a third slower than the next.
 
-Making a log of five million rows with a million names, and reporting on fifty thousand periods with a top ten, takes 1.5 to 9 s, whether or not some names stand out. Long text for both dates and names takes the slowest to between 10 and 13 s. To time 26 such logs and batches, use `stet build test/full_log.stet && tmp/full_log timed`.
+Making a log of five million rows with a million names, and reporting on fifty thousand periods with a top ten, takes 1.5 to 9 s, whether or not some names stand out. Long text for both dates and names takes the slowest to between 10 and 13 s. To time 26 such logs and batches, use `stet build test/full_log.stet && tmp/full_log full`.
 
 A top 1,000 for each of fifty thousand moving periods of 1,500 rows takes 1.8 s, where counting and sorting each period from scratch takes 6 s on one core. To time that and other long tops, use `stet build test/long_tops.stet && tmp/long_tops full`.
 

@@ -1,11 +1,12 @@
 // Makes a log of five million rows with a million names, and reports on fifty thousand periods of
 // it with a top ten. It prints how long that took, and compares a sample with reports from scratch.
 //
-// The gate runs it beside other scripts, so its times mean little there. The argument `timed` adds
+// The gate runs it beside other scripts, so its times mean little there. The argument `full` adds
 // other crowds, dates and lengths of period, and holds each to the time limit.
 
 import mo { Common, DatedLog, Period, Report }
 import random
+import ./helpers/measuring { Counts, Timer, check, expect_report, is_full, names }
 
 const row_count = 5_000_000
 const name_count = 1_000_000
@@ -19,7 +20,6 @@ type Crowd = in_turn | even | skewed | single
 
 data Shape { crowd: Crowd, day_count: Int, longest: Int }
 data Visit { day: Int, visitor: Text }
-data Wrong { what: Text }
 
 fn visitor(crowd: Crowd, row: Int, edit rng: random.Rng) -> Int {
   // Everyone comes at least once.
@@ -53,8 +53,6 @@ fn from_scratch(visits: [Visit], period: Period<Int>) -> Report<Text> {
 
 data Sightings { first_day: Int, count: Int = 0, is_regular: Bool = false }
 
-fn is_timed() -> Bool { Env.args().any(word => word == "timed") }
-
 // The first two periods are always days 0 to 1095 and 0 to 364.
 fn checked_reports(shape: Shape) -> List<Report<Text>> {
   var rng = random.new(1)
@@ -69,47 +67,37 @@ fn checked_reports(shape: Shape) -> List<Report<Text>> {
   })
 
   periods = [Period(0, 1095), Period(0, 364)] + drawn
-  start = Clock.monotonic()
+  start = Timer.wall.now()
   log = DatedLog(visits, visit => visit.day)
   reports = log.report(periods, visit => visit.visitor, top_size: 10, min_dates: 2)
-  elapsed = Clock.monotonic() - start
+  elapsed = Timer.wall.now() - start
   Console.print("{shape}: {elapsed.ms()} ms")
-  if is_timed() and elapsed > time_limit { fail Wrong { what: "the time for {shape}" } }
+  if is_full() { check(elapsed <= time_limit, "the time for {shape}") }
 
   for index in 2..periods.size by sample_step {
-    if reports[index] != from_scratch(visits, periods[index]) {
-      fail Wrong { what: "report {index} for {shape}" }
-    }
+    check(reports[index] == from_scratch(visits, periods[index]), "report {index} for {shape}")
   }
 
   reports
-}
-
-fn expect_report(report: Report<Text>, counts: (Int, Int, Int), names: Str, count: Size) {
-  top = names.words().map(name => Common<Text> { value: name, count })
-  if (report.row_count, report.distinct_count, report.regular_count) != counts
-      or report.top != top {
-    fail Wrong { what: "the report with the counts {counts}" }
-  }
 }
 
 fn main() {
   reports = checked_reports(Shape { crowd: :in_turn, day_count: 1096, longest: 1096 })
   expect_report(
     reports[0],
-    (5_000_000, 1_000_000, 1_000_000),
-    "v0 v1 v10 v100 v1000 v10000 v100000 v100001 v100002 v100003",
+    Counts { rows: 5_000_000, distinct: 1_000_000, regulars: 1_000_000, top: 10 },
+    names("v0 v1 v10 v100 v1000 v10000 v100000 v100001 v100002 v100003"),
     5,
   )
   expect_report(
     reports[1],
-    (1_665_178, 1_000_000, 665_178),
-    "v0 v1 v10 v100 v1000 v100000 v100001 v100002 v100003 v100004",
+    Counts { rows: 1_665_178, distinct: 1_000_000, regulars: 665_178, top: 10 },
+    names("v0 v1 v10 v100 v1000 v100000 v100001 v100002 v100003 v100004"),
     2,
   )
 
   _ = checked_reports(Shape { crowd: :skewed, day_count: 1096, longest: 1096 })
-  if not is_timed() { return }
+  if not is_full() { return }
 
   for crowd in Crowd.all {
     for day_count in [1096, 4_999_999] {

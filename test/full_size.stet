@@ -3,29 +3,23 @@
 
 import mo { Common, GrowingPlan, Plan, Range }
 import random
+import ./helpers/measuring { Timer, check }
 
 const visit_count = 1_000_000
 const visitor_count = 100_000
 const range_count = 50_000
 const sample_step = 499
 
-fn timed<Result: Owned, E>(label: Str, work: fn() -> Result fails E) -> Result fails E {
-  start = Clock.monotonic()
-  outcome = work()
-  Console.print("  {label}: {(Clock.monotonic() - start).ms()} ms")
+fn print_time<Result: Owned, E>(label: Str, work: fn() -> Result fails E) -> Result fails E {
+  (outcome, elapsed) = Timer.wall.timed(work)
+  Console.print("  {label}: {elapsed.ms()} ms")
   outcome
 }
 
-fn check(is_right: Bool, what: Str) {
-  if not is_right { fail Wrong { what } }
-}
-
-data Wrong { what: Text }
-
 // The summary is just the moves so far, so the greatest answer is the total.
 fn check_moves(visits: [Int], ranges: [Range]) {
-  plan = timed("Plan", () => Plan(visits.size, ranges))
-  moves = timed(
+  plan = print_time("Plan", () => Plan(visits.size, ranges))
+  moves = print_time(
     "answer",
     () => mo.answer(
       visits,
@@ -43,9 +37,9 @@ fn check_moves(visits: [Int], ranges: [Range]) {
 }
 
 fn check_answers(visits: [Int], ranges: [Range]) {
-  distinct = timed("distinct_counts", () => mo.distinct_counts(visits, ranges))
-  common = timed("most_common", () => mo.most_common(visits, ranges))
-  highest = timed(
+  distinct = print_time("distinct_counts", () => mo.distinct_counts(visits, ranges))
+  common = print_time("most_common", () => mo.most_common(visits, ranges))
+  highest = print_time(
     "answer_growing",
     () => mo.answer_growing(
       visits,

@@ -7,7 +7,7 @@
 import cores
 import mo { Common, DatedLog, Period, Report }
 import random
-import unix
+import ./helpers/measuring { Counts, Timer, check, expect_report, is_full }
 
 const value_count = 999_983
 
@@ -15,16 +15,6 @@ const value_count = 999_983
 type Values = squares | scattered | regulars
 
 data Shape { values: Values, top_size: Int, period_count: Size, period_length: Int = 1500 }
-data Wrong { what: Text }
-
-fn is_full() -> Bool { Env.args().any(word => word == "full") }
-
-fn timed<Result: Owned, E>(work: fn() -> Result fails E) -> (Result, Duration) fails E {
-  (start, cpu_start) = (Clock.monotonic(), unix.Process.read_clock(:thread))
-  outcome = work()
-  cpu_time = 1us * ((unix.Process.read_clock(:thread) - cpu_start) / 1000)
-  (outcome, if is_full() { Clock.monotonic() - start } else { cpu_time })
-}
 
 // Each row has a day of its own, so a regular is a value with two rows.
 fn from_scratch(rows: [(Int, Int)], top_size: Int) -> Report<Int> {
@@ -53,38 +43,32 @@ fn checked_reports(shape: Shape) -> List<Report<Int>> {
     Period(number * step, number * step + shape.period_length - 1)
   })
 
-  (expected, counting) = timed(() => {
+  timer = if is_full() { Timer.wall } else { Timer.cpu }
+  (expected, counting) = timer.timed(() => {
     periods.map(period => from_scratch(log.rows[period.first..period.last + 1], shape.top_size))
   })
 
-  (reports, batched) = timed(() => log.report(periods, row => row.1, shape.top_size, min_dates: 2))
+  (reports, batched) =
+    timer.timed(() => log.report(periods, row => row.1, shape.top_size, min_dates: 2))
   Console.print("{shape}: {batched.ms()} ms, against {counting.ms()} ms from scratch")
-  if reports != expected { fail Wrong { what: "the reports for {shape}" } }
-  if batched * 2 > counting * 3 { fail Wrong { what: "the time for {shape}" } }
+  check(reports == expected, "the reports for {shape}")
+  check(batched * 2 <= counting * 3, "the time for {shape}")
   reports
-}
-
-// `first` has the first values of the top, which each have `count` rows.
-fn expect_report(
-  report: Report<Int>,
-  counts: (Int, Int, Int),
-  first: [Int],
-  count: Size,
-  last: Int,
-) {
-  if (report.distinct_count, report.regular_count, report.top.size) != counts
-      or report.row_count != 1500
-      or not report.top.starts_with(first.map(value => Common { value, count }))
-      or report.top.last() != Common { value: last, count: 1 } {
-    fail Wrong { what: "the report with the counts {counts}" }
-  }
 }
 
 fn main() {
   if not is_full() { cores.at_most(1) }
   reports = checked_reports(Shape { values: :squares, top_size: 1000, period_count: 50_000 })
-  expect_report(reports[0], (1500, 0, 1000), [0, 1, 4], 1, 483_541)
-  expect_report(reports[5045], (963, 537, 963), [249_996, 249_998], 2, 999_086)
+  (first, middle) = (reports[0], reports[5045])
+  expect_report(first, Counts { rows: 1500, distinct: 1500, regulars: 0, top: 1000 }, [0, 1, 4], 1)
+  expect_report(
+    middle,
+    Counts { rows: 1500, distinct: 963, regulars: 537, top: 963 },
+    [249_996, 249_998],
+    2,
+  )
+  check(first.top.last() == Common { value: 483_541, count: 1 }, "the end of the first top")
+  check(middle.top.last() == Common { value: 999_086, count: 1 }, "the end of the middle top")
 
   _ = checked_reports(Shape { values: :scattered, top_size: 1000, period_count: 50_000 })
   _ = checked_reports(Shape { values: :scattered, top_size: Int.max_value(), period_count: 20_000 })

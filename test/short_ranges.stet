@@ -6,20 +6,11 @@
 import cores
 import mo { Common, Range }
 import random
-import unix
+import ./helpers/measuring { Timer, check }
 
 const item_count = 1_000_000
 const range_count = 3_000_000
 const most_times_slower = 5
-
-data TooSlow { batch: Text }
-data WrongAnswers { batch: Text }
-
-fn timed<Result: Owned, E>(work: fn() -> Result fails E) -> (Result, Duration) fails E {
-  start = unix.Process.read_clock(:thread)
-  outcome = work()
-  (outcome, Duration.from_ms((unix.Process.read_clock(:thread) - start) / 1_000_000))
-}
 
 fn from_scratch(slice: [Int]) -> Common<Int>? {
   var counts = Map<Int, Int>()
@@ -28,14 +19,14 @@ fn from_scratch(slice: [Int]) -> Common<Int>? {
   Common { value, count }
 }
 
-fn check(batch: Str, items: [Int], ranges: [Range]) {
-  (_, numbering) = timed(() => mo.most_common(items, [Range(0, items.size)]))
+fn check_batch(batch: Str, items: [Int], ranges: [Range]) {
+  (_, numbering) = Timer.cpu.timed(() => mo.most_common(items, [Range(0, items.size)]))
   (expected, counting) =
-    timed(() => ranges.map(range => from_scratch(items[range.start..range.end])))
-  (answers, batched) = timed(() => mo.most_common(items, ranges))
+    Timer.cpu.timed(() => ranges.map(range => from_scratch(items[range.start..range.end])))
+  (answers, batched) = Timer.cpu.timed(() => mo.most_common(items, ranges))
   Console.print("{batch}: {batched}, against {numbering} to number and {counting} from scratch")
-  if answers != expected { fail WrongAnswers { batch } }
-  if batched > (numbering + counting) * most_times_slower { fail TooSlow { batch } }
+  check(answers == expected, "the answers for {batch}")
+  check(batched <= (numbering + counting) * most_times_slower, "the time for {batch}")
 }
 
 fn range_from(start: Int, width: Int) -> Range { Range(start, min(start + width, item_count)) }
@@ -46,13 +37,13 @@ fn main() {
   items = List.filled_by(item_count, _ => Int(rng.below(100 * item_count)))
   for width in [0, 1, 3, 20] {
     moving = List.filled_by(range_count, i => range_from(i % item_count, width))
-    check("{width} wide", items, moving)
+    check_batch("{width} wide", items, moving)
   }
 
   // One long range makes a single cluster of them all, however short the rest are.
   for longest in [1, 10] {
     drawn =
       List.filled_by(range_count, _ => range_from(rng.below(item_count), rng.below(longest + 1)))
-    check("up to {longest} wide", items, drawn + [Range(0, item_count)])
+    check_batch("up to {longest} wide", items, drawn + [Range(0, item_count)])
   }
 }

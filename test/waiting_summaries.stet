@@ -4,13 +4,12 @@ import mo { Range }
 import random
 import runtime
 import tasks
+import ./helpers/measuring { check }
 
 const summary_bytes = 4 << 20
 const item_count = 100_000
 const range_bits = 7
 const range_count = 1 << range_bits
-
-data WrongCount { batch: Text, waiting: Int }
 
 fn bytes_free() -> Int {
   runtime.read(:memory_left) else panic("the task has a memory limit")
@@ -46,7 +45,7 @@ fn main() {
   comb = List.filled_by(range_count, i => window_at(i * i))
   for (batch, ranges) in [("scattered", scattered), ("comb", comb)] {
     waiting = most_waiting(ranges)
-    if waiting > range_bits { fail WrongCount { batch, waiting } }
+    check(waiting <= range_bits, "{waiting} copies waited for {batch}")
   }
 
   // Pairs of pairs of ranges reach the limit, which also shows that the copies are being seen.
@@ -57,5 +56,5 @@ fn main() {
   })
 
   waiting = most_waiting(pairs)
-  if waiting != range_bits { fail WrongCount { batch: "pairs", waiting } }
+  check(waiting == range_bits, "{waiting} copies waited for pairs")
 }
