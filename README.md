@@ -138,7 +138,7 @@ Making a log of five million rows with a million names, and reporting on fifty t
 
 A top 1,000 for each of fifty thousand moving periods of 1,500 rows takes 1.8 s, where counting and sorting each period from scratch takes 6 s on one core. To time that and other long tops, use `stet build test/long_tops.stet && tmp/long_tops full`.
 
-Adding five million rows a day at a time, over a thousand days, takes 0.3 s, about the same as making that log in one go (test/nightly_log.stet). With late rows, an `add` also shifts the old rows that are dated after the earliest of them. If every night has a row that's a week late, the thousand days take 0.4 s, and if it's a month late, 0.7 s. With a row dated day 0 each night, or the newest day first, they take 16 s, as does shifting two plain lists. With hundreds of old dates each night, they take 32 s. So add a backlog of old days as one list. To time those, use `stet build slow/old_dates.stet && tmp/old_dates full`.
+Adding five million rows a day at a time, over a thousand days, takes 0.3 s, about the same as making that log in one go (test/nightly_log.sh). With late rows, an `add` also shifts the old rows that are dated after the earliest of them. If every night has a row that's a week late, the thousand days take 0.4 s, and if it's a month late, 0.7 s. With a row dated day 0 each night, or the newest day first, they take 16 s, as does shifting two plain lists. With hundreds of old dates each night, they take 32 s. So add a backlog of old days as one list. To time those, use `stet build slow/nightly_log.stet && tmp/nightly_log full`.
 
 slow/site_log.stet asks about five million visits by a million visitors, of whom a few come very often. These are its times for a batch of 200,000 ranges.
 
@@ -199,8 +199,8 @@ The calls need up to 100 MB beside the log. To run it, use `stet build slow/site
 - On short ranges, `most_common` takes at most a few times as long as numbering the list and counting each slice from scratch (test/short_ranges.stet).
 - A long top on many short periods that overlap takes at most one and a half times as long as counting and sorting each from scratch (test/long_tops.stet).
 - A failure in one of your functions ends the batch, and is passed on.
-- Adding a thousand days one at a time, oldest first and with no row over a day late, takes at most a few times as long as making that log in one go (test/nightly_log.stet).
-- Newest first, or with a very old row each night, it takes at most twice as long as inserting each night's rows and dates at the front of two plain lists. With old dates scattered all through the log, it takes at most four times as long (test/old_dates.sh).
+- Adding a thousand days one at a time, oldest first and with no row over a day late, takes at most a few times as long as making that log in one go (test/nightly_log.sh).
+- Newest first, or with a very old row each night, it takes at most twice as long as inserting each night's rows and dates at the front of two plain lists. With old dates scattered all through the log, it takes at most four times as long (test/nightly_log.sh).
 - A log that was added to equals the one made at once. That follows from the order that's proved of each, but the two are only compared in tests.
 - `date` is called once for each row, in the order given, and `value` once for each row that's in some period.
 - A `top_size` as large as an Int can be doesn't run out of memory.
