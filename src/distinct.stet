@@ -8,6 +8,7 @@ part proofs/distinct
 
 import parallel
 import cpu/simd512
+import ./counts { Counts }
 import ./ids { Numbering }
 import ./order { curve_order }
 import ./range { Span }
@@ -192,29 +193,6 @@ simd fn count_up_to(links: [u32], limit: u32) -> Int {
   count
 }
 
-// How often each id is in the window.
-type Counts { counts: List<Size>, distinct: Int }
-  claim @counts.size <= u32.max_value()
-  claim @distinct == @counts.count(count => count > 0)
-
-Counts is Tally {
-  spec fn count(self, id: u32) -> Int { @counts.get(id) else 0 }
-
-  spec fn room(self, id: u32) -> Int {
-    if id < @counts.size { Size.largest() } else { 0 }
-  }
-
-  fn add(edit self, id: u32) {
-    @distinct += Int(@counts[id] == 0)
-    @counts[id] += 1
-  }
-
-  fn remove(edit self, id: u32) {
-    @counts[id] -= 1
-    @distinct -= Int(@counts[id] == 0)
-  }
-}
-
 // For a list that's too long for its positions to fit in the links.
 fn by_tally(numbering: Numbering, spans: [Span]) -> List<Int> {
   proved require every span in spans { span.end <= numbering.ids.size }
@@ -225,7 +203,7 @@ fn by_tally(numbering: Numbering, spans: [Span]) -> List<Int> {
 
   ids = numbering.ids
   order = curve_order(spans)
-  var tally = Counts { counts: List.filled(numbering.id_count, 0), distinct: 0 }
+  var tally = Counts(numbering.id_count, min_count: 1)
   var answers = List.filled(spans.size, 0), from = Span.empty_at(0)
   for step, index in order {
     // The tally has the counts of the last range visited.
@@ -236,8 +214,8 @@ fn by_tally(numbering: Numbering, spans: [Span]) -> List<Int> {
 
     tally.slide(ids, from, spans[index])
     from = spans[index]
-    proof used_counts_are_distinct(tally.counts, ids[from.start..from.end])
-    answers[index] = tally.distinct
+    proof used_counts_are_distinct(tally.by_id, ids[from.start..from.end])
+    answers[index] = tally.total
   }
 
   answers

@@ -5,12 +5,10 @@
 
 part proofs/regulars
 
+import ./counts { Counts }
 import ./ids { Numbering }
 import ./range { Span }
 import ./tally { Tally, is_tally_of }
-
-// How many different dates make a regular.
-pub type DateCount = Int where it >= 1
 
 // No earlier row has both this one's value and its date.
 pub spec fn is_new_date<Value: Equal, Date: Equal>(
@@ -117,34 +115,4 @@ internal fn OnceADate.narrowed(self, span: Span) -> Span {
   claim result.end <= @ids.size
 
   Span { start: @kept_before[span.start], end: @kept_before[span.end] }
-}
-
-// How often each id is in the window, and the `total` of ids that are there often enough.
-pub type Regulars { counts: List<Size>, pub readonly min_dates: DateCount, pub readonly total: Int }
-  claim @counts.size <= u32.max_value() and @total == @counts.count(count => count >= @min_dates)
-
-internal fn Regulars.new(id_count: Size, min_dates: DateCount) -> Regulars {
-  proved require id_count <= u32.max_value()
-
-  Regulars { counts: List.filled(id_count, 0), min_dates, total: 0 }
-}
-
-pub Regulars is Tally {
-  spec fn count(self, id: u32) -> Int { @counts.get(id) else 0 }
-
-  spec fn room(self, id: u32) -> Int {
-    if id < @counts.size { Size.largest() } else { 0 }
-  }
-
-  fn prefetch(self, id: u32) { @counts.prefetch(id) }
-
-  fn add(edit self, id: u32) {
-    @counts[id] += 1
-    @total += Int(@counts[id] == @min_dates)
-  }
-
-  fn remove(edit self, id: u32) {
-    @total -= Int(@counts[id] == @min_dates)
-    @counts[id] -= 1
-  }
 }

@@ -6,7 +6,7 @@ test "the regulars are the values on enough dates" (rows: List<(u8, u8)>, picks:
   once = OnceADate.of(numbering, dates)
   expect once.ids.size == Set.of(visits).size
 
-  var regulars = Regulars(numbering.id_count, min_dates), from = Span.empty_at(0)
+  var regulars = Counts(numbering.id_count, min_dates), from = Span.empty_at(0)
   for (a, b) in picks {
     start = dates.count(day => day < min(a % 6, b % 6))
     end = dates.count(day => day < max(a % 6, b % 6))

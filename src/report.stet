@@ -4,13 +4,14 @@
 import parallel
 import ./chunks { chunks_are_full }
 import ./common { Common, are_ranks_of, id_counts_its_value }
+import ./counts { Counts, MinCount }
 import ./distinct { are_distinct_counts, distinct_count, distinct_ids }
 import ./grouped { Grouped, are_top_ids }
 import ./ids { Numbering }
 import ./leaders { Leader }
 import ./order { leg_count_for, moves_along, short_order }
 import ./range { Span }
-import ./regulars { DateCount, OnceADate, Regulars, are_in_order, has_whole_dates, regular_count }
+import ./regulars { OnceADate, are_in_order, has_whole_dates, regular_count }
 import ./route { Route }
 import ./shortlist { TopSize }
 import ./tally { Tally, is_tally_of }
@@ -76,7 +77,7 @@ pub BadReportOption is Shown {
   }
 }
 
-pub data Options { top_size: TopSize, min_dates: DateCount }
+pub data Options { top_size: TopSize, min_dates: MinCount }
 
 pub fn Options.new(top_size: Int, min_dates: Int) -> Options fails BadReportOption {
   if top_size < 0 { fail :top_size(top_size) }
@@ -246,7 +247,7 @@ fn tally_leg<Date: Equal>(
   claim are_tallied(result, numbering.ids, dates, stops, options)
 
   ids = numbering.ids
-  var rows = copy empty, by_date = Regulars(numbering.id_count, options.min_dates)
+  var rows = copy empty, by_date = Counts(numbering.id_count, options.min_dates)
   var from = Span.empty_at(0), found = List<Tallied>()
   for stop in stops {
     // Both tallies hold the last stop, and one has each id just once a date.

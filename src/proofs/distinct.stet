@@ -70,7 +70,7 @@ proof fn used_counts_are_distinct(counts: [Size], ids: [u32]) {
   require counts.size <= u32.max_value(),
     every id: u32 { (counts.get(id) else 0) == ids.count_of(id) }
   decreases ids.size
-  claim counts.count(count => count > 0) == distinct_count(ids)
+  claim counts.count(count => count >= 1) == distinct_count(ids)
 
   if ids.last() is some(id) {
     earlier = ids[..ids.size - 1]

@@ -74,7 +74,7 @@ proof fn counts_give_regulars<Date: Equal>(ids: [u32], dates: [Date], counts: [S
 }
 
 internal proof fn total_counts_regulars<Date: Equal>(
-  tally: Regulars,
+  tally: Counts,
   once: OnceADate,
   numbering: Numbering,
   dates: [Date],
@@ -84,7 +84,7 @@ internal proof fn total_counts_regulars<Date: Equal>(
   require is_tally_of(tally, once.ids, once.narrowed(span).start, once.narrowed(span).end)
 
   ids = numbering.ids[span.start..span.end]
-  claim tally.total == regular_count(ids, dates[span.start..span.end], tally.min_dates)
+  claim tally.total == regular_count(ids, dates[span.start..span.end], tally.min_count)
 
   prove every id: u32 {
     tally.count(id) == date_count(id, ids, dates[span.start..span.end])
@@ -92,7 +92,7 @@ internal proof fn total_counts_regulars<Date: Equal>(
     kept_ids_count_dates(once, numbering, dates, span, span.size(), id)
   }
 
-  counts_give_regulars(ids, dates[span.start..span.end], tally.counts, tally.min_dates)
+  counts_give_regulars(ids, dates[span.start..span.end], tally.by_id, tally.min_count)
 }
 
 // Numbering the values changes neither which are equal nor the regulars.
