@@ -5,8 +5,10 @@ part proofs/common
 import parallel
 import ./frequent { BlockSize, Frequent }
 import ./ids { Numbering, is_ascending }
-import ./leaders { Leader, is_beaten, is_leader, is_leading_id, is_most_common, leaders_of, nobody }
+import ./leader { Leader, is_beaten, is_leader, is_most_common }
+import ./leaders { is_leading_id, leaders_of }
 import ./range { Span }
+import ./standing { Standing }
 
 // A small block's Map fits in a core's own cache. Large blocks show up values that come less often.
 const usual_block_sizes: List<BlockSize> = [1 << 14, 1 << 18]
@@ -32,12 +34,8 @@ pub fn most_common<Item: Key + Ordered + Copy>(
   claim result.size == spans.size
   claim every i, span in spans { is_answer_for(result[i], items[span.start..span.end]) }
 
-  find_leaders(items, spans, usual_block_sizes).map(leader => {
-    if leader.count == 0 {
-      none
-    } else {
-      Common { value: items[leader.index], count: leader.count }
-    }
+  find_leaders(items, spans, usual_block_sizes).map(found => {
+    found.map(leader => Common { value: items[leader.position], count: leader.count })
   })
 }
 
@@ -46,19 +44,19 @@ fn is_worth_a_survey(spans: [Span], item_count: Size, block_size: BlockSize) -> 
   spans.sum(span => i128(if span.size() >= block_size / 4 { span.size() } else { 0 })) > item_count
 }
 
-// Returns each range's leader by its position. A window first slides over the frequent values, and
-// only the ranges that those don't settle need all the items.
+// Returns each range's leader, or none for an empty range. A window first slides over the frequent
+// values, and only the ranges that those don't settle need all the items.
 fn find_leaders<Item: Key + Ordered + Copy>(
   items: [Item],
   spans: [Span],
   block_sizes: [BlockSize],
-) -> List<Leader> {
+) -> List<Leader?> {
   proved require every span in spans { span.end <= items.size }
   claim never panics
   claim result.size == spans.size
   claim are_right_so_far(result, items, spans, [])
 
-  var leaders = List.filled(spans.size, nobody), unsettled = List<Size>()
+  var leaders = List<Leader?>.filled(spans.size, none), unsettled = List<Size>()
   for index, span in spans {
     invariant every waiting in unsettled { waiting < index and spans[waiting].size() > 0 }
 
@@ -72,9 +70,11 @@ fn find_leaders<Item: Key + Ordered + Copy>(
     asked = unsettled.map(index => spans[index])
     if not is_worth_a_survey(asked, items.size, block_size) { continue }
     frequent = Frequent.of(items, block_size) else continue
-    for place, leader in frequent.sure_leaders(items, asked) { leaders[unsettled[place]] = leader }
+    for place, verdict in frequent.verdicts(items, asked) {
+      if verdict is :settled(leader) { leaders[unsettled[place]] = leader }
+    }
 
-    unsettled.retain(index => leaders[index].count == 0)
+    unsettled.retain(index => leaders[index] is none)
   }
 
   unsettled.sort_by_int(index => spans[index].start)
@@ -140,7 +140,7 @@ fn clusters_of(spans: [Span], by_start: [Size]) -> List<Cluster> {
   clusters
 }
 
-// Finds its ranges' leaders among all the values, and returns them by their positions.
+// Finds its ranges' leaders among all the values.
 fn Cluster.leaders<Item: Key + Ordered + Copy>(self, items: [Item], spans: [Span]) -> List<Leader> {
   proved require @span.end <= items.size
   proved require @covers(spans) and every index in @members { spans[index].size() > 0 }
@@ -159,9 +159,9 @@ fn Cluster.leaders<Item: Key + Ordered + Copy>(self, items: [Item], spans: [Span
 
   by_id = leaders_of(numbering, within)
   prove every member, index in @members {
-    by_id[member].index < positions.size
+    by_id[member].id < positions.size
       and is_leader(
-        Leader { ..by_id[member], index: offset + positions[by_id[member].index] },
+        Leader { position: offset + positions[by_id[member].id], count: by_id[member].count },
         items,
         spans[index],
       )
@@ -169,5 +169,5 @@ fn Cluster.leaders<Item: Key + Ordered + Copy>(self, items: [Item], spans: [Span
     leading_id_leads(numbering.ids, stretch, positions, within[member], by_id[member])
   }
 
-  by_id.map(leader => Leader { ..leader, index: offset + positions[leader.index] })
+  by_id.map(leading => Leader { position: offset + positions[leading.id], count: leading.count })
 }

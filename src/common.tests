@@ -10,10 +10,9 @@ fn plain_leader(slice: [Int]) -> (Int, Int)? {
 }
 
 fn check_leaders(items: [Int], spans: [Span]) {
-  for index, leader in find_leaders(items, spans, [64, 192]) {
+  for index, found in find_leaders(items, spans, [64, 192]) {
     expected = plain_leader(items[spans[index].start..spans[index].end])
-    expect expected
-      == if leader.count == 0 { none } else { some((items[leader.index], Int(leader.count))) }
+    expect expected == found.map(leader => (items[leader.position], Int(leader.count)))
   }
 }
 

@@ -9,8 +9,10 @@ part proofs/frequent
 import parallel
 import ./chunks { are_chunks_of, chunks_are_full, shares_fit_the_list }
 import ./ids { Numbering, is_ascending }
-import ./leaders { Leader, is_beaten, is_leader, is_leading_id, leaders_of }
+import ./leader { Leader, is_beaten, is_leader }
+import ./leaders { is_leading_id, leaders_of }
 import ./range { Span }
+import ./standing { Standing }
 
 // Each word of marks has to lie in one block, and a block's counts are kept in 32 bits.
 pub type BlockSize = Size where 0 < it <= u32.max_value() and it % 64 == 0
@@ -281,16 +283,20 @@ fn Frequent.rare_limit(self, span: Span) -> Int {
   @rare_totals[span.end.ceil_div(@block_size)] - @rare_totals[span.start / @block_size]
 }
 
-// Returns each range's leader by its position, or `nobody` where a rare value might lead or tie.
-internal fn Frequent.sure_leaders<Item: Key + Ordered>(
+// What the frequent values show of a range. It's unsettled if a rare value might lead or tie.
+pub type Verdict = settled(Leader) | unsettled
+
+internal fn Frequent.verdicts<Item: Key + Ordered>(
   self,
   items: [Item],
   spans: [Span],
-) -> List<Leader> {
+) -> List<Verdict> {
   proved require @describes(items) and every span in spans { span.end <= items.size }
   claim never panics
   claim result.size == spans.size
-  claim every i, leader in result { leader.count == 0 or is_leader(leader, items, spans[i]) }
+  claim every i, verdict in result {
+    if verdict is :settled(leader) { is_leader(leader, items, spans[i]) }
+  }
 
   narrowed = parallel.filled_by(spans.size, index => Span {
     start: @count_before(spans[index].start),
@@ -301,28 +307,20 @@ internal fn Frequent.sure_leaders<Item: Key + Ordered>(
     narrowing_keeps_frequent(@labels, span)
   }
 
-  var found = leaders_of(@numbering, narrowed)
-  spec by_id = found
-  for index, edit leader in found {
-    invariant found.size == spans.size
-    invariant every i, each_leader in found {
-      if i < index {
-        each_leader.count == 0 or is_leader(each_leader, items, spans[i])
-      } else {
-        each_leader == by_id[i]
-      }
+  by_id = leaders_of(@numbering, narrowed)
+  var found = List<Verdict>()
+  found.reserve(spans.size)
+  for index, leading in by_id {
+    invariant found.size == index and every i, verdict in found {
+      if verdict is :settled(leader) { is_leader(leader, items, spans[i]) }
     }
 
-    is_sure = leader.count > @rare_limit(spans[index])
-    leader = if is_sure {
-      position = @positions[leader.index]
-      proof if leader.count > 0 {
-        sure_leader_leads(self, items, spans[index], narrowed[index], leader)
-      }
-
-      Leader { ..leader, index: position }
+    if leading.count > @rare_limit(spans[index]) {
+      position = @positions[leading.id]
+      proof sure_leader_leads(self, items, spans[index], narrowed[index], leading)
+      found.push(:settled(Leader { position, count: leading.count }))
     } else {
-      leaders.nobody
+      found.push(:unsettled)
     }
   }
 

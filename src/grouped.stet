@@ -5,8 +5,9 @@ part proofs/grouped
 
 import ./chunks { chunks_are_full, item_is_in_its_chunk }
 import ./ids { Numbering }
-import ./leaders { Leader, Leading, nobody }
-import ./shortlist { Shortlist, TopSize, are_ranked }
+import ./leaders { Leading, all_tied_at_zero }
+import ./shortlist { Shortlist, TopSize }
+import ./standing { Standing, are_ranked }
 import ./tally { Tally, is_tally_of }
 
 // Sorting a window takes about as long, for each of its ids, as looking at this many counts.
@@ -105,38 +106,36 @@ pub Grouped is Tally {
 }
 
 pub Grouped is Leading {
-  fn leader(self, window: [u32]) -> Leader {
+  fn leader(self, window: [u32]) -> Standing {
     if window.size < @group_size { @leader_among(window) } else { @leader_by_groups() }
   }
 }
 
-fn Grouped.leader_among(self, window: [u32]) -> Leader {
+fn Grouped.leader_among(self, window: [u32]) -> Standing {
   proved require every id: u32 { @count_at(id) == window.count_of(id) }
   claim never panics
   claim @is_led_by(result)
 
-  var leader = nobody
+  var leader = all_tied_at_zero
   for done, id in window {
     invariant if done == 0 {
-      leader == nobody
+      leader == all_tied_at_zero
     } else {
-      leader.index <= u32.max_value()
-        and leader.count == @count_at(leader.index)
-        and leader.count > 0
+      leader.count == @count_at(leader.id) and leader.count > 0
     }
 
     invariant every seen in window[..done] { @is_behind(seen, leader) }
 
     count = @cursors[id] - @run_starts[id / @group_size]
-    if count > leader.count or (count == leader.count and id < leader.index) {
-      leader = Leader { index: id, count }
+    if count > leader.count or (count == leader.count and id < leader.id) {
+      leader = Standing { id, count }
     }
   }
 
   leader
 }
 
-fn Grouped.leader_by_groups(self) -> Leader {
+fn Grouped.leader_by_groups(self) -> Standing {
   claim never panics
   claim @is_led_by(result)
 
@@ -162,33 +161,31 @@ fn Grouped.leader_by_groups(self) -> Leader {
     }
   }
 
-  if count == 0 { return nobody }
+  if count == 0 { return all_tied_at_zero }
   first_id = leading_group * @group_size
   offset = @cursors[first_id..].find(@run_starts[leading_group] + count)
     else panic("no id has its group's highest count")
-  Leader { index: first_id + offset, count }
+  Standing { id: u32(first_id + offset), count }
 }
 
 // Each id in `top` has its true count, and one that's left out is beaten by a full list.
-pub spec fn are_top_ids(top: [Leader], window: [u32], top_size: Int) -> Bool {
+pub spec fn are_top_ids(top: [Standing], window: [u32], top_size: Int) -> Bool {
   top.size <= top_size
     and are_ranked(top)
     and (every leader in top {
-      leader.index <= u32.max_value()
-        and leader.count > 0
-        and leader.count == window.count_of(u32(leader.index))
+      leader.count > 0 and leader.count == window.count_of(leader.id)
     })
     and every id in window {
-      (any leader in top { leader.index == id })
+      (any leader in top { leader.id == id })
         or (top.size == top_size and every leader in top {
           leader.count > window.count_of(id)
-            or (leader.count == window.count_of(id) and leader.index < id)
+            or (leader.count == window.count_of(id) and leader.id < id)
         })
     }
 }
 
 // Returns the ids with the highest counts, in order. Ties go to the smallest.
-internal fn Grouped.top(self, window: [u32], top_size: TopSize) -> List<Leader> {
+internal fn Grouped.top(self, window: [u32], top_size: TopSize) -> List<Standing> {
   proved require every id: u32 { @count(id) == window.count_of(id) }
   claim never panics
   claim are_top_ids(result, window, top_size)
@@ -209,18 +206,17 @@ internal fn Grouped.top(self, window: [u32], top_size: TopSize) -> List<Leader> 
   shortlist.finish()
 }
 
-fn Grouped.top_by_sorting(self, window: [u32], top_size: TopSize) -> List<Leader> {
+fn Grouped.top_by_sorting(self, window: [u32], top_size: TopSize) -> List<Standing> {
   proved require every id: u32 { @count(id) == window.count_of(id) }
   claim never panics
   claim are_top_ids(result, window, top_size)
 
   var ids = window.sorted()
   ids.dedup()
-  var ranked =
-    ids.map(id => Leader { index: id, count: @cursors[id] - @run_starts[id / @group_size] })
+  var ranked = ids.map(id => Standing { id, count: @cursors[id] - @run_starts[id / @group_size] })
   spec by_id = ranked
   prove every j, later in by_id {
-    every i in 0..j { by_id[i].index < later.index }
+    every i in 0..j { by_id[i].id < later.id }
   }
 
   prove every id in window { by_id.has(@standing(id)) }
@@ -238,7 +234,7 @@ fn Grouped.offer_among(self, edit shortlist: Shortlist, window: [u32]) {
   claim every id in window { shortlist.has_seen(@standing(id)) }
 
   for id in window {
-    shortlist.offer(Leader { index: id, count: @cursors[id] - @run_starts[id / @group_size] })
+    shortlist.offer(Standing { id, count: @cursors[id] - @run_starts[id / @group_size] })
   }
 }
 
@@ -264,7 +260,7 @@ fn Grouped.offer_by_groups(self, edit shortlist: Shortlist) {
     }
 
     // None of the group's ids can do better than this.
-    limit = Leader { index: group * @group_size, count: highest[group] }
+    limit = Standing { id: u32(group * @group_size), count: highest[group] }
     if shortlist.would_take(limit) { @offer_group(edit shortlist, group) }
   }
 }
@@ -286,7 +282,7 @@ fn Grouped.offer_group(self, edit shortlist: Shortlist, group: Size) {
   proved require @are_true(shortlist.candidates) and group * @group_size < @cursors.size
   claim never panics
   claim shortlist.top_size == old shortlist.top_size and @are_true(shortlist.candidates)
-  claim every other: Leader {
+  claim every other: Standing {
     if (old shortlist).has_seen(other) { shortlist.has_seen(other) }
   }
 
@@ -297,6 +293,6 @@ fn Grouped.offer_group(self, edit shortlist: Shortlist, group: Size) {
   first_id = group * @group_size
   run_start = @run_starts[group]
   for id in first_id..min(first_id + @group_size, @cursors.size) {
-    shortlist.offer(Leader { index: id, count: @cursors[id] - run_start })
+    shortlist.offer(Standing { id: u32(id), count: @cursors[id] - run_start })
   }
 }

@@ -1,12 +1,12 @@
 import random
 import ./range { Span }
 
-fn top_from_scratch(window: [u32], top_size: Int) -> List<Leader> {
+fn top_from_scratch(window: [u32], top_size: Int) -> List<Standing> {
   var counts = Map<u32, Int>()
   for id in window { counts.increment(id) }
   ranked = counts
-    .map((id, count) => Leader { index: id, count })
-    .sorted_by(leader => (-leader.count, leader.index))
+    .map((id, count) => Standing { id, count })
+    .sorted_by(standing => (-standing.count, standing.id))
   copy ranked.first_items(min(top_size, ranked.size))
 }
 

@@ -10,57 +10,32 @@ import ./grouped { Grouped }
 import ./ids { Numbering }
 import ./order { curve_order, leg_count_for, moves_along, visits_all }
 import ./range { Span }
+import ./standing { Standing }
 import ./tally { Tally, is_tally_of }
 
-// The value that's most common in a range, by its id or by one of its positions.
-pub data Leader { index: Size, count: Size }
-
-// The leader of an empty range.
-pub const nobody = Leader { index: 0, count: 0 }
-
-// The value is in the slice `count` times. No other is there more often, or as often and smaller.
-pub spec fn is_most_common<Item: Key + Ordered>(value: Item, count: Int, slice: [Item]) -> Bool {
-  count > 0
-    and slice.count_of(value) == count
-    and every other in slice { is_beaten(other, value, count, slice) }
-}
-
-pub spec fn is_beaten<Item: Key + Ordered>(
-  other: Item,
-  value: Item,
-  count: Int,
-  slice: [Item],
-) -> Bool {
-  slice.count_of(other) < count or (slice.count_of(other) == count and value <= other)
-}
-
-// It has a position of the span's most common value.
-pub spec fn is_leader<Item: Key + Ordered>(leader: Leader, items: [Item], span: Span) -> Bool {
-  span.end <= items.size
-    and leader.index < items.size
-    and is_most_common(items[leader.index], leader.count, items[span.start..span.end])
-}
+// In an empty window every id has a count of 0, so the smallest leads.
+pub const all_tied_at_zero = Standing { id: 0, count: 0 }
 
 // No id is in the span more often than the leader, or as often unless it's larger.
-pub spec fn is_leading_id(leader: Leader, ids: [u32], span: Span) -> Bool {
+pub spec fn is_leading_id(leader: Standing, ids: [u32], span: Span) -> Bool {
   opaque
-  if span.end > ids.size or leader.index > u32.max_value() { return false }
+  if span.end > ids.size { return false }
   slice = ids[span.start..span.end]
-  leader.count == slice.count_of(u32(leader.index)) and every id: u32 {
-    slice.count_of(id) < leader.count or (slice.count_of(id) == leader.count and leader.index <= id)
+  leader.count == slice.count_of(leader.id) and every id: u32 {
+    slice.count_of(id) < leader.count or (slice.count_of(id) == leader.count and leader.id <= id)
   }
 }
 
-pub spec fn are_leading_ids(leaders: [Leader], ids: [u32], spans: [Span]) -> Bool {
+pub spec fn are_leading_ids(leaders: [Standing], ids: [u32], spans: [Span]) -> Bool {
   leaders.size == spans.size and every i, span in spans { is_leading_id(leaders[i], ids, span) }
 }
 
 internal trait Leading: Tally {
-  leader(self, window: [u32]) -> Leader uses nothing
+  leader(self, window: [u32]) -> Standing uses nothing
     proved require every id: u32 { @count(id) == window.count_of(id) }
-    claim result.index <= u32.max_value() and result.count == @count(u32(result.index))
+    claim result.count == @count(result.id)
     claim every id: u32 {
-      @count(id) < result.count or (@count(id) == result.count and result.index <= id)
+      @count(id) < result.count or (@count(id) == result.count and result.id <= id)
     }
 }
 
@@ -80,15 +55,15 @@ Flat is Tally {
 }
 
 Flat is Leading {
-  fn leader(self, _window: [u32]) -> Leader { leader_of(@counts) }
+  fn leader(self, _window: [u32]) -> Standing { leader_of(@counts) }
 }
 
-simd fn leader_of(counts: [Int]) -> Leader {
-  proved require every count in counts { count >= 0 }
-  claim result == nobody or result.index < counts.size
-  claim result.count == (counts.get(result.index) else 0)
+simd fn leader_of(counts: [Int]) -> Standing {
+  proved require counts.size <= u32.max_value() and every count in counts { count >= 0 }
+  claim result == all_tied_at_zero or result.id < counts.size
+  claim result.count == (counts.get(result.id) else 0)
   claim every id, count in counts {
-    count < result.count or (count == result.count and result.index <= id)
+    count < result.count or (count == result.count and result.id <= id)
   }
 
   var count = 0
@@ -98,10 +73,11 @@ simd fn leader_of(counts: [Int]) -> Leader {
     count = max(count, each_count)
   }
 
-  Leader { index: counts.find(count) else return nobody, count }
+  id = counts.find(count) else return all_tied_at_zero
+  Standing { id: u32(id), count }
 }
 
-internal fn leaders_of(numbering: Numbering, spans: [Span]) -> List<Leader> {
+internal fn leaders_of(numbering: Numbering, spans: [Span]) -> List<Standing> {
   proved require numbering.is_in_range() and every span in spans { span.end <= numbering.ids.size }
   claim never panics
   claim are_leading_ids(result, numbering.ids, spans)
@@ -126,7 +102,7 @@ fn in_legs<T: Leading + Owned + Copy>(
   order: [Size],
   leg_count: Int,
   empty: T,
-) -> List<Leader> {
+) -> List<Standing> {
   proved require visits_all(order, spans.size) and is_tally_of(empty, ids, 0, 0)
   proved require leg_count > 0 and every span in spans { span.end <= ids.size }
   claim never panics
@@ -139,7 +115,7 @@ fn in_legs<T: Leading + Owned + Copy>(
   // With parallel.map, an importer's release couldn't prove what the call requires.
   answers = parallel.filled_by(legs.size, number => along_leg(ids, spans, legs[number], empty))
 
-  var leaders = List.filled(spans.size, nobody)
+  var leaders = List.filled(spans.size, all_tied_at_zero)
   for number, leg in legs {
     for step, index in leg {
       invariant every earlier in legs[..number] { are_answered(leaders, ids, spans, earlier) }
@@ -156,7 +132,7 @@ fn in_legs<T: Leading + Owned + Copy>(
   leaders
 }
 
-spec fn are_answered(leaders: [Leader], ids: [u32], spans: [Span], indexes: [Size]) -> Bool {
+spec fn are_answered(leaders: [Standing], ids: [u32], spans: [Span], indexes: [Size]) -> Bool {
   every index in indexes {
     index < leaders.size and index < spans.size and is_leading_id(leaders[index], ids, spans[index])
   }
@@ -167,7 +143,7 @@ fn along_leg<T: Leading + Owned + Copy>(
   spans: [Span],
   leg: [Size],
   empty: T,
-) -> List<Leader> {
+) -> List<Standing> {
   proved require is_tally_of(empty, ids, 0, 0)
   proved require every index in leg { index < spans.size and spans[index].end <= ids.size }
   claim never panics
@@ -178,7 +154,7 @@ fn along_leg<T: Leading + Owned + Copy>(
 
   // Gathering the stops first saves a wait for memory at each one.
   stops = leg.map(index => spans[index])
-  var tally = copy empty, from = Span.empty_at(0), found = List<Leader>()
+  var tally = copy empty, from = Span.empty_at(0), found = List<Standing>()
   for step, stop in stops {
     invariant is_tally_of(tally, ids, from.start, from.end)
     invariant are_leading_ids(found, ids, stops[..step])

@@ -8,12 +8,12 @@ import ./counts { Counts, MinCount }
 import ./distinct { are_distinct_counts, distinct_count, distinct_ids }
 import ./grouped { Grouped, are_top_ids }
 import ./ids { Numbering }
-import ./leaders { Leader }
 import ./order { leg_count_for, moves_along, short_order }
 import ./range { Span }
 import ./regulars { OnceADate, are_in_order, has_whole_dates, regular_count }
 import ./route { Route }
 import ./shortlist { TopSize }
+import ./standing { Standing }
 import ./tally { Tally, is_tally_of }
 
 // `top` has the values with the most rows first, and ties go smallest value first.
@@ -135,7 +135,7 @@ internal fn reports<Value: Key + Ordered + Copy, Date: Ordered>(
 
 // `positions` has a position of each id's value.
 fn top_values<Value: Key + Ordered + Copy>(
-  top: [Leader],
+  top: [Standing],
   values: [Value],
   positions: [Size],
   ids: ProofOnly<List<u32>>,
@@ -148,14 +148,15 @@ fn top_values<Value: Key + Ordered + Copy>(
   claim never panics
   claim is_top_of(result, values[span.start..span.end], top_size)
 
-  prove every leader in top {
-    leader.index < positions.size
-      and leader.count == values[span.start..span.end].count_of(values[positions[leader.index]])
+  prove every standing in top {
+    standing.id < positions.size
+      and standing.count == values[span.start..span.end].count_of(values[positions[standing.id]])
   } by {
-    id_counts_its_value(ids, values, positions, span.start, span.end, u32(leader.index))
+    id_counts_its_value(ids, values, positions, span.start, span.end, standing.id)
   }
 
-  found = top.map(leader => Common { value: values[positions[leader.index]], count: leader.count })
+  found =
+    top.map(standing => Common { value: values[positions[standing.id]], count: standing.count })
   prove every at in span.start..span.end {
     is_placed(values[at], found, values[span.start..span.end], top_size)
   } by {
@@ -166,7 +167,7 @@ fn top_values<Value: Key + Ordered + Copy>(
 }
 
 // What the two tallies show of a span. The top is by id.
-data Tallied { regular_count: Int, top: List<Leader> }
+data Tallied { regular_count: Int, top: List<Standing> }
 
 spec fn Tallied.is_for<Date: Equal>(
   self,

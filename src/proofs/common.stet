@@ -5,15 +5,15 @@ part of common
 // Each leader that has been found is right, and each other range is empty or is still to be
 // settled.
 spec fn are_right_so_far<Item: Key + Ordered>(
-  leaders: [Leader],
+  leaders: [Leader?],
   items: [Item],
   spans: [Span],
   unsettled: [Size],
 ) -> Bool {
   leaders.size == spans.size
     and (every index in unsettled { index < spans.size and spans[index].size() > 0 })
-    and every i, leader in leaders {
-      if leader.count > 0 {
+    and every i, found in leaders {
+      if found is some(leader) {
         is_leader(leader, items, spans[i])
       } else {
         spans[i].size() == 0 or unsettled.has(i)
@@ -21,8 +21,8 @@ spec fn are_right_so_far<Item: Key + Ordered>(
     }
 }
 
-spec fn are_settled(leaders: [Leader], indexes: [Size]) -> Bool {
-  every index in indexes { index < leaders.size and leaders[index].count > 0 }
+spec fn are_settled(leaders: [Leader?], indexes: [Size]) -> Bool {
+  every index in indexes { index < leaders.size and leaders[index] is not none }
 }
 
 spec fn are_by_start(spans: [Span], indexes: [Size]) -> Bool {
@@ -73,18 +73,18 @@ proof fn leading_id_leads<Item: Key + Ordered>(
   items: [Item],
   positions: [Size],
   span: Span,
-  leader: Leader,
+  leading: Standing,
 ) {
-  require are_ranks_of(ids, items, positions), is_leading_id(leader, ids, span), span.size() > 0
-  claim leader.index < positions.size
+  require are_ranks_of(ids, items, positions), is_leading_id(leading, ids, span), span.size() > 0
+  claim leading.id < positions.size
     and span.end <= items.size
-    and is_most_common(items[positions[leader.index]], leader.count, items[span.start..span.end])
+    and is_most_common(items[positions[leading.id]], leading.count, items[span.start..span.end])
 
-  unfold is_leading_id(leader, ids, span)
+  unfold is_leading_id(leading, ids, span)
   prove ids[span.start..span.end].count_of(ids[span.start]) > 0
-  id_counts_its_value(ids, items, positions, span.start, span.end, u32(leader.index))
+  id_counts_its_value(ids, items, positions, span.start, span.end, leading.id)
   prove every at in span.start..span.end {
-    is_beaten(items[at], items[positions[leader.index]], leader.count, items[span.start..span.end])
+    is_beaten(items[at], items[positions[leading.id]], leading.count, items[span.start..span.end])
   } by {
     id_counts_its_value(ids, items, positions, span.start, span.end, ids[at])
   }

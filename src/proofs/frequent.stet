@@ -180,27 +180,31 @@ proof fn sure_leader_leads<Item: Key + Ordered>(
   items: [Item],
   span: Span,
   narrowed: Span,
-  leader: Leader,
+  leading: Standing,
 ) {
   require frequent.describes(items), span.end <= items.size
   require narrowed.start == frequent_before(frequent.labels, span.start)
   require narrowed.end == frequent_before(frequent.labels, span.end)
-  require is_leading_id(leader, frequent.numbering.ids, narrowed)
+  require is_leading_id(leading, frequent.numbering.ids, narrowed)
   require span.end.ceil_div(frequent.block_size) < frequent.rare_totals.size
   require span.start / frequent.block_size < frequent.rare_totals.size
-  require leader.count > 0, leader.index < frequent.positions.size
-  require leader.count
+  require leading.count > 0, leading.id < frequent.positions.size
+  require leading.count
     > frequent.rare_totals[span.end.ceil_div(frequent.block_size)]
       - frequent.rare_totals[span.start / frequent.block_size]
-  claim is_leader(Leader { ..leader, index: frequent.positions[leader.index] }, items, span)
+  claim is_leader(
+    Leader { position: frequent.positions[leading.id], count: leading.count },
+    items,
+    span,
+  )
 
   (labels, positions) = (frequent.labels, frequent.positions)
   slice = items[span.start..span.end]
   ids = frequent_ids(labels[span.start..span.end])
   narrowing_keeps_frequent(labels, span)
-  ids_count_values(labels, items, positions, span.start, span.end, u32(leader.index))
+  ids_count_values(labels, items, positions, span.start, span.end, leading.id)
   prove every at in span.start..span.end {
-    is_beaten(items[at], items[positions[leader.index]], leader.count, slice)
+    is_beaten(items[at], items[positions[leading.id]], leading.count, slice)
   } by {
     if labels[at] == rare {
       limit_covers_span(frequent.rare_totals, labels, items, frequent.block_size, at, span)

@@ -66,23 +66,21 @@ proof fn level_shows_counts(tally: Grouped, group: Int, offset: Int) {
 }
 
 // The leader has its true count, and no id has a higher one, or the same unless it's larger.
-spec fn Grouped.is_led_by(self, leader: Leader) -> Bool {
-  leader.index <= u32.max_value()
-    and leader.count == @count_at(leader.index)
-    and every id: u32 { @is_behind(id, leader) }
+spec fn Grouped.is_led_by(self, leader: Standing) -> Bool {
+  leader.count == @count_at(leader.id) and every id: u32 { @is_behind(id, leader) }
 }
 
-spec fn Grouped.is_behind(self, id: Int, leader: Leader) -> Bool {
-  @count_at(id) < leader.count or (@count_at(id) == leader.count and leader.index <= id)
+spec fn Grouped.is_behind(self, id: Int, leader: Standing) -> Bool {
+  @count_at(id) < leader.count or (@count_at(id) == leader.count and leader.id <= id)
 }
 
 // An id with its count.
-spec fn Grouped.standing(self, id: Int) -> Leader {
-  Leader { index: Size.of(id) else 0, count: Size.of(@count_at(id)) else 0 }
+spec fn Grouped.standing(self, id: Int) -> Standing {
+  Standing { id: u32.of(id) else 0, count: Size.of(@count_at(id)) else 0 }
 }
 
-spec fn Grouped.are_true(self, leaders: [Leader]) -> Bool {
+spec fn Grouped.are_true(self, leaders: [Standing]) -> Bool {
   every leader in leaders {
-    leader.index < @cursors.size and leader.count == @count_at(leader.index)
+    leader.id < @cursors.size and leader.count == @count_at(leader.id)
   }
 }

@@ -1,0 +1,16 @@
+// How ids rank in a window.
+
+// An id, and how many times it's in the window.
+pub data Standing { id: u32, count: Size }
+
+// A higher count comes first, and then a smaller id.
+pub fn beats(a: Standing, b: Standing) -> Bool {
+  a.count > b.count or (a.count == b.count and a.id < b.id)
+}
+
+// The best comes first, and none is there twice.
+pub spec fn are_ranked(standings: [Standing]) -> Bool {
+  every j in 0..standings.size {
+    every i in 0..j { beats(standings[i], standings[j]) }
+  }
+}
