@@ -6,7 +6,7 @@ import parallel
 import ./frequent { BlockSize, Frequent }
 import ./ids { Numbering, is_ascending }
 import ./leader { Leader, is_beaten, is_leader, is_most_common }
-import ./leaders { is_leading_id, leaders_of }
+import ./leading_ids { is_leading_id, leading_ids_of }
 import ./range { Span }
 import ./standing { Standing }
 
@@ -157,7 +157,7 @@ fn Cluster.leaders<Item: Key + Ordered + Copy>(self, items: [Item], spans: [Span
     end: spans[index].end - offset,
   })
 
-  by_id = leaders_of(numbering, within)
+  by_id = leading_ids_of(numbering, within)
   prove every member, index in @members {
     by_id[member].id < positions.size
       and is_leader(

@@ -10,7 +10,7 @@ import parallel
 import ./chunks { are_chunks_of, chunks_are_full, shares_fit_the_list }
 import ./ids { Numbering, is_ascending }
 import ./leader { Leader, is_beaten, is_leader }
-import ./leaders { is_leading_id, leaders_of }
+import ./leading_ids { is_leading_id, leading_ids_of }
 import ./range { Span }
 import ./standing { Standing }
 
@@ -307,7 +307,7 @@ internal fn Frequent.verdicts<Item: Key + Ordered>(
     narrowing_keeps_frequent(@labels, span)
   }
 
-  by_id = leaders_of(@numbering, narrowed)
+  by_id = leading_ids_of(@numbering, narrowed)
   var found = List<Verdict>()
   found.reserve(spans.size)
   for index, leading in by_id {

@@ -1,11 +1,11 @@
-// A tally of many ids, whose moves take constant time, and whose leaders are found among about
-// sqrt(v) groups of v ids, or among a short window's own ids.
+// A tally of many ids. A window moves far more often than it's read, so instead of a heap, this has
+// moves that take constant time. It puts v ids in about sqrt(v) groups, and can tell each group's
+// highest count without looking at its ids.
 
 part proofs/grouped
 
 import ./chunks { chunks_are_full, item_is_in_its_chunk }
 import ./ids { Numbering }
-import ./leaders { Leading, all_tied_at_zero }
 import ./shortlist { Shortlist, TopSize }
 import ./standing { Standing, are_ranked }
 import ./tally { Tally, is_tally_of }
@@ -20,7 +20,7 @@ const longest_short_top = 10
 // is the number of that group's ids that are in the window more than c times. So a run never rises,
 // and the number of its levels that aren't 0 is the group's highest count.
 pub type Grouped {
-  group_size: Size,
+  pub readonly group_size: Size,
   levels: List<u32>,
   // Where each group's run starts, and then where the last one ends.
   run_starts: List<Size>,
@@ -105,67 +105,74 @@ pub Grouped is Tally {
   }
 }
 
-pub Grouped is Leading {
-  fn leader(self, window: [u32]) -> Standing {
-    if window.size < @group_size { @leader_among(window) } else { @leader_by_groups() }
-  }
+pub fn Grouped.id_count(self) -> Size { @cursors.size }
+
+pub fn Grouped.group_count(self) -> Size { @cursors.size.ceil_div(@group_size) }
+
+// An id, with how many times it's in the window.
+internal inline fn Grouped.standing_of(self, id: u32) -> Standing {
+  proved require id < @id_count()
+  claim never panics
+  claim result == @standing(id) and result.count == @count_at(id)
+
+  @standing_in(id / @group_size, id)
 }
 
-fn Grouped.leader_among(self, window: [u32]) -> Standing {
-  proved require every id: u32 { @count_at(id) == window.count_of(id) }
+// The same, for a caller that knows the id's group, and so can save a division.
+internal inline fn Grouped.standing_in(self, group: Size, id: u32) -> Standing {
+  proved require id < @id_count() and id / @group_size == group
   claim never panics
-  claim @is_led_by(result)
+  claim result == @standing(id) and result.count == @count_at(id)
 
-  var leader = all_tied_at_zero
-  for done, id in window {
-    invariant if done == 0 {
-      leader == all_tied_at_zero
-    } else {
-      leader.count == @count_at(leader.id) and leader.count > 0
-    }
-
-    invariant every seen in window[..done] { @is_behind(seen, leader) }
-
-    count = @cursors[id] - @run_starts[id / @group_size]
-    if count > leader.count or (count == leader.count and id < leader.id) {
-      leader = Standing { id, count }
-    }
-  }
-
-  leader
+  Standing { id, count: @cursors[id] - @run_starts[group] }
 }
 
-fn Grouped.leader_by_groups(self) -> Standing {
+inline fn Grouped.run_of(self, group: Size) -> [u32] {
+  proved require group < @group_count()
   claim never panics
-  claim @is_led_by(result)
+  claim every offset, level in result { (level > 0) == @has_more(group, offset) }
+  claim not @has_more(group, result.size)
 
-  var count: Size = 0, leading_group = 0
-  for group in 0..@run_starts.size - 1 {
-    invariant count == 0 or (0 <= leading_group < group and @has_count(leading_group, count))
-    invariant every id in 0..@cursors.size {
-      if id / @group_size < group {
-        @count_at(id) <= count
-          and (count == 0 or id / @group_size >= leading_group or @count_at(id) < count)
-      }
-    }
-
-    run = @levels[@run_starts[group]..@run_starts[group + 1]]
-    prove every offset, level in run { (level > 0) == @has_more(group, offset) } by {
-      level_shows_counts(self, group, offset)
-    }
-
-    if count < run.size and run[count] > 0 {
-      count = run.partition_point(level => level > 0)
-      leading_group = group
-      prove @has_more(group, count - 1) and not @has_more(group, count)
-    }
+  run = @levels[@run_starts[group]..@run_starts[group + 1]]
+  prove every offset, level in run { (level > 0) == @has_more(group, offset) } by {
+    level_shows_counts(self, group, offset)
   }
 
-  if count == 0 { return all_tied_at_zero }
-  first_id = leading_group * @group_size
-  offset = @cursors[first_id..].find(@run_starts[leading_group] + count)
-    else panic("no id has its group's highest count")
-  Standing { id: u32(first_id + offset), count }
+  run
+}
+
+// Whether any of the group's ids has a higher count. It takes one look, and no search.
+internal inline fn Grouped.exceeds(self, group: Size, count: Size) -> Bool {
+  proved require group < @group_count()
+  claim never panics
+  claim result == @has_more(group, count)
+
+  run = @run_of(group)
+  count < run.size and run[count] > 0
+}
+
+internal fn Grouped.highest_count(self, group: Size) -> Size {
+  proved require group < @group_count()
+  claim never panics
+  claim not @has_more(group, result)
+  claim result == 0 or @has_count(group, result)
+
+  count = @run_of(group).partition_point(level => level > 0)
+  prove count == 0 or @has_more(group, count - 1)
+  count
+}
+
+// Returns the group's smallest id that has this count.
+internal fn Grouped.first_with_count(self, group: Size, count: Size) -> u32 {
+  proved require group < @group_count() and @has_count(group, count)
+  claim never panics
+  claim result < @id_count() and result / @group_size == group and @count_at(result) == count
+  claim every id in 0..Int(result) { id / @group_size != group or @count_at(id) != count }
+
+  first_id = group * @group_size
+  offset = @cursors[first_id..].find(@run_starts[group] + count)
+    else panic("no id in the group has that count")
+  u32(first_id + offset)
 }
 
 // Each id in `top` has its true count, and one that's left out is beaten by a full list.
@@ -213,7 +220,7 @@ fn Grouped.top_by_sorting(self, window: [u32], top_size: TopSize) -> List<Standi
 
   var ids = window.sorted()
   ids.dedup()
-  var ranked = ids.map(id => Standing { id, count: @cursors[id] - @run_starts[id / @group_size] })
+  var ranked = ids.map(id => @standing_of(id))
   spec by_id = ranked
   prove every j, later in by_id {
     every i in 0..j { by_id[i].id < later.id }
@@ -233,9 +240,7 @@ fn Grouped.offer_among(self, edit shortlist: Shortlist, window: [u32]) {
   claim shortlist.top_size == old shortlist.top_size and @are_true(shortlist.candidates)
   claim every id in window { shortlist.has_seen(@standing(id)) }
 
-  for id in window {
-    shortlist.offer(Standing { id, count: @cursors[id] - @run_starts[id / @group_size] })
-  }
+  for id in window { shortlist.offer(@standing_of(id)) }
 }
 
 // Taking the best groups first raises the shortlist's bar early, so that the rest are passed over.
@@ -245,7 +250,7 @@ fn Grouped.offer_by_groups(self, edit shortlist: Shortlist) {
   claim shortlist.top_size == old shortlist.top_size and @are_true(shortlist.candidates)
   claim every id in 0..@cursors.size { shortlist.has_seen(@standing(id)) }
 
-  highest = List.filled_by(@cursors.size.ceil_div(@group_size), group => @highest_count(group))
+  highest = List.filled_by(@group_count(), group => @highest_count(group))
   var groups = List.filled_by(highest.size, group => Size(group))
   groups.sort_by_int(group => -highest[group])
   prove every group in 0..highest.size { groups.has(group) }
@@ -265,19 +270,6 @@ fn Grouped.offer_by_groups(self, edit shortlist: Shortlist) {
   }
 }
 
-fn Grouped.highest_count(self, group: Size) -> Size {
-  proved require group * @group_size < @cursors.size
-  claim never panics
-  claim not @has_more(group, result)
-
-  run = @levels[@run_starts[group]..@run_starts[group + 1]]
-  prove every offset, level in run { (level > 0) == @has_more(group, offset) } by {
-    level_shows_counts(self, group, offset)
-  }
-
-  run.partition_point(level => level > 0)
-}
-
 fn Grouped.offer_group(self, edit shortlist: Shortlist, group: Size) {
   proved require @are_true(shortlist.candidates) and group * @group_size < @cursors.size
   claim never panics
@@ -291,8 +283,7 @@ fn Grouped.offer_group(self, edit shortlist: Shortlist, group: Size) {
   }
 
   first_id = group * @group_size
-  run_start = @run_starts[group]
   for id in first_id..min(first_id + @group_size, @cursors.size) {
-    shortlist.offer(Standing { id: u32(id), count: @cursors[id] - run_start })
+    shortlist.offer(@standing_in(group, u32(id)))
   }
 }

@@ -39,16 +39,16 @@ proof fn raising_one_more(group_size: Int, starts: [Size], cursors: [Int], id: I
   }
 }
 
-spec fn Grouped.count_at(self, id: Int) -> Int {
+internal spec fn Grouped.count_at(self, id: Int) -> Int {
   cursor = @cursors.get(id) else return 0
   cursor - run_start(@group_size, @run_starts, id)
 }
 
-spec fn Grouped.has_count(self, group: Int, count: Int) -> Bool {
+internal spec fn Grouped.has_count(self, group: Int, count: Int) -> Bool {
   any id in 0..@cursors.size { id / @group_size == group and @count_at(id) == count }
 }
 
-spec fn Grouped.has_more(self, group: Int, count: Int) -> Bool {
+internal spec fn Grouped.has_more(self, group: Int, count: Int) -> Bool {
   any id in 0..@cursors.size { id / @group_size == group and @count_at(id) > count }
 }
 
@@ -65,17 +65,8 @@ proof fn level_shows_counts(tally: Grouped, group: Int, offset: Int) {
   }
 }
 
-// The leader has its true count, and no id has a higher one, or the same unless it's larger.
-spec fn Grouped.is_led_by(self, leader: Standing) -> Bool {
-  leader.count == @count_at(leader.id) and every id: u32 { @is_behind(id, leader) }
-}
-
-spec fn Grouped.is_behind(self, id: Int, leader: Standing) -> Bool {
-  @count_at(id) < leader.count or (@count_at(id) == leader.count and leader.id <= id)
-}
-
 // An id with its count.
-spec fn Grouped.standing(self, id: Int) -> Standing {
+internal spec fn Grouped.standing(self, id: Int) -> Standing {
   Standing { id: u32.of(id) else 0, count: Size.of(@count_at(id)) else 0 }
 }
 

@@ -1,0 +1,118 @@
+// Finds the most common id in each range, and the smallest of those that tie.
+
+import parallel
+import ./chunks { chunks_are_full, item_is_in_its_chunk }
+import ./flat { Flat }
+import ./grouped { Grouped }
+import ./ids { Numbering }
+import ./leading { Leading, all_tied_at_zero }
+import ./order { curve_order, leg_count_for, moves_along, visits_all }
+import ./range { Span }
+import ./standing { Standing }
+import ./tally { Tally, is_tally_of }
+
+// No id is in the span more often than this one, or as often unless it's larger.
+pub spec fn is_leading_id(leading: Standing, ids: [u32], span: Span) -> Bool {
+  opaque
+  if span.end > ids.size { return false }
+  slice = ids[span.start..span.end]
+  leading.count == slice.count_of(leading.id) and every id: u32 {
+    slice.count_of(id) < leading.count or (slice.count_of(id) == leading.count and leading.id <= id)
+  }
+}
+
+pub spec fn are_leading_ids(standings: [Standing], ids: [u32], spans: [Span]) -> Bool {
+  standings.size == spans.size and every i, span in spans { is_leading_id(standings[i], ids, span) }
+}
+
+internal fn leading_ids_of(numbering: Numbering, spans: [Span]) -> List<Standing> {
+  proved require numbering.is_in_range() and every span in spans { span.end <= numbering.ids.size }
+  claim never panics
+  claim are_leading_ids(result, numbering.ids, spans)
+
+  ids = numbering.ids
+  order = curve_order(spans)
+  moves = moves_along(spans, order)
+  leg_count = leg_count_for(moves, ids.size)
+
+  // Looking at a count takes about a quarter of the time that a move saves.
+  if i128(numbering.id_count) * spans.size <= 4 * moves {
+    in_legs(ids, spans, order, leg_count, Flat(numbering.id_count))
+  } else {
+    in_legs(ids, spans, order, leg_count, Grouped(numbering))
+  }
+}
+
+// Cuts a route into legs, and answers them on all cores.
+fn in_legs<T: Leading + Owned + Copy>(
+  ids: [u32],
+  spans: [Span],
+  order: [Size],
+  leg_count: Int,
+  empty: T,
+) -> List<Standing> {
+  proved require visits_all(order, spans.size) and is_tally_of(empty, ids, 0, 0)
+  proved require leg_count > 0 and every span in spans { span.end <= ids.size }
+  claim never panics
+  claim are_leading_ids(result, ids, spans)
+
+  leg_size = order.size / leg_count + 1
+  legs = order.chunks(leg_size).list()
+  proof chunks_are_full(order, leg_size)
+
+  // With parallel.map, an importer's release couldn't prove what the call requires.
+  answers = parallel.filled_by(legs.size, number => along_leg(ids, spans, legs[number], empty))
+
+  var standings = List.filled(spans.size, all_tied_at_zero)
+  for number, leg in legs {
+    for step, index in leg {
+      invariant every earlier in legs[..number] { are_answered(standings, ids, spans, earlier) }
+      invariant are_answered(standings, ids, spans, leg[..step])
+
+      standings[index] = answers[number][step]
+    }
+  }
+
+  prove every at, index in order { is_leading_id(standings[index], ids, spans[index]) } by {
+    item_is_in_its_chunk(legs, order, leg_size, at)
+  }
+
+  standings
+}
+
+spec fn are_answered(standings: [Standing], ids: [u32], spans: [Span], indexes: [Size]) -> Bool {
+  every index in indexes {
+    index < standings.size
+      and index < spans.size
+      and is_leading_id(standings[index], ids, spans[index])
+  }
+}
+
+fn along_leg<T: Leading + Owned + Copy>(
+  ids: [u32],
+  spans: [Span],
+  leg: [Size],
+  empty: T,
+) -> List<Standing> {
+  proved require is_tally_of(empty, ids, 0, 0)
+  proved require every index in leg { index < spans.size and spans[index].end <= ids.size }
+  claim never panics
+  claim result.size == leg.size
+  claim every step, index in leg {
+    spans.get(index) is some(span) and is_leading_id(result[step], ids, span)
+  }
+
+  // Gathering the stops first saves a wait for memory at each one.
+  stops = leg.map(index => spans[index])
+  var tally = copy empty, from = Span.empty_at(0), found = List<Standing>()
+  for step, stop in stops {
+    invariant is_tally_of(tally, ids, from.start, from.end)
+    invariant are_leading_ids(found, ids, stops[..step])
+
+    tally.slide(ids, from, stop)
+    from = stop
+    found.push(tally.leading_id(ids[stop.start..stop.end]))
+  }
+
+  found
+}
