@@ -6,15 +6,8 @@ part proofs/grouped
 
 import ./chunks { chunks_are_full, item_is_in_its_chunk }
 import ./ids { Numbering }
-import ./shortlist { Shortlist, TopSize }
-import ./standing { Standing, are_ranked }
+import ./standing { Standing }
 import ./tally { Tally, is_tally_of }
-
-// Sorting a window takes about as long, for each of its ids, as looking at this many counts.
-const looks_per_sorted_id = 32
-
-// For a top that's no longer than this, a shortlist is quicker than sorting any window.
-const longest_short_top = 10
 
 // Consecutive ids form groups, and each group has a run of `levels`. The level at offset c in a run
 // is the number of that group's ids that are in the window more than c times. So a run never rises,
@@ -173,117 +166,4 @@ internal fn Grouped.first_with_count(self, group: Size, count: Size) -> u32 {
   offset = @cursors[first_id..].find(@run_starts[group] + count)
     else panic("no id in the group has that count")
   u32(first_id + offset)
-}
-
-// Each id in `top` has its true count, and one that's left out is beaten by a full list.
-pub spec fn are_top_ids(top: [Standing], window: [u32], top_size: Int) -> Bool {
-  top.size <= top_size
-    and are_ranked(top)
-    and (every leader in top {
-      leader.count > 0 and leader.count == window.count_of(leader.id)
-    })
-    and every id in window {
-      (any leader in top { leader.id == id })
-        or (top.size == top_size and every leader in top {
-          leader.count > window.count_of(id)
-            or (leader.count == window.count_of(id) and leader.id < id)
-        })
-    }
-}
-
-// Returns the ids with the highest counts, in order. Ties go to the smallest.
-internal fn Grouped.top(self, window: [u32], top_size: TopSize) -> List<Standing> {
-  proved require every id: u32 { @count(id) == window.count_of(id) }
-  claim never panics
-  claim are_top_ids(result, window, top_size)
-
-  // Each id of a top may take a look at every count in its group.
-  looks = min(i128(top_size) * @group_size, @cursors.size)
-  if top_size > longest_short_top and window.size < looks / looks_per_sorted_id {
-    return @top_by_sorting(window, top_size)
-  }
-
-  var shortlist = Shortlist(top_size)
-  if window.size < @group_size {
-    @offer_among(edit shortlist, window)
-  } else {
-    @offer_by_groups(edit shortlist)
-  }
-
-  shortlist.finish()
-}
-
-fn Grouped.top_by_sorting(self, window: [u32], top_size: TopSize) -> List<Standing> {
-  proved require every id: u32 { @count(id) == window.count_of(id) }
-  claim never panics
-  claim are_top_ids(result, window, top_size)
-
-  var ids = window.sorted()
-  ids.dedup()
-  var ranked = ids.map(id => @standing_of(id))
-  spec by_id = ranked
-  prove every j, later in by_id {
-    every i in 0..j { by_id[i].id < later.id }
-  }
-
-  prove every id in window { by_id.has(@standing(id)) }
-  ranked.sort_by_int(leader => -leader.count)
-  prove are_ranked(ranked)
-  prove every id in window { ranked.has(@standing(id)) }
-  prove every leader in ranked { leader.count > 0 and @are_true([leader]) }
-  copy ranked.first_items(top_size)
-}
-
-fn Grouped.offer_among(self, edit shortlist: Shortlist, window: [u32]) {
-  proved require @are_true(shortlist.candidates) and every id in window { id < @cursors.size }
-  claim never panics
-  claim shortlist.top_size == old shortlist.top_size and @are_true(shortlist.candidates)
-  claim every id in window { shortlist.has_seen(@standing(id)) }
-
-  for id in window { shortlist.offer(@standing_of(id)) }
-}
-
-// Taking the best groups first raises the shortlist's bar early, so that the rest are passed over.
-fn Grouped.offer_by_groups(self, edit shortlist: Shortlist) {
-  proved require @are_true(shortlist.candidates)
-  claim never panics
-  claim shortlist.top_size == old shortlist.top_size and @are_true(shortlist.candidates)
-  claim every id in 0..@cursors.size { shortlist.has_seen(@standing(id)) }
-
-  highest = List.filled_by(@group_count(), group => @highest_count(group))
-  var groups = List.filled_by(highest.size, group => Size(group))
-  groups.sort_by_int(group => -highest[group])
-  prove every group in 0..highest.size { groups.has(group) }
-  prove every id in 0..@cursors.size {
-    id / @group_size < highest.size and groups.has(Size(id / @group_size))
-  }
-
-  for done, group in groups {
-    invariant shortlist.top_size == old shortlist.top_size and @are_true(shortlist.candidates)
-    invariant every id in 0..@cursors.size {
-      if groups[..done].has(Size(id / @group_size)) { shortlist.has_seen(@standing(id)) }
-    }
-
-    // None of the group's ids can do better than this.
-    limit = Standing { id: u32(group * @group_size), count: highest[group] }
-    if shortlist.would_take(limit) { @offer_group(edit shortlist, group) }
-  }
-}
-
-fn Grouped.offer_group(self, edit shortlist: Shortlist, group: Size) {
-  proved require @are_true(shortlist.candidates) and group * @group_size < @cursors.size
-  claim never panics
-  claim shortlist.top_size == old shortlist.top_size and @are_true(shortlist.candidates)
-  claim every other: Standing {
-    if (old shortlist).has_seen(other) { shortlist.has_seen(other) }
-  }
-
-  claim every id in 0..@cursors.size {
-    if id / @group_size == group { shortlist.has_seen(@standing(id)) }
-  }
-
-  first_id = group * @group_size
-  for id in first_id..min(first_id + @group_size, @cursors.size) {
-    shortlist.offer(@standing_in(group, u32(id)))
-  }
 }

@@ -6,7 +6,7 @@ import ./chunks { chunks_are_full }
 import ./common { Common, are_ranks_of, id_counts_its_value }
 import ./counts { Counts, MinCount }
 import ./distinct { are_distinct_counts, distinct_count, distinct_ids }
-import ./grouped { Grouped, are_top_ids }
+import ./grouped { Grouped }
 import ./ids { Numbering }
 import ./order { leg_count_for, moves_along, short_order }
 import ./range { Span }
@@ -15,6 +15,7 @@ import ./route { Route }
 import ./shortlist { TopSize }
 import ./standing { Standing }
 import ./tally { Tally, is_tally_of }
+import ./top { are_top_ids, top_ids }
 
 // `top` has the values with the most rows first, and ties go smallest value first.
 pub data Report<Value> {
@@ -259,7 +260,7 @@ fn tally_leg<Date: Equal>(
     by_date.slide(once.ids, once.narrowed(from), once.narrowed(stop))
     from = stop
     proof regulars.total_counts_regulars(by_date, once, numbering, dates, stop)
-    top = rows.top(ids[stop.start..stop.end], options.top_size)
+    top = top_ids(rows, ids[stop.start..stop.end], options.top_size)
     found.push(Tallied { regular_count: by_date.total, top })
   }
 

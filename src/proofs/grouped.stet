@@ -69,9 +69,3 @@ proof fn level_shows_counts(tally: Grouped, group: Int, offset: Int) {
 internal spec fn Grouped.standing(self, id: Int) -> Standing {
   Standing { id: u32.of(id) else 0, count: Size.of(@count_at(id)) else 0 }
 }
-
-spec fn Grouped.are_true(self, leaders: [Standing]) -> Bool {
-  every leader in leaders {
-    leader.id < @cursors.size and leader.count == @count_at(leader.id)
-  }
-}

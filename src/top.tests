@@ -1,4 +1,5 @@
 import random
+import ./ids { Numbering }
 import ./range { Span }
 
 fn top_from_scratch(window: [u32], top_size: Int) -> List<Standing> {
@@ -30,7 +31,7 @@ test "the top is the one from scratch, in short windows and long" {
     from = to
     window = ids[to.start..to.end]
     for top_size in [0, 1, 3, 12, Int.max_value()] {
-      expect tally.top(window, top_size) == top_from_scratch(window, top_size)
+      expect top_ids(tally, window, top_size) == top_from_scratch(window, top_size)
     }
   }
 }
