@@ -1,12 +1,11 @@
 // Finds the most common id in each range, and the smallest of those that tie.
 
-import parallel
-import ./chunks { chunks_are_full, item_is_in_its_chunk }
 import ./flat { Flat }
 import ./grouped { Grouped }
 import ./ids { Numbering }
 import ./leading { Leading, all_tied_at_zero }
-import ./order { curve_order, leg_count_for, moves_along, visits_all }
+import ./legs { answer_in_legs, leg_count_for }
+import ./order { curve_order, moves_along, visits_all }
 import ./range { Span }
 import ./standing { Standing }
 import ./tally { Tally, is_tally_of }
@@ -37,14 +36,13 @@ internal fn leading_ids_of(numbering: Numbering, spans: [Span]) -> List<Standing
 
   // Looking at a count takes about a quarter of the time that a move saves.
   if i128(numbering.id_count) * spans.size <= 4 * moves {
-    in_legs(ids, spans, order, leg_count, Flat(numbering.id_count))
+    by_tally(ids, spans, order, leg_count, Flat(numbering.id_count))
   } else {
-    in_legs(ids, spans, order, leg_count, Grouped(numbering))
+    by_tally(ids, spans, order, leg_count, Grouped(numbering))
   }
 }
 
-// Cuts a route into legs, and answers them on all cores.
-fn in_legs<T: Leading + Owned + Copy>(
+fn by_tally<T: Leading + Owned + Copy>(
   ids: [u32],
   spans: [Span],
   order: [Size],
@@ -56,54 +54,15 @@ fn in_legs<T: Leading + Owned + Copy>(
   claim never panics
   claim are_leading_ids(result, ids, spans)
 
-  leg_size = order.size / leg_count + 1
-  legs = order.chunks(leg_size).list()
-  proof chunks_are_full(order, leg_size)
-
-  // With parallel.map, an importer's release couldn't prove what the call requires.
-  answers = parallel.filled_by(legs.size, number => along_leg(ids, spans, legs[number], empty))
-
-  var standings = List.filled(spans.size, all_tied_at_zero)
-  for number, leg in legs {
-    for step, index in leg {
-      invariant every earlier in legs[..number] { are_answered(standings, ids, spans, earlier) }
-      invariant are_answered(standings, ids, spans, leg[..step])
-
-      standings[index] = answers[number][step]
-    }
-  }
-
-  prove every at, index in order { is_leading_id(standings[index], ids, spans[index]) } by {
-    item_is_in_its_chunk(legs, order, leg_size, at)
-  }
-
-  standings
+  answer_in_legs(spans, order, leg_count, all_tied_at_zero, stops => along_leg(ids, stops, empty))
 }
 
-spec fn are_answered(standings: [Standing], ids: [u32], spans: [Span], indexes: [Size]) -> Bool {
-  every index in indexes {
-    index < standings.size
-      and index < spans.size
-      and is_leading_id(standings[index], ids, spans[index])
-  }
-}
-
-fn along_leg<T: Leading + Owned + Copy>(
-  ids: [u32],
-  spans: [Span],
-  leg: [Size],
-  empty: T,
-) -> List<Standing> {
-  proved require is_tally_of(empty, ids, 0, 0)
-  proved require every index in leg { index < spans.size and spans[index].end <= ids.size }
+fn along_leg<T: Leading + Owned + Copy>(ids: [u32], stops: [Span], empty: T) -> List<Standing> {
+  proved require is_tally_of(empty, ids, 0, 0) and every stop in stops { stop.end <= ids.size }
   claim never panics
-  claim result.size == leg.size
-  claim every step, index in leg {
-    spans.get(index) is some(span) and is_leading_id(result[step], ids, span)
-  }
+  claim result.size == stops.size
+  claim are_leading_ids(result, ids, stops)
 
-  // Gathering the stops first saves a wait for memory at each one.
-  stops = leg.map(index => spans[index])
   var tally = copy empty, from = Span.empty_at(0), found = List<Standing>()
   for step, stop in stops {
     invariant is_tally_of(tally, ids, from.start, from.end)

@@ -16,6 +16,6 @@ test "any number of legs gives each range its own answer" (picks: List<(u8, u8)>
 
   (order, leg_count) = (curve_order(spans), each(1, 3, 16))
   flat = Flat(numbering.id_count)
-  expect in_legs(ids, spans, order, leg_count, flat) == expected
-  expect in_legs(ids, spans, order, leg_count, Grouped(numbering)) == expected
+  expect by_tally(ids, spans, order, leg_count, flat) == expected
+  expect by_tally(ids, spans, order, leg_count, Grouped(numbering)) == expected
 }

@@ -74,12 +74,6 @@ internal fn moves_along(spans: [Span], order: [Size]) -> i128 {
   moves
 }
 
-// How many legs to cut a route into, so that all cores can work on it. Each leg has to fill a
-// window of its own, so there are only as many as can pay for that.
-pub fn leg_count_for(moves: i128, item_count: Size) -> Int {
-  Int((moves / (8 * item_count + 100_000)).clamp(1, 16))
-}
-
 // Reorders a leg of the curve, between the same two ends.
 fn shorten_leg(spans: [Span], edit leg: [Size], breadths: [Int]) {
   require leg.size <= most_points, every index in leg { index < spans.size }

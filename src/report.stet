@@ -2,16 +2,15 @@
 // top few.
 
 import parallel
-import ./chunks { chunks_are_full }
 import ./common { Common, are_ranks_of, id_counts_its_value }
 import ./counts { Counts, MinCount }
 import ./distinct { are_distinct_counts, distinct_count, distinct_ids }
 import ./grouped { Grouped }
 import ./ids { Numbering }
-import ./order { leg_count_for, moves_along, short_order }
+import ./legs { answer_in_legs, leg_count_for }
+import ./order { moves_along, short_order }
 import ./range { Span }
 import ./regulars { OnceADate, are_in_order, has_whole_dates, regular_count }
-import ./route { Route }
 import ./shortlist { TopSize }
 import ./standing { Standing }
 import ./tally { Tally, is_tally_of }
@@ -193,7 +192,7 @@ spec fn are_tallied<Date: Equal>(
   found.size == spans.size and every i, span in spans { found[i].is_for(ids, dates, span, options) }
 }
 
-// Cuts a route into legs, and slides the tallies along them on all cores.
+// Slides the two tallies through the spans, and returns what they show of each.
 fn read_tallies<Date: Ordered>(
   numbering: Numbering,
   dates: [Date],
@@ -215,27 +214,14 @@ fn read_tallies<Date: Ordered>(
   for span in spans { listed += min(span.size(), options.top_size) }
 
   work = moves_along(spans, order) + 8 * (i128(spans.size) * numbering.id_count.isqrt() + listed)
-  route = Route(ids.size, spans, order)
-  leg_size = spans.size / leg_count_for(work, ids.size) + 1
-  legs = route.stops.chunks(leg_size).list()
-  proof chunks_are_full(route.stops, leg_size)
   (empty, once) = (Grouped(numbering), OnceADate.of(numbering, dates))
-  by_leg = parallel.filled_by(legs.size, number => {
-    tally_leg(numbering, dates, once, legs[number], empty, options)
+  blank = Tallied { regular_count: 0, top: [] }
+  answer_in_legs(spans, order, leg_count_for(work, ids.size), blank, stops => {
+    along_leg(numbering, dates, once, stops, empty, options)
   })
-
-  var found = List<Tallied>()
-  for number, leg in take by_leg {
-    invariant found.size == min(number * leg_size, spans.size)
-    invariant are_tallied(found, ids, dates, route.stops[..found.size], options)
-
-    found.append(leg)
-  }
-
-  route.in_asked_order(found)
 }
 
-fn tally_leg<Date: Equal>(
+fn along_leg<Date: Equal>(
   numbering: Numbering,
   dates: [Date],
   once: OnceADate,
