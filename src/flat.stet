@@ -44,5 +44,5 @@ simd fn first_highest(counts: [Int]) -> Standing {
   }
 
   id = counts.find(count) else return all_tied_at_zero
-  Standing { id: u32(id), count }
+  Standing { id, count }
 }

@@ -6,7 +6,7 @@ part proofs/grouped
 
 import ./chunks { chunks_are_full, item_is_in_its_chunk }
 import ./ids { Numbering }
-import ./standing { Standing }
+import ./standing { Id, Standing }
 import ./tally { Tally, is_tally_of }
 
 // Consecutive ids form groups, and each group has a run of `levels`. The level at offset c in a run
@@ -103,7 +103,7 @@ pub fn Grouped.id_count(self) -> Size { @cursors.size }
 pub fn Grouped.group_count(self) -> Size { @cursors.size.ceil_div(@group_size) }
 
 // An id, with how many times it's in the window.
-internal inline fn Grouped.standing_of(self, id: u32) -> Standing {
+internal inline fn Grouped.standing_of(self, id: Id) -> Standing {
   proved require id < @id_count()
   claim never panics
   claim result == @standing(id) and result.count == @count_at(id)
@@ -112,7 +112,7 @@ internal inline fn Grouped.standing_of(self, id: u32) -> Standing {
 }
 
 // The same, for a caller that knows the id's group, and so can save a division.
-internal inline fn Grouped.standing_in(self, group: Size, id: u32) -> Standing {
+internal inline fn Grouped.standing_in(self, group: Size, id: Id) -> Standing {
   proved require id < @id_count() and id / @group_size == group
   claim never panics
   claim result == @standing(id) and result.count == @count_at(id)
@@ -156,14 +156,14 @@ internal fn Grouped.highest_count(self, group: Size) -> Size {
 }
 
 // Returns the group's smallest id that has this count.
-internal fn Grouped.first_with_count(self, group: Size, count: Size) -> u32 {
+internal fn Grouped.first_with_count(self, group: Size, count: Size) -> Id {
   proved require group < @group_count() and @has_count(group, count)
   claim never panics
   claim result < @id_count() and result / @group_size == group and @count_at(result) == count
-  claim every id in 0..Int(result) { id / @group_size != group or @count_at(id) != count }
+  claim every id in 0..result { id / @group_size != group or @count_at(id) != count }
 
   first_id = group * @group_size
   offset = @cursors[first_id..].find(@run_starts[group] + count)
     else panic("no id in the group has that count")
-  u32(first_id + offset)
+  first_id + offset
 }

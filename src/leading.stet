@@ -10,7 +10,7 @@ pub const all_tied_at_zero = Standing { id: 0, count: 0 }
 internal trait Leading: Tally {
   leading_id(self, window: [u32]) -> Standing uses nothing
     proved require every id: u32 { @count(id) == window.count_of(id) }
-    claim result.count == @count(result.id)
+    claim result.count == @count(u32(result.id))
     claim every id: u32 {
       @count(id) < result.count or (@count(id) == result.count and result.id <= id)
     }

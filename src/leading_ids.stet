@@ -15,7 +15,7 @@ pub spec fn is_leading_id(leading: Standing, ids: [u32], span: Span) -> Bool {
   opaque
   if span.end > ids.size { return false }
   slice = ids[span.start..span.end]
-  leading.count == slice.count_of(leading.id) and every id: u32 {
+  leading.count == slice.count_of(u32(leading.id)) and every id: u32 {
     slice.count_of(id) < leading.count or (slice.count_of(id) == leading.count and leading.id <= id)
   }
 }

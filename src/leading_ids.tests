@@ -8,7 +8,7 @@ test "any number of legs gives each range its own answer" (picks: List<(u8, u8)>
   expected = spans.map(span => {
     slice = ids[span.start..span.end]
     all = List.filled_by(numbering.id_count, id => {
-      Standing { id: u32(id), count: slice.count(seen => seen == id) }
+      Standing { id, count: slice.count(seen => seen == id) }
     })
 
     all.min_by(standing => (-standing.count, standing.id)) else panic("there are ids")

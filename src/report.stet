@@ -152,7 +152,7 @@ fn top_values<Value: Key + Ordered + Copy>(
     standing.id < positions.size
       and standing.count == values[span.start..span.end].count_of(values[positions[standing.id]])
   } by {
-    id_counts_its_value(ids, values, positions, span.start, span.end, standing.id)
+    id_counts_its_value(ids, values, positions, span.start, span.end, u32(standing.id))
   }
 
   found =

@@ -1,7 +1,11 @@
 // How ids rank in a window.
 
+// An id fits in a u32, but is kept as wide as a count. A scan for a top compares the two in vector
+// lanes, and is slower if their widths differ.
+pub type Id = Size where it <= u32.max_value()
+
 // An id, and how many times it's in the window.
-pub data Standing { id: u32, count: Size }
+pub data Standing { id: Id, count: Size }
 
 // A higher count comes first, and then a smaller id.
 pub fn beats(a: Standing, b: Standing) -> Bool {

@@ -15,7 +15,9 @@ const longest_short_top = 10
 pub spec fn are_top_ids(top: [Standing], window: [u32], top_size: Int) -> Bool {
   top.size <= top_size
     and are_ranked(top)
-    and (every entry in top { entry.count > 0 and entry.count == window.count_of(entry.id) })
+    and (every entry in top {
+      entry.count > 0 and entry.count == window.count_of(u32(entry.id))
+    })
     and every id in window {
       (any entry in top { entry.id == id })
         or (top.size == top_size and every entry in top {
@@ -107,7 +109,7 @@ fn shortlist_of_groups(tally: Grouped, top_size: TopSize) -> Shortlist {
     }
 
     // None of the group's ids can do better than this.
-    limit = Standing { id: u32(group * tally.group_size), count: highest[group] }
+    limit = Standing { id: group * tally.group_size, count: highest[group] }
     if shortlist.would_take(limit) { offer_group(tally, edit shortlist, group) }
   }
 
@@ -128,7 +130,7 @@ fn offer_group(tally: Grouped, edit shortlist: Shortlist, group: Size) {
 
   first_id = group * tally.group_size
   for id in first_id..min(first_id + tally.group_size, tally.id_count()) {
-    shortlist.offer(tally.standing_in(group, u32(id)))
+    shortlist.offer(tally.standing_in(group, id))
   }
 }
 

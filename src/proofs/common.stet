@@ -82,7 +82,7 @@ proof fn leading_id_leads<Item: Key + Ordered>(
 
   unfold is_leading_id(leading, ids, span)
   prove ids[span.start..span.end].count_of(ids[span.start]) > 0
-  id_counts_its_value(ids, items, positions, span.start, span.end, leading.id)
+  id_counts_its_value(ids, items, positions, span.start, span.end, u32(leading.id))
   prove every at in span.start..span.end {
     is_beaten(items[at], items[positions[leading.id]], leading.count, items[span.start..span.end])
   } by {

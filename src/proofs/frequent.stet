@@ -202,7 +202,7 @@ proof fn sure_leader_leads<Item: Key + Ordered>(
   slice = items[span.start..span.end]
   ids = frequent_ids(labels[span.start..span.end])
   narrowing_keeps_frequent(labels, span)
-  ids_count_values(labels, items, positions, span.start, span.end, leading.id)
+  ids_count_values(labels, items, positions, span.start, span.end, u32(leading.id))
   prove every at in span.start..span.end {
     is_beaten(items[at], items[positions[leading.id]], leading.count, slice)
   } by {

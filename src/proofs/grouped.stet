@@ -67,5 +67,5 @@ proof fn level_shows_counts(tally: Grouped, group: Int, offset: Int) {
 
 // An id with its count.
 internal spec fn Grouped.standing(self, id: Int) -> Standing {
-  Standing { id: u32.of(id) else 0, count: Size.of(@count_at(id)) else 0 }
+  Standing { id: Id.of(id) else 0, count: Size.of(@count_at(id)) else 0 }
 }
