@@ -163,7 +163,7 @@ internal fn Grouped.first_with_count(self, group: Size, count: Size) -> Id {
   claim every id in 0..result { id / @group_size != group or @count_at(id) != count }
 
   first_id = group * @group_size
-  offset = @cursors[first_id..].find(@run_starts[group] + count)
+  offset = @cursors[first_id..].find(Size(@run_starts[group] + count))
     else panic("no id in the group has that count")
   first_id + offset
 }
