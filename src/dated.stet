@@ -4,9 +4,11 @@ part proofs/dated
 
 import ./common { Common }
 import ./covered { Covered }
+import ./dates { has_nan, is_nan_free }
 import ./distinct
 import ./growing
-import ./insertion { are_places, insert_all }
+import ./insertion { insert_all }
+import ./late { late_places }
 import ./period { BadPeriod, Period, all_are_good, check_periods }
 import ./period_plans { GrowingPeriodPlan, PeriodPlan }
 import ./range { Span, total_size }
@@ -26,9 +28,10 @@ pub type DatedLog<Row, Date: Ordered + Owned + Copy> {
   sources: ProofOnly<List<Int>>,
 }
   claim @dates.size == @rows.size
-  // A date with a NaN in it isn't equal to itself. It's sorted last, and is in no period.
+  // A date with a NaN in it is sorted last, and is in no period.
   claim every j, later in @dates {
-    later != later or every earlier in @dates[..j] { earlier == earlier and earlier <= later }
+    not is_nan_free(later)
+      or every earlier in @dates[..j] { is_nan_free(earlier) and earlier <= later }
   }
 
 // The rows may be in any order. `date` is called once for each, in the order given.
@@ -79,7 +82,7 @@ data Entry<Row, Date> { date: Date, row: Row, source: ProofOnly<Int> }
 spec fn DatedLog.keeps_ties(self) -> Bool {
   @sources.size == @rows.size and every j in 0..@rows.size {
     every i in 0..j {
-      if @dates[i] == @dates[j] or @dates[i] != @dates[i] { @sources[i] < @sources[j] }
+      if @dates[i] == @dates[j] or not is_nan_free(@dates[i]) { @sources[i] < @sources[j] }
     }
   }
 }
@@ -149,55 +152,10 @@ fn DatedLog.merge(edit self, take added: DatedLog<Row, Date>) {
   insert_all(edit @rows, take added.rows, places)
 }
 
-// Returns how many old dates go before each added one, leaving out those that go after them all.
-fn late_places<Date: Ordered>(dates: [Date], added: [Date]) -> List<Size> {
-  proved require are_sorted(dates) and are_sorted(added)
-  claim never panics
-  claim result.size <= added.size and are_places(result, dates.size)
-  claim every number, date in added { is_place_of(result.get(number) else dates.size, date, dates) }
-
-  last = dates.last() else return []
-  late = added[..added.partition_point(date => not may_precede(last, date))]
-  var places = List<Size>.filled(late.size, 0), end = dates.size
-  for number, date in reverse late {
-    invariant places.size == late.size and end == (places.get(number) else dates.size)
-    invariant are_places(places[number..], dates.size)
-    invariant every done in number..late.size { is_place_of(places[done], late[done], dates) }
-
-    end = place_of(date, dates[..end])
-    places[number] = end
-  }
-
-  places
-}
-
-// Most places are near the end, so it looks back from there in steps that double.
-inline fn place_of<Date: Ordered>(date: Date, dates: [Date]) -> Size {
-  proved require are_sorted(dates)
-  claim never panics
-  claim is_place_of(result, date, dates)
-
-  var start = dates.size, end = dates.size
-  while start > 0 and not may_precede(dates[start - 1], date) {
-    invariant 0 <= start <= end <= dates.size
-    invariant every later in dates[end..] { not may_precede(later, date) }
-
-    end = start - 1
-    start = max(0, end - (dates.size - start))
-  }
-
-  start + dates[start..end].partition_point(earlier => may_precede(earlier, date))
-}
-
-// The order that sorting gives, in which a date with a NaN in it is last.
-fn may_precede<Date: Ordered>(earlier: Date, later: Date) -> Bool {
-  later != later or (earlier == earlier and earlier <= later)
-}
-
 // The span has each row that's dated within the period, and no other.
 spec fn DatedLog.is_span_of(self, span: Span, period: Period<Date>) -> Bool {
   span.end <= @rows.size and every at, date in @dates {
-    (span.start <= at < span.end) == (date == date and period.first <= date <= period.last)
+    (span.start <= at < span.end) == (is_nan_free(date) and period.first <= date <= period.last)
   }
 }
 
@@ -215,7 +173,7 @@ fn DatedLog.spans_of(self, periods: [Period<Date>]) -> List<Span> fails BadPerio
 
   check_periods(periods)
 
-  dates = @dates[..@dates.partition_point(date => date == date)]
+  dates = @dates[..@dates.partition_point(date => not has_nan(date))]
   periods.map(period => Span {
     start: dates.partition_point(date => date < period.first),
     end: dates.partition_point(date => date <= period.last),

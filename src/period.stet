@@ -1,5 +1,7 @@
 // The stretches of time that a caller asks a dated log about.
 
+import ./dates { is_nan_free }
+
 // The dates from `first` to `last`, including both.
 pub data Period<Date> { first: Date, last: Date }
 
@@ -10,20 +12,16 @@ pub data BadPeriod<Date> { index: Size, period: Period<Date> }
 
 pub BadPeriod<Date: Shown + Equal> is Shown {
   fn text(self) -> Text {
-    fault = if has_nan(@period) { "has a NaN" } else { "runs backward" }
+    fault = if @period.has_nan() { "has a NaN" } else { "runs backward" }
     "period {@index} is {@period.first} to {@period.last}, which {fault}"
   }
 }
 
-// A date with a NaN anywhere in it isn't equal to itself. `<=` wouldn't do, since it stops at the
-// first parts that differ.
-fn has_nan<Date: Equal>(period: Period<Date>) -> Bool {
-  period.first != period.first or period.last != period.last
-}
+fn Period.has_nan<Date: Equal>(self) -> Bool { dates.has_nan(@first) or dates.has_nan(@last) }
 
 // Neither date has a NaN in it, and it runs forward.
 spec fn is_good<Date: Ordered>(period: Period<Date>) -> Bool {
-  period.first == period.first and period.last == period.last and period.first <= period.last
+  is_nan_free(period.first) and is_nan_free(period.last) and period.first <= period.last
 }
 
 pub spec fn all_are_good<Date: Ordered>(periods: [Period<Date>]) -> Bool {
@@ -44,6 +42,6 @@ pub fn check_periods<Date: Ordered + Owned + Copy>(periods: [Period<Date>]) fail
   claim if fails bad { bad.is_first_in(periods) }
 
   for index, period in periods {
-    if has_nan(period) or period.first > period.last { fail BadPeriod { index, period } }
+    if period.has_nan() or period.first > period.last { fail BadPeriod { index, period } }
   }
 }

@@ -6,6 +6,7 @@
 part proofs/regulars
 
 import ./counts { Counts }
+import ./dates { is_nan_free }
 import ./ids { Numbering }
 import ./range { Span }
 import ./tally { Tally, is_tally_of }
@@ -45,7 +46,7 @@ pub spec fn regular_count<Value: Equal, Date: Equal>(
 // Unlike `sorted`, this rules out a NaN.
 pub spec fn are_in_order<Date: Ordered>(dates: [Date]) -> Bool {
   every j, later in dates {
-    later == later and every i in 0..j { dates[i] <= later }
+    is_nan_free(later) and every i in 0..j { dates[i] <= later }
   }
 }
 

@@ -2,17 +2,6 @@
 
 part of dated
 
-spec fn are_sorted<Date: Ordered>(dates: [Date]) -> Bool {
-  every j, later in dates {
-    every i in 0..j { may_precede(dates[i], later) }
-  }
-}
-
-// The dates before the place may precede this one, and no others may.
-spec fn is_place_of<Date: Ordered>(place: Int, date: Date, dates: [Date]) -> Bool {
-  0 <= place <= dates.size and every at, other in dates { may_precede(other, date) == (at < place) }
-}
-
 // The sources of a list, once `count` items that don't move are put before it.
 spec fn sources_after(count: Int, sources: [Int]) -> [Int] {
   range_list(0, count) + sources.map(source => count + source)
