@@ -76,7 +76,7 @@ pub fn answer<Item, Summary: Owned, Answer: Owned, E>(
   // Answers are in the order asked, and each was read once, from just its own slice.
   claim if succeeds {
     any Plan.readings<Item, Summary, Answer> returned readings {
-      are_readings_for(readings, items, ranges) and are_answers_of(result, readings)
+      are_readings_of_ranges(readings, items, ranges) and are_answers_of(result, readings)
     }
   }
 
@@ -125,7 +125,7 @@ pub fn answer_growing<Item, Summary: Owned + Copy, Answer: Owned, E>(
   // Answers are in the order asked, and each was read once, from just its own slice.
   claim if succeeds {
     any GrowingPlan.readings<Item, Summary, Answer> returned readings {
-      are_readings_for(readings, items, ranges) and are_answers_of(result, readings)
+      are_readings_of_ranges(readings, items, ranges) and are_answers_of(result, readings)
     }
   }
 
@@ -187,7 +187,7 @@ pub fn most_common<Item: Key + Ordered + Copy>(
 }
 
 // There's a reading for each range, made while the summary held that slice and nothing else.
-spec fn are_readings_for<Item, Answer: Owned>(
+spec fn are_readings_of_ranges<Item, Answer: Owned>(
   readings: [Reading<Item, Answer>],
   items: [Item],
   ranges: [Range],

@@ -17,7 +17,7 @@ import ./period_plans { GrowingPeriodPlan, PeriodPlan }
 import ./range { Span, total_size }
 import ./regulars { are_in_order, has_whole_dates }
 import ./report { BadReportOption, Options, Report, reports }
-import ./route { are_readings_of, too_many_moves }
+import ./route { are_readings_of_spans, too_many_moves }
 import ./sliding
 import ./tracked { Tracked, are_answers_of }
 import ./window { stays_within }

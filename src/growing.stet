@@ -4,7 +4,7 @@
 // summary is saved, and the window goes back to that copy when it can grow no further.
 
 import ./range { BadRange, Range, Span, all_fit, are_same, check_ranges, total_size }
-import ./route { Route, are_readings_of, too_many_moves }
+import ./route { Route, are_readings_of_spans, too_many_moves }
 import ./tracked { Reading, Side, Tracked, answers_of, are_answers_of }
 import ./tree { Visit, Walk, is_walk, saved_after, without_last }
 import ./window { grow, holds, stays_within }
@@ -115,7 +115,7 @@ pub fn GrowingPlan.answer<Item, Summary: Owned + Copy, Answer: Owned, E>(
   // Answers are in the order asked, and each was read from just its own slice.
   claim if succeeds {
     any GrowingPlan.readings<Item, Summary, Answer> returned readings {
-      are_readings_of(readings, items, @route.asked) and are_answers_of(result, readings)
+      are_readings_of_spans(readings, items, @route.asked) and are_answers_of(result, readings)
     }
   }
 
@@ -146,7 +146,7 @@ fn GrowingPlan.readings<Item, Summary: Owned + Copy, Answer: Owned, E>(
 ) -> List<Reading<Item, Answer>> fails E {
   proved require items.size == @route.item_count
   claim if succeeds { result.size == @route.stops.size }
-  claim if succeeds { are_readings_of(result, items, @route.asked) }
+  claim if succeeds { are_readings_of_spans(result, items, @route.asked) }
   claim if succeeds { Tracked.add.calls.size == @additions }
   claim if succeeds { Tracked.read.calls.size == @route.asked.size }
   claim before Tracked<Item, Summary>.add(grown, item) {
@@ -161,7 +161,7 @@ fn GrowingPlan.readings<Item, Summary: Owned + Copy, Answer: Owned, E>(
   var saved = List<Branch<Item, Summary>>(), readings = List<Reading<Item, Answer>>()
   for step, stop in @route.stops {
     invariant are_holding(saved, items, saved_after(@visits, step))
-    invariant are_readings_of(readings, items, @route.stops[..step])
+    invariant are_readings_of_spans(readings, items, @route.stops[..step])
     invariant Tracked.add.calls.size == additions_along(@route.stops[..step], @visits)
     invariant Tracked.read.calls.size == step
     invariant copies_made() <= step + saved.size

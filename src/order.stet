@@ -166,7 +166,8 @@ fn breadths_for(moves_per_range: i128) -> List<Int>? {
   if moves_per_range < 2048 { [5] } else { [3, 2, 1, 1, 1, 1, 1] }
 }
 
-// An order for a caller's own summary, whose moves may each be costly.
+// Spends longer than `curve_order` to find a shorter route. That pays where each move is costly, as
+// it may be for a caller's own summary, and is for a report's two tallies.
 pub fn short_order(spans: [Span]) -> List<Size> {
   claim never panics except ["deep recursion"]
   claim terminates

@@ -6,7 +6,7 @@
 import ./growing { GrowingPlan }
 import ./order { short_order }
 import ./range { Span, total_size }
-import ./route { are_readings_of, too_many_moves }
+import ./route { are_readings_of_spans, too_many_moves }
 import ./sliding { Plan }
 import ./tracked { Side, Tracked, are_answers_of }
 import ./window { stays_within }
@@ -35,7 +35,7 @@ internal fn PeriodPlan.new(rows: [Row], spans: [Span]) -> PeriodPlan<Row> {
   claim identical(result.rows, rows) and result.spans() == spans
   claim result.additions <= total_size(spans)
 
-  plan = Plan.along(rows.size, spans, short_order(spans))
+  plan = Plan.of_spans(rows.size, spans, short_order(spans))
   PeriodPlan { rows, additions: plan.additions, removals: plan.removals, plan }
 }
 
@@ -54,7 +54,7 @@ pub fn PeriodPlan.answer<Row, Summary: Owned, Answer: Owned, E>(
   // Answers are in the order asked, and each was read once, from just its own rows.
   claim if succeeds {
     any Plan.readings<Row, Summary, Answer> returned readings {
-      are_readings_of(readings, @rows, @spans()) and are_answers_of(result, readings)
+      are_readings_of_spans(readings, @rows, @spans()) and are_answers_of(result, readings)
     }
   }
 
@@ -109,7 +109,7 @@ pub fn GrowingPeriodPlan.answer<Row, Summary: Owned + Copy, Answer: Owned, E>(
   // Answers are in the order asked, and each was read once, from just its own rows.
   claim if succeeds {
     any GrowingPlan.readings<Row, Summary, Answer> returned readings {
-      are_readings_of(readings, @rows, @spans()) and are_answers_of(result, readings)
+      are_readings_of_spans(readings, @rows, @spans()) and are_answers_of(result, readings)
     }
   }
 

@@ -34,7 +34,7 @@ internal fn Route.new(item_count: Size, spans: [Span], take order: List<Size>) -
 }
 
 // There's a reading for each span, made while the summary held that slice and nothing else.
-pub spec fn are_readings_of<Item, Answer: Owned>(
+pub spec fn are_readings_of_spans<Item, Answer: Owned>(
   readings: [Reading<Item, Answer>],
   items: [Item],
   spans: [Span],

@@ -2,7 +2,7 @@
 
 import ./order { short_order, visits_all }
 import ./range { BadRange, Range, Span, all_fit, are_same, check_ranges, total_size }
-import ./route { Route, are_readings_of, too_many_moves }
+import ./route { Route, are_readings_of_spans, too_many_moves }
 import ./tracked { Reading, Side, Tracked, answers_of, are_answers_of }
 import ./window { holds, overlap, slide, stays_within }
 
@@ -37,10 +37,10 @@ pub fn Plan.new(item_count: Size, ranges: [Range]) -> Plan fails BadRange {
   }
 
   spans = check_ranges(ranges, item_count)
-  Plan.along(item_count, spans, short_order(spans))
+  Plan.of_spans(item_count, spans, short_order(spans))
 }
 
-internal fn Plan.along(item_count: Size, spans: [Span], take order: List<Size>) -> Plan {
+internal fn Plan.of_spans(item_count: Size, spans: [Span], take order: List<Size>) -> Plan {
   proved require visits_all(order, spans.size)
   proved require every span in spans { span.end <= item_count }
   claim never panics except [too_many_moves]
@@ -80,7 +80,7 @@ pub fn Plan.answer<Item, Summary: Owned, Answer: Owned, E>(
   // Answers are in the order asked, and each was read from just its own slice.
   claim if succeeds {
     any Plan.readings<Item, Summary, Answer> returned readings {
-      are_readings_of(readings, items, @route.asked) and are_answers_of(result, readings)
+      are_readings_of_spans(readings, items, @route.asked) and are_answers_of(result, readings)
     }
   }
 
@@ -107,7 +107,7 @@ fn Plan.readings<Item, Summary: Owned, Answer: Owned, E>(
 ) -> List<Reading<Item, Answer>> fails E {
   proved require items.size == @route.item_count
   claim if succeeds { result.size == @route.stops.size }
-  claim if succeeds { are_readings_of(result, items, @route.asked) }
+  claim if succeeds { are_readings_of_spans(result, items, @route.asked) }
   claim if succeeds { Tracked.add.calls.size == @additions }
   claim if succeeds { Tracked.remove.calls.size == @removals }
   claim if succeeds { Tracked.read.calls.size == @route.asked.size }
@@ -119,7 +119,7 @@ fn Plan.readings<Item, Summary: Owned, Answer: Owned, E>(
   var readings = List<Reading<Item, Answer>>()
   for step, to in @route.stops {
     invariant from == window_after(@route.stops[..step]) and holds(window, items, from)
-    invariant are_readings_of(readings, items, @route.stops[..step])
+    invariant are_readings_of_spans(readings, items, @route.stops[..step])
     invariant Tracked.add.calls.size == additions_along(@route.stops[..step])
     invariant Tracked.remove.calls.size == removals_along(@route.stops[..step])
     invariant Tracked.read.calls.size == step

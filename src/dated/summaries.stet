@@ -62,7 +62,7 @@ pub fn DatedLog.answer<Row, Date, Summary: Owned, Answer: Owned, E>(
   claim if succeeds {
     @plan(periods) returns planned
       and any sliding.Plan.readings<Row, Summary, Answer> returned readings {
-        are_readings_of(readings, @rows, planned.spans()) and are_answers_of(result, readings)
+        are_readings_of_spans(readings, @rows, planned.spans()) and are_answers_of(result, readings)
       }
   }
 
@@ -112,7 +112,7 @@ pub fn DatedLog.answer_growing<Row, Date, Summary: Owned + Copy, Answer: Owned, 
   claim if succeeds {
     @growing_plan(periods) returns planned
       and any growing.GrowingPlan.readings<Row, Summary, Answer> returned readings {
-        are_readings_of(readings, @rows, planned.spans()) and are_answers_of(result, readings)
+        are_readings_of_spans(readings, @rows, planned.spans()) and are_answers_of(result, readings)
       }
   }
 
