@@ -66,6 +66,8 @@ pub fn answer<Item, Summary: Owned, Answer: Owned, E>(
   read: fn(Summary) -> Answer fails E,
 ) -> List<Answer> fails BadRange | E {
   claim if E is nothing { succeeds == range.all_fit(ranges, items.size) }
+
+  // A guard's proof only follows short claims, so the size has one of its own.
   claim if succeeds { result.size == ranges.size }
 
   // The first bad range is refused before any of the caller's functions is called.

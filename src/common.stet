@@ -31,6 +31,8 @@ pub fn most_common<Item: Key + Ordered + Copy>(
 ) -> List<Common<Item>?> {
   require every span in spans { span.end <= items.size }
   claim never panics
+
+  // A guard's proof only follows short claims, so the size has one of its own.
   claim result.size == spans.size
   claim every i, span in spans { is_answer_for(result[i], items[span.start..span.end]) }
 

@@ -13,6 +13,7 @@ pub type Counts {
 }
   claim @by_id.size <= u32.max_value() and @total == @by_id.count(count => count >= @min_count)
 
+// It's internal so that an importer's release won't prove its `proved require` again.
 internal fn Counts.new(id_count: Size, min_count: MinCount) -> Counts {
   proved require id_count <= u32.max_value()
 

@@ -24,6 +24,8 @@ pub spec fn is_found_at(span: Span, positions: [Size], narrowed: Span) -> Bool {
 
 pub fn Covered.by(spans: [Span]) -> Covered {
   claim never panics
+
+  // A guard's proof only follows short claims, so the size has one of its own.
   claim result.spans.size == spans.size
   claim result.asked == spans
 
@@ -67,6 +69,8 @@ pub fn Covered.by(spans: [Span]) -> Covered {
 }
 
 // Returns the value of each item that's covered, in order.
+//
+// It's internal so that an importer's release won't prove its `proved require` again.
 internal fn Covered.values<Item, Value, E>(
   self,
   items: [Item],

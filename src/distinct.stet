@@ -32,12 +32,15 @@ pub spec fn are_distinct_counts<Item: Key>(counts: [Int], items: [Item], spans: 
 pub fn distinct_counts<Item: Key + Copy>(items: [Item], spans: [Span]) -> List<Int> {
   require every span in spans { span.end <= items.size }
   claim never panics
+
+  // A guard's proof only follows short claims, so the size has one of its own.
   claim result.size == spans.size
   claim are_distinct_counts(result, items, spans)
 
   distinct_ids(Numbering.of(items), spans)
 }
 
+// It's internal so that an importer's release won't prove its `proved require` again.
 internal fn distinct_ids(take numbering: Numbering, spans: [Span]) -> List<Int> {
   proved require every span in spans { span.end <= numbering.ids.size }
   proved require numbering.is_in_range()

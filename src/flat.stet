@@ -7,6 +7,7 @@ import ./tally { Tally }
 pub type Flat { counts: List<Int> }
   claim @counts.size <= u32.max_value() and every count in @counts { count >= 0 }
 
+// It's internal so that an importer's release won't prove its `proved require` again.
 internal fn Flat.new(id_count: Size) -> Flat {
   proved require id_count <= u32.max_value()
 

@@ -286,6 +286,7 @@ fn Frequent.rare_limit(self, span: Span) -> Int {
 // What the frequent values show of a range. It's unsettled if a rare value might lead or tie.
 pub type Verdict = settled(Leader) | unsettled
 
+// It's internal so that an importer's release won't prove its `proved require` again.
 internal fn Frequent.verdicts<Item: Key + Ordered>(
   self,
   items: [Item],

@@ -28,6 +28,7 @@ pub type Grouped {
   }
   claim every at, level in @levels { level == ids_raising(@group_size, @run_starts, @cursors, at) }
 
+// It's internal so that an importer's release won't prove its `proved require` again.
 internal fn Grouped.new(numbering: Numbering) -> Grouped {
   proved require numbering.is_in_range()
   claim never panics

@@ -23,6 +23,7 @@ pub type GrowingPlan {
 // The size of the lists that it can be run on.
 pub fn GrowingPlan.item_count(self) -> Size { @route.item_count }
 
+// Users hold a plan, so these two are internal to stay out of the package's interface.
 internal fn GrowingPlan.range_count(self) -> Size { @route.stops.size }
 
 internal spec fn GrowingPlan.spans(self) -> [Span] { @route.asked }
@@ -47,6 +48,7 @@ pub fn GrowingPlan.new(item_count: Size, ranges: [Range]) -> GrowingPlan fails B
   GrowingPlan.of_spans(item_count, check_ranges(ranges, item_count))
 }
 
+// It's internal so that an importer's release won't prove its `proved require` again.
 internal fn GrowingPlan.of_spans(item_count: Size, spans: [Span]) -> GrowingPlan {
   proved require every span in spans { span.end <= item_count }
   claim never panics except [too_many_moves]
@@ -110,6 +112,8 @@ pub fn GrowingPlan.answer<Item, Summary: Owned + Copy, Answer: Owned, E>(
   read: fn(Summary) -> Answer fails E,
 ) -> List<Answer> fails E {
   require items.size == @route.item_count
+
+  // A guard's proof only follows short claims, so the size has one of its own.
   claim if succeeds { result.size == @route.stops.size }
 
   // Answers are in the order asked, and each was read from just its own slice.

@@ -80,6 +80,8 @@ spec fn is_numbered<Item: Key>(known: Map<Item, ()>, items: [Item], ids: [u32]) 
 }
 
 // Renumbers the ids so that a smaller value has a smaller one, and returns a position of each.
+//
+// It's internal so that an importer's release won't prove its `proved require` again.
 internal fn Numbering.sort<Item: Key + Ordered>(edit self, items: [Item]) -> List<Size> {
   proved require @matches(items) and @uses_every_id()
   claim never panics

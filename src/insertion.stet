@@ -14,12 +14,16 @@ pub spec fn are_places(places: [Size], old_count: Int) -> Bool {
 // Shifting the rest of the list is the quickest way to make room, but doing so for each place would
 // move an old item many times. So items wait in a queue, which old ones pass through, until the
 // next place is over halfway to the end. Each shift is then under half as long as the one before.
+//
+// It's internal so that an importer's release won't prove its `proved require` again.
 internal fn insert_all<T>(edit items: List<T>, take added: List<T>, places: [Size]) {
   spec given = old items + old added
   spec old_count = old items.size
 
   proved require places.size <= added.size and are_places(places, items.size)
   claim never panics
+
+  // A guard's proof only follows short claims, so the size has one of its own.
   claim items.size == given.size
   claim are_taken_from(items, given, sources_for(old_count, old added.size, places))
 

@@ -15,6 +15,8 @@ pub spec fn is_place_of<Date: Ordered>(place: Int, date: Date, dates: [Date]) ->
 }
 
 // Returns how many old dates go before each added one, leaving out those that go after them all.
+//
+// It's internal so that an importer's release won't prove its `proved require` again.
 internal fn late_places<Date: Ordered>(dates: [Date], added: [Date]) -> List<Size> {
   proved require are_sorted(dates) and are_sorted(added)
   claim never panics

@@ -7,6 +7,7 @@ import ./tally { Tally }
 // In an empty window every id has a count of 0, so the smallest leads.
 pub const all_tied_at_zero = Standing { id: 0, count: 0 }
 
+// It's internal so that an importer's release won't prove its `proved require` again.
 internal trait Leading: Tally {
   leading_id(self, window: [u32]) -> Standing uses nothing
     proved require every id: u32 { @count(id) == window.count_of(id) }

@@ -24,6 +24,7 @@ pub spec fn are_leading_ids(standings: [Standing], ids: [u32], spans: [Span]) ->
   standings.size == spans.size and every i, span in spans { is_leading_id(standings[i], ids, span) }
 }
 
+// It's internal so that an importer's release won't prove its `proved require` again.
 internal fn leading_ids_of(numbering: Numbering, spans: [Span]) -> List<Standing> {
   proved require numbering.is_in_range() and every span in spans { span.end <= numbering.ids.size }
   claim never panics
@@ -60,6 +61,8 @@ fn by_tally<T: Leading + Owned + Copy>(
 fn along_leg<T: Leading + Owned + Copy>(ids: [u32], stops: [Span], empty: T) -> List<Standing> {
   proved require is_tally_of(empty, ids, 0, 0) and every stop in stops { stop.end <= ids.size }
   claim never panics
+
+  // A guard's proof only follows short claims, so the size has one of its own.
   claim result.size == stops.size
   claim are_leading_ids(result, ids, stops)
 

@@ -59,6 +59,8 @@ fn sweep_order(spans: [Span]) -> List<Size> {
 }
 
 // The additions and removals that it takes to visit the ranges in this order.
+//
+// It's internal so that an importer's release won't prove its `proved require` again.
 internal fn moves_along(spans: [Span], order: [Size]) -> i128 {
   proved require every index in order { index < spans.size }
   claim never panics

@@ -13,6 +13,7 @@ import ./window { stays_within }
 
 // How a window will slide through the periods, and exactly how many rows it will add and remove.
 pub type PeriodPlan<Row> {
+  // Users hold a plan, so what's only for the package's claims is internal.
   internal readonly rows: [Row],
   plan: Plan,
   pub readonly additions: Int,
@@ -27,6 +28,7 @@ pub fn PeriodPlan.period_count(self) -> Size { @plan.range_count() }
 // Where its periods' rows are, in the order asked.
 internal spec fn PeriodPlan.spans(self) -> [Span] { @plan.spans() }
 
+// It's internal so that an importer's release won't prove its `proved require` again.
 internal fn PeriodPlan.new(rows: [Row], spans: [Span]) -> PeriodPlan<Row> {
   from rows
   proved require every span in spans { span.end <= rows.size }
@@ -49,6 +51,7 @@ pub fn PeriodPlan.answer<Row, Summary: Owned, Answer: Owned, E>(
   remove: fn(edit Summary, Row, Side) fails E,
   read: fn(Summary) -> Answer fails E,
 ) -> List<Answer> fails E {
+  // A guard's proof only follows short claims, so the size has one of its own.
   claim if succeeds { result.size == @period_count() }
 
   // Answers are in the order asked, and each was read once, from just its own rows.

@@ -45,6 +45,8 @@ pub spec fn BadRange.is_first_in(self, ranges: [Range], item_count: Int) -> Bool
 // Fails at the first range that runs backward or reaches outside the list.
 pub fn check_ranges(ranges: [Range], item_count: Size) -> List<Span> fails BadRange {
   claim succeeds == all_fit(ranges, item_count)
+
+  // A guard's proof only follows short claims, so the size has one of its own.
   claim if succeeds { result.size == ranges.size }
   claim if succeeds { are_same(result, ranges) }
   claim if succeeds {

@@ -71,6 +71,8 @@ pub spec fn OnceADate.describes<Date: Equal>(self, numbering: Numbering, dates: 
 }
 
 // `dates` has the date of each id.
+//
+// It's internal so that an importer's release won't prove its `proved require` again.
 internal fn OnceADate.of<Date: Ordered>(numbering: Numbering, dates: [Date]) -> OnceADate {
   proved require numbering.is_in_range() and dates.size == numbering.ids.size
   proved require are_in_order(dates)

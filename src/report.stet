@@ -86,6 +86,8 @@ pub fn Options.new(top_size: Int, min_dates: Int) -> Options fails BadReportOpti
 }
 
 // `dates` has each value's date.
+//
+// It's internal so that an importer's release won't prove its `proved require` again.
 internal fn reports<Value: Key + Ordered + Copy, Date: Ordered>(
   values: [Value],
   dates: [Date],
@@ -96,6 +98,8 @@ internal fn reports<Value: Key + Ordered + Copy, Date: Ordered>(
   proved require dates.size == values.size and are_in_order(dates)
   proved require every span in spans { has_whole_dates(dates, span) }
   claim never panics except ["deep recursion"]
+
+  // A guard's proof only follows short claims, so the size has one of its own.
   claim result.size == spans.size
   claim every i, span in spans {
     result[i].is_for(

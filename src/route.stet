@@ -17,6 +17,7 @@ pub type Route {
   }
   claim every stop in @stops { stop.end <= @item_count }
 
+// It's internal so that an importer's release won't prove its `proved require` again.
 internal fn Route.new(item_count: Size, spans: [Span], take order: List<Size>) -> Route {
   require order.size == spans.size
   proved require visits_all(order, spans.size)

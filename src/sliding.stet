@@ -15,6 +15,7 @@ pub type Plan { route: Route, pub readonly additions: Int, pub readonly removals
 // The size of the lists that it can be run on.
 pub fn Plan.item_count(self) -> Size { @route.item_count }
 
+// Users hold a plan, so these two are internal to stay out of the package's interface.
 internal fn Plan.range_count(self) -> Size { @route.stops.size }
 
 internal spec fn Plan.spans(self) -> [Span] { @route.asked }
@@ -40,6 +41,7 @@ pub fn Plan.new(item_count: Size, ranges: [Range]) -> Plan fails BadRange {
   Plan.of_spans(item_count, spans, short_order(spans))
 }
 
+// It's internal so that an importer's release won't prove its `proved require` again.
 internal fn Plan.of_spans(item_count: Size, spans: [Span], take order: List<Size>) -> Plan {
   proved require visits_all(order, spans.size)
   proved require every span in spans { span.end <= item_count }
@@ -75,6 +77,8 @@ pub fn Plan.answer<Item, Summary: Owned, Answer: Owned, E>(
   read: fn(Summary) -> Answer fails E,
 ) -> List<Answer> fails E {
   require items.size == @route.item_count
+
+  // A guard's proof only follows short claims, so the size has one of its own.
   claim if succeeds { result.size == @route.stops.size }
 
   // Answers are in the order asked, and each was read from just its own slice.

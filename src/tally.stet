@@ -10,6 +10,8 @@ import ./window { overlap }
 const lead = 32
 
 // Keeps how many times each id is in the window.
+//
+// It's internal so that an importer's release won't prove its `proved require` again.
 internal trait Tally {
   spec count(self, id: u32) -> Int
 

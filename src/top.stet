@@ -43,6 +43,8 @@ fn quickest_search(tally: Grouped, window_size: Size, top_size: TopSize) -> Sear
 }
 
 // Returns the ids with the highest counts, in order. Ties go to the smallest.
+//
+// It's internal so that an importer's release won't prove its `proved require` again.
 internal fn top_ids(tally: Grouped, window: [u32], top_size: TopSize) -> List<Standing> {
   proved require every id: u32 { tally.count(id) == window.count_of(id) }
   claim never panics

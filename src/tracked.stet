@@ -45,6 +45,7 @@ pub inline fn Tracked.add<Item, Summary: Owned, E>(
   )
 }
 
+// It's internal so that an importer's release won't prove its `proved require` again.
 internal inline fn Tracked.remove<Item, Summary: Owned, E>(
   edit self,
   item: Item,
@@ -81,6 +82,7 @@ pub spec fn are_answers_of<Item, Answer: Owned>(
 }
 
 pub fn answers_of<Item, Answer: Owned>(take readings: List<Reading<Item, Answer>>) -> List<Answer> {
+  // A guard's proof only follows short claims, so the size has one of its own.
   claim result.size == old readings.size
   claim are_answers_of(result, old readings)
 

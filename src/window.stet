@@ -34,6 +34,8 @@ spec fn is_within<Item>(item: Item, items: [Item], start: Int, end: Int) -> Bool
 pub fn overlap(a: Span, b: Span) -> Size { max(0, min(a.end, b.end) - max(a.start, b.start)) }
 
 // Widens the window to a span that contains it.
+//
+// It's internal so that an importer's release won't prove its `proved require` again.
 internal simd fn grow<Item, Summary: Owned, E>(
   edit window: Tracked<Item, Summary>,
   items: [Item],

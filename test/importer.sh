@@ -1,8 +1,6 @@
 #!/bin/sh
 # Adds the package to a new program, with item types of that program's own, and releases it.
-#
-# A release proves again each `proved require` that's on a `pub` function, with all that it rests on.
-# That takes minutes and may fail, so the functions in src/ that have one are `internal`.
+# It checks the reason that src/README.md gives for making functions `internal`.
 . test/helpers/importing.sh
 
 release <<'END'

@@ -1,8 +1,6 @@
 #!/bin/sh
 # Releases programs that have to prove each of their indexes, and each `require` of ours.
-#
-# A guard's proof only follows short claims. So the functions in src/ claim their sizes plainly,
-# even where a longer claim implies them.
+# They need the plain claims of sizes that src/README.md explains.
 . test/helpers/importing.sh
 
 # Every call is known to give an answer for each range, and a new plan to fit its list.

@@ -12,9 +12,11 @@ pub fn DatedLog.add<Row, Date, E>(edit self, take rows: List<Row>, date: fn(Row)
   claim if E is nothing { succeeds }
   claim if fails { identical(self, old self) }
 
+  // A guard's proof only follows short claims, so the size has one of its own.
+  claim if succeeds { @rows.size == old @rows.size + old rows.size }
+
   // Every row, old or new, is kept once with its own date. Rows of one date are the old ones in
   // their order, and then the new ones in the order given.
-  claim if succeeds { @rows.size == old @rows.size + old rows.size }
   claim if succeeds {
     is_gathered(@rows, old @rows + old rows, @sources) and @keeps_ties()
   }

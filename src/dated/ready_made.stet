@@ -10,6 +10,8 @@ pub fn DatedLog.distinct_counts<Row, Date, Value: Key + Copy, E>(
   value: fn(Row) -> Value fails E,
 ) -> List<Int> fails BadPeriod<Date> | E {
   claim if E is nothing { succeeds == all_are_good(periods) }
+
+  // A guard's proof only follows short claims, so the size has one of its own.
   claim if succeeds { result.size == periods.size }
   claim if not all_are_good(periods) {
     fails BadPeriod(bad) and bad.is_first_in(periods) and Covered.values never called

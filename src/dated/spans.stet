@@ -18,6 +18,8 @@ fn DatedLog.spans_of(self, periods: [Period<Date>]) -> List<Span> fails BadPerio
   claim never panics
   claim succeeds == all_are_good(periods)
   claim if fails bad { bad.is_first_in(periods) }
+
+  // A guard's proof only follows short claims, so the size has one of its own.
   claim if succeeds { result.size == periods.size }
   claim if succeeds { @are_spans_of(result, periods) }
 

@@ -51,6 +51,8 @@ pub fn DatedLog.answer<Row, Date, Summary: Owned, Answer: Owned, E>(
   read: fn(Summary) -> Answer fails E,
 ) -> List<Answer> fails BadPeriod<Date> | E {
   claim if E is nothing { succeeds == all_are_good(periods) }
+
+  // A guard's proof only follows short claims, so the size has one of its own.
   claim if succeeds { result.size == periods.size }
 
   // The first bad period is refused before any of the caller's functions is called.
