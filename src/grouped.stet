@@ -151,9 +151,7 @@ internal fn Grouped.highest_count(self, group: Size) -> Size {
   claim not @has_more(group, result)
   claim result == 0 or @has_count(group, result)
 
-  count = @run_of(group).partition_point(level => level > 0)
-  prove count == 0 or @has_more(group, count - 1)
-  count
+  @run_of(group).partition_point(level => level > 0)
 }
 
 // Returns the group's smallest id that has this count.

@@ -68,6 +68,7 @@ fn along_leg<T: Leading + Owned + Copy>(ids: [u32], stops: [Span], empty: T) -> 
 
   var tally = copy empty, from = Span.empty_at(0), found = List<Standing>()
   for step, stop in stops {
+    // The tally holds the last stop.
     invariant is_tally_of(tally, ids, from.start, from.end)
     invariant are_leading_ids(found, ids, stops[..step])
 

@@ -4,7 +4,7 @@
 // often, which would slow a batch of many short ranges.
 
 import parallel
-import ./chunks { chunks_are_full, item_is_in_its_chunk }
+import ./chunks { chunks_are_full }
 import ./order { visits_all }
 import ./range { Span }
 
@@ -53,9 +53,7 @@ fn legs_of(order: [Size], leg_count: Int) -> List<[Size]> {
   leg_size = order.size / leg_count + 1
   legs = order.chunks(leg_size).list()
   proof chunks_are_full(order, leg_size)
-  prove every at, index in order { legs.get(at / leg_size) is some(leg) and leg.has(index) } by {
-    item_is_in_its_chunk(legs, order, leg_size, at)
-  }
+  prove every at, index in order { legs.get(at / leg_size) is some(leg) and leg.has(index) }
 
   legs
 }
@@ -98,10 +96,6 @@ fn in_asked_order<Answer: Owned + Copy>(
     }
 
     for step, answer in take found {
-      invariant answers.size == count and every leg in legs[..number] {
-        every index in leg { is_given(answers[index], index, given, legs) }
-      }
-
       invariant every index in legs[number][..step] { is_given(answers[index], index, given, legs) }
 
       answers[legs[number][step]] = answer

@@ -88,6 +88,7 @@ internal fn OnceADate.of<Date: Ordered>(numbering: Numbering, dates: [Date]) -> 
       and kept_before[at] == ids.size
       and latest.size == numbering.id_count
 
+    // Each id so far was kept just if it was new on its date.
     invariant are_kept(ids, kept_before, numbering.ids, dates)
     invariant 0 <= date_start <= max(0, at - 1) and every earlier in 0..at {
       (dates[earlier] == dates[date_start]) == (earlier >= date_start)

@@ -105,7 +105,6 @@ fn shortlist_of_groups(tally: Grouped, top_size: TopSize) -> Shortlist {
 
   var shortlist = Shortlist(top_size)
   for done, group in groups {
-    invariant shortlist.top_size == top_size and are_true(tally, shortlist.candidates)
     invariant every id in 0..tally.id_count() {
       if groups[..done].has(Size(id / tally.group_size)) { shortlist.has_seen(tally.standing(id)) }
     }

@@ -80,6 +80,7 @@ proof fn leading_id_leads<Item: Key + Ordered>(
     and span.end <= items.size
     and is_most_common(items[positions[leading.id]], leading.count, items[span.start..span.end])
 
+  // Its definition is opaque, and this is what the proof rests on.
   unfold is_leading_id(leading, ids, span)
   prove ids[span.start..span.end].count_of(ids[span.start]) > 0
   id_counts_its_value(ids, items, positions, span.start, span.end, u32(leading.id))
